@@ -1,0 +1,17 @@
+# Notes
+
+## Open questions
+- **Which segregation table?** The spec gives none. The operator supplies one as a file, and each manifest keeps the table that it was created under.
+- **Which slots are neighbors?** Any two that touch, even at an edge or a corner, so a slot has up to 26. That's the safer reading. Counting only shared faces would accept more.
+- **Where do the limits come from?** Whoever creates a manifest gives the vessel's size and each stack's limit. They never change afterward.
+- **What is an amendment's number for?** It's the clerk's own label. The server repeats it in the reply and keeps it with the version that it made, but doesn't require numbers to be in order or unused.
+- **Who may amend?** The spec has no sign-in, so anyone who can reach the port may, under any clerk's name.
+
+## Rules that must always hold
+1. Nobody's amendment lands on a manifest that they haven't seen: it's accepted only if its base is the current version, and then the version goes up by exactly one.
+2. No stack is ever heavier than its limit.
+3. No two neighboring slots ever hold classes that the table forbids together, whichever came first and whichever way round the table lists them.
+4. A refused amendment changes nothing.
+5. A clerk whose amendment is stale is told the current version, and every slot that changed since their base.
+6. An amendment changes just the container that it names. No container is lost, and no two share a slot.
+7. A version reads the same forever, and an amendment that was confirmed survives a restart or a crash.
