@@ -1,0 +1,43 @@
+// manifests --listen HOST:PORT --data DIR
+//
+// Keeps container manifests, which clients amend over a line protocol. README.md describes it.
+import cli
+import net
+import system
+import tasks
+import server/listener
+import server/state_machine
+import ./registry { Engine }
+import ./talk
+
+data Options is cli.Cli {
+  listen: net.Address,  // where clients connect
+  data: cli.File,       // the folder that holds the manifests
+}
+
+fn serve_clients(address: net.Address) {
+  has_listened = listener.serve(
+    address.host,
+    address.port,
+    talk.options,
+    port => Console.line("listening on {address.line_with_port(port)}"),
+    connection => talk.handle_connection(edit connection),
+    talk.send_goodbye,
+  )
+  if not has_listened { tasks.quit(1) }
+}
+
+fn main() {
+  system.private_file_modes()  // so that this machine's other users can't read what it saves
+  options = cli.read<Options>("manifests")
+  with Engine = state_machine.new() {
+    state_machine.run(
+      Engine,
+      options.data.path(),
+      registry.new,
+      execute: (state, command) => state.execute(command),
+      look_up: (state, query) => state.look_up(query),
+      serve: () => serve_clients(options.listen),
+    )
+  }
+}

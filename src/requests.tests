@@ -1,0 +1,25 @@
+test "CREATE gives the vessel's size, its usual limit and any stacks with their own" {
+  own_limits = Map<Stack, WeightLimit>.of_pairs([(Stack { bay: 2, row: 3 }, 0)])
+  expect parse("CREATE aurora 2 3 4 90000 02-03=0")
+    == :create("aurora", Vessel { bays: 2, rows: 3, tiers: 4, usual_limit: 90_000, own_limits })
+}
+
+test "a bad CREATE is told which part is wrong" {
+  expect parse("CREATE aurora 2 3 4") fails :invalid(:arguments)
+  expect parse("CREATE a/b 2 3 4 9") fails :invalid(:manifest)
+  expect parse("CREATE {"a".repeat(65)} 2 3 4 9") fails :invalid(:manifest)
+  for size in ["0 1 1", "100 1 1", "1 41 1", "1 1 31", "1 1 x"] {
+    expect parse("CREATE aurora {size} 9") fails :invalid(:size)
+  }
+
+  for limit in ["-1", "1000000001", "99999999999999999999", "9 1-1", "9 1-1=", "9 1-1=2.5"] {
+    expect parse("CREATE aurora 2 3 4 {limit}") fails :invalid(:limit)
+  }
+
+  for stacks in ["3-1=5", "1-4=5", "0-1=5", "1=5", "1-1-1=5", "1-1=5 01-1=6"] {
+    expect parse("CREATE aurora 2 3 4 9 {stacks}") fails :invalid(:stack)
+  }
+}
+
+expect parse("") fails :unknown_command
+expect parse("create aurora 2 3 4 9") fails :unknown_command

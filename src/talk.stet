@@ -1,0 +1,54 @@
+// Handles one connection: it reads each line, passes the request to the engine, and sends the
+// reply.
+import error
+import net
+import server/listener
+import server/state_machine
+import ./registry { Engine, Refusal }
+import ./requests { BadRequest, Request }
+
+// There's room for a CREATE that gives every stack of the largest vessel a limit of its own.
+const max_line_size = 128 << 10
+
+pub const options: listener.Options = listener.Options {
+  idle_timeout: 30m,  // A clerk may think for a while between reading and amending.
+  request_read_timeout: 30s,
+  shutdown_timeout: 4s,
+  files_per_connection: 0,
+}
+
+pub fn handle_connection(edit connection: listener.Connection) {
+  loop {
+    connection.mark_idle()  // A shutdown doesn't wait for a connection that is between requests.
+    line = connection.read_line(max_line_size)
+    reply = respond(requests.parse(line)) catch e {
+      match e {
+        // The client may be speaking another protocol, so its later lines mustn't run as commands.
+        BadRequest(:unknown_command) => return connection.send("ERR unknown_command\n")
+        BadRequest(:invalid(part)) => "ERR invalid {part.name}"
+        Refusal(refusal) => "ERR {refusal.name}"
+        error.Error(failure) => {
+          Log.line("can't serve a request: {failure}")
+          if failure.had_no_effect() { "ERR unavailable" } else { "ERR unconfirmed" }
+        }
+      }
+    }
+
+    connection.send("{reply}\n")
+  }
+}
+
+fn respond(request: Request) -> Text {
+  match request {
+    :create(name, vessel) => "CREATED {state_machine.execute(Engine, :create(name, vessel))}"
+  }
+}
+
+// The listener calls this whenever a connection ends, unless handle_connection returned normally.
+pub fn send_goodbye(socket: net.Conn, reason: listener.EndReason) {
+  match reason {
+    :full => _ = Net.write(socket, "ERR busy\n")
+    :too_long => _ = Net.write(socket, "ERR too_long\n")
+    :draining | :idle | :stopped(_) | :closed | :aborted => {}
+  }
+}
