@@ -1,27 +1,40 @@
-// manifests --listen HOST:PORT --data DIR
+// manifests --listen HOST:PORT --data DIR --segregation FILE
 //
 // Keeps container manifests, which clients amend over a line protocol. README.md describes it.
 import cli
+import io
 import net
 import system
 import tasks
+import server/config
 import server/listener
 import server/state_machine
 import ./registry { Engine }
+import ./segregation
 import ./talk
 
 data Options is cli.Cli {
-  listen: net.Address,  // where clients connect
-  data: cli.File,       // the folder that holds the manifests
+  listen: net.Address,    // where clients connect
+  data: cli.File,         // the folder that holds the manifests
+  segregation: cli.File,  // the segregation table for new manifests
 }
 
-fn serve_clients(address: net.Address) {
+fn read_table(file: cli.File) -> segregation.Table {
+  segregation.parse(io.read(file.path()).utf8_lossy()) catch segregation.BadTable(problem) {
+    fail config.exit_error(2, match problem {
+      :bad_line(number) => "line {number} of the segregation table isn't CLASS: CLASS ..."
+      :empty => "the segregation table has no pairs"
+    })
+  }
+}
+
+fn serve_clients(address: net.Address, table: segregation.Table) {
   has_listened = listener.serve(
     address.host,
     address.port,
     talk.options,
     port => Console.line("listening on {address.line_with_port(port)}"),
-    connection => talk.handle_connection(edit connection),
+    connection => talk.handle_connection(edit connection, table),
     talk.send_goodbye,
   )
   if not has_listened { tasks.quit(1) }
@@ -30,6 +43,7 @@ fn serve_clients(address: net.Address) {
 fn main() {
   system.private_file_modes()  // so that this machine's other users can't read what it saves
   options = cli.read<Options>("manifests")
+  table = read_table(options.segregation)
   with Engine = state_machine.new() {
     state_machine.run(
       Engine,
@@ -37,7 +51,7 @@ fn main() {
       registry.new,
       execute: (state, command) => state.execute(command),
       look_up: (state, query) => state.look_up(query),
-      serve: () => serve_clients(options.listen),
+      serve: () => serve_clients(options.listen, table),
     )
   }
 }

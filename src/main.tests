@@ -1,11 +1,15 @@
 // These tests run the real main on a simulated network, disk and clock.
 import tasks
-import server/scenarios { checkpoint, kill, power_loss, send_sigterm, start, write_bytes }
+import server/scenarios {
+  checkpoint, kill, power_loss, send_sigterm, start, wait, write_bytes, write_file,
+}
 
 with scenarios
 
+const flags: [Str] = ["--listen", "127.0.0.1:8090", "--data", "data", "--segregation", "table.txt"]
+
 fn with_server(scenario: fn()) {
-  scenarios.run(main, settings: ["--listen", "127.0.0.1:8090", "--data", "data"], scenario)
+  scenarios.run(main, settings: flags, files: [("table.txt", "3: 5.1\n")], scenario)
 }
 
 // Sends a request on the named connection, which stays open. Returns the reply, which is empty if
@@ -51,6 +55,18 @@ test "a bad argument leaves the connection open, but a line that isn't a command
     expect reply.bytes() == "ERR unknown_command\n"
     expect reply.is_closed()
     expect send("planner", "CREATE aurora 2 3 4 90000") == "CREATED 0"
+  })
+}
+
+test "the server won't start with a mistake in its segregation table" {
+  with_server(() => {
+    send_sigterm()
+    write_file("table.txt", "3: 5.1\n8: 4.4\n")
+    since = checkpoint()
+    start([])
+    wait(1s)
+    expect since.exit_codes() == [2]
+    expect since.was_logged("line 2 of the segregation table")
   })
 }
 

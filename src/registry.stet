@@ -3,11 +3,14 @@
 import bytes { Bytes }
 import server/state_machine
 import ./names { Name }
+import ./segregation
 import ./vessel { Vessel }
 
-pub type Registry { manifests: Map<Name, Vessel> = Map() }
+pub type Registry { manifests: Map<Name, (Vessel, segregation.Table)> = Map() }
 
-pub type Command = create(name: Name, vessel: Vessel)
+// A manifest's table is saved with it, so a later change to the operator's file can't make an
+// accepted version unsafe, or change what a logged command does.
+pub type Command = create(name: Name, vessel: Vessel, table: segregation.Table)
 pub Command is Bytes
 
 pub type Refusal = name_taken
@@ -19,9 +22,9 @@ pub fn new() -> Registry { Registry {} }
 // Returns the manifest's new version.
 pub fn Registry.execute(edit self, command: Command) -> Int fails Refusal {
   match command {
-    :create(name, vessel) => {
+    :create(name, vessel, table) => {
       if @manifests.has(name) { fail Refusal.name_taken }
-      @manifests[name] = vessel
+      @manifests[name] = (vessel, table)
       0
     }
   }
@@ -34,7 +37,7 @@ pub Registry is state_machine.InRows {
   Row = Command
 
   fn each_row(self, save: fn(take Command)) {
-    for name, vessel in @manifests { save(:create(name, vessel)) }
+    for name, (vessel, table) in @manifests { save(:create(name, vessel, table)) }
   }
 
   fn restore(edit self, row: Command) {

@@ -6,6 +6,7 @@ import server/listener
 import server/state_machine
 import ./registry { Engine, Refusal }
 import ./requests { BadRequest, Request }
+import ./segregation
 
 // There's room for a CREATE that gives every stack of the largest vessel a limit of its own.
 const max_line_size = 128 << 10
@@ -17,11 +18,12 @@ pub const options: listener.Options = listener.Options {
   files_per_connection: 0,
 }
 
-pub fn handle_connection(edit connection: listener.Connection) {
+// A manifest that this client creates gets `table`.
+pub fn handle_connection(edit connection: listener.Connection, table: segregation.Table) {
   loop {
     connection.mark_idle()  // A shutdown doesn't wait for a connection that is between requests.
     line = connection.read_line(max_line_size)
-    reply = respond(requests.parse(line)) catch e {
+    reply = respond(requests.parse(line), table) catch e {
       match e {
         // The client may be speaking another protocol, so its later lines mustn't run as commands.
         BadRequest(:unknown_command) => return connection.send("ERR unknown_command\n")
@@ -38,9 +40,9 @@ pub fn handle_connection(edit connection: listener.Connection) {
   }
 }
 
-fn respond(request: Request) -> Text {
+fn respond(request: Request, table: segregation.Table) -> Text {
   match request {
-    :create(name, vessel) => "CREATED {state_machine.execute(Engine, :create(name, vessel))}"
+    :create(name, vessel) => "CREATED {state_machine.execute(Engine, :create(name, vessel, table))}"
   }
 }
 
