@@ -8,3 +8,7 @@ const name_characters =
 // The name of a manifest or a clerk.
 pub type Name = Text
   where 1 <= it.size <= max_name_size and it.bytes.all(c => name_characters.has(c))
+
+// It has no small letters, so that a container can't be aboard twice under two spellings.
+pub type ContainerId = Text
+  where 1 <= it.size <= max_name_size and it.bytes.all(c => c is 'A'..='Z' | '0'..='9')

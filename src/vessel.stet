@@ -10,6 +10,7 @@ pub type Tier = Int where 1 <= it <= 30
 pub type WeightLimit = Int where 0 <= it <= 1_000_000_000
 
 pub data Stack { bay: Bay, row: Row }
+pub data Slot { stack: Stack, tier: Tier }
 
 pub data Vessel {
   bays: Bay,
@@ -22,3 +23,49 @@ pub data Vessel {
 pub Vessel is Bytes
 
 pub fn Vessel.has_stack(self, stack: Stack) -> Bool { stack.bay <= @bays and stack.row <= @rows }
+
+pub fn Vessel.has_slot(self, slot: Slot) -> Bool {
+  claim result == (slot.stack.bay <= @bays and slot.stack.row <= @rows and slot.tier <= @tiers)
+
+  @has_stack(slot.stack) and slot.tier <= @tiers
+}
+
+pub fn Vessel.limit(self, stack: Stack) -> WeightLimit {
+  claim result == if @own_limits.has(stack) { @own_limits[stack] } else { @usual_limit }
+
+  @own_limits.get(stack) else @usual_limit
+}
+
+// Two slots are neighbors if they touch, even at an edge or a corner.
+pub spec fn are_neighbors(a: Slot, b: Slot) -> Bool {
+  a != b
+    and -1 <= a.stack.bay - b.stack.bay <= 1
+    and -1 <= a.stack.row - b.stack.row <= 1
+    and -1 <= a.tier - b.tier <= 1
+}
+
+// Returns the first of this slot's neighbors that `matches`, in order of bay, row and tier.
+pub fn Slot.find_neighbor(self, matches: pure fn(Slot) -> Bool) -> Slot? {
+  claim if result is some(found) { are_neighbors(self, found) and matches(found) }
+  claim if result is none {
+    every other: Slot {
+      if are_neighbors(self, other) { not matches(other) }
+    }
+  }
+
+  for bay in @stack.bay - 1..@stack.bay + 2 {
+    for row in @stack.row - 1..@stack.row + 2 {
+      for tier in @tier - 1..@tier + 2 {
+        other = Slot.at(bay, row, tier) else continue
+        if other != self and matches(other) { return other }
+      }
+    }
+  }
+
+  none
+}
+
+// Returns none if no vessel could have this slot.
+pub fn Slot.at(bay: Int, row: Int, tier: Int) -> Slot? {
+  Slot { stack: Stack { bay: try Bay.of(bay), row: try Row.of(row) }, tier: try Tier.of(tier) }
+}
