@@ -1,0 +1,111 @@
+// One manifest: its current stowage, and the amendments that led there. Version 0 is empty, and
+// version n is what the first n accepted amendments made.
+import bytes { Bytes }
+import ./names { ContainerId, Name }
+import ./segregation { Hazard }
+import ./stowage { Container, Stowage, Violation, Weight }
+import ./vessel { Slot, Vessel }
+
+pub type Version = Int where it >= 0
+
+pub type Change = add(Container) | move(Slot) | set_weight(Weight) | set_hazard(Hazard)
+
+// `number` is the clerk's own label, and `base` is the version that they last read.
+pub data Amendment { clerk: Name, number: Int, base: Version, id: ContainerId, change: Change }
+pub Amendment is Bytes
+
+pub type Refusal =
+  | stale(current: Version, changed: List<Slot>)
+  | already_aboard(Slot)
+  | no_such_container
+  | unsafe(Violation)
+
+// An accepted amendment, with the slot that its container was in, and what the container became.
+pub data Entry { amendment: Amendment, from: Slot?, container: Container }
+
+pub type Manifest { pub readonly stowage: Stowage, pub readonly history: List<Entry> = [] }
+  // **One line of versions.** Each accepted amendment was based on the version that it replaced.
+  claim every version, entry in @history { entry.amendment.base == version }
+
+pub fn Manifest.new(take vessel: Vessel, take table: segregation.Table) -> Manifest {
+  claim result.version() == 0 and result.stowage.containers.is_empty()
+  claim identical(result.stowage.vessel, vessel) and identical(result.stowage.table, table)
+
+  Manifest { stowage: Stowage(vessel, table) }
+}
+
+pub fn Manifest.version(self) -> Version { @history.size }
+
+// What a change asks for, given its container as it is now. It's none if the change adds a
+// container that's aboard, or alters one that isn't.
+spec fn asked_for(change: Change, now: Container?) -> Container? {
+  was = now else return if change is :add(container) { container } else { none }
+  match change {
+    :add(_) => none
+    :move(slot) => Container { slot, weight: was.weight, hazard: was.hazard }
+    :set_weight(weight) => Container { slot: was.slot, weight, hazard: was.hazard }
+    :set_hazard(hazard) => Container { slot: was.slot, weight: was.weight, hazard }
+  }
+}
+
+pub fn Manifest.amend(edit self, amendment: Amendment) fails Refusal {
+  spec id = amendment.id
+  spec wanted = asked_for(amendment.change, (old @stowage).containers.get(id))
+
+  // It's accepted exactly when its base is current, it makes sense, and the result is safe.
+  claim succeeds
+    == (amendment.base == old @version()
+      and wanted is some(container)
+      and (old @stowage).has_room_for(id, container))
+
+  claim if fails { identical(self, old self) }
+  claim if succeeds { @version() == old @version() + 1 }
+
+  // It does what was asked to its own container, and leaves the others and the rules alone.
+  claim if succeeds { @stowage.containers.get(id) == wanted }
+  claim every other: ContainerId {
+    other == id or @stowage.containers.get(other) == (old @stowage).containers.get(other)
+  }
+
+  claim identical(@stowage.vessel, old @stowage.vessel)
+  claim identical(@stowage.table, old @stowage.table)
+
+  entry = @check(amendment)
+  @stowage.put(amendment.id, entry.container) catch _ { panic("it has just been checked") }
+  @history.push(entry)
+}
+
+// Returns what `amend` would add to the history, or fails as it would.
+pub fn Manifest.check(self, amendment: Amendment) -> Entry fails Refusal {
+  if amendment.base != @version() {
+    fail Refusal.stale(@version(), @slots_changed_since(amendment.base))
+  }
+
+  now = @stowage.containers.get(amendment.id)
+  container = apply(amendment.change, now)
+  @stowage.check(amendment.id, container) catch violation { fail Refusal.unsafe(violation) }
+  Entry { amendment, from: now?.slot, container }
+}
+
+fn apply(change: Change, now: Container?) -> Container fails Refusal {
+  match (change, now) {
+    (:add(container), none) => container
+    (:add(_), some(aboard)) => fail Refusal.already_aboard(aboard.slot)
+    (_, none) => fail Refusal.no_such_container
+    (:move(slot), some(aboard)) => Container { ..aboard, slot }
+    (:set_weight(weight), some(aboard)) => Container { ..aboard, weight }
+    (:set_hazard(hazard), some(aboard)) => Container { ..aboard, hazard }
+  }
+}
+
+// The slots that later amendments touched, in no set order. A base in the future has none.
+fn Manifest.slots_changed_since(self, base: Version) -> List<Slot> {
+  var slots = Set<Slot>()
+  for index in base..@history.size {
+    entry = @history[index]
+    if entry.from is some(from) { slots.add(from) }
+    slots.add(entry.container.slot)
+  }
+
+  slots.keys()
+}

@@ -1,0 +1,62 @@
+fn slot(bay: Int, row: Int, tier: Int) -> Slot { Slot.at(bay, row, tier) else panic("not a slot") }
+
+fn amendment(base: Version, id: ContainerId, change: Change) -> Amendment {
+  Amendment { clerk: "ann", number: 1, base, id, change }
+}
+
+// Version 2, with fuel in one bay and harmless cargo in the next. Each stack holds 100 kg.
+fn with_two_aboard() -> Manifest {
+  table = segregation.parse("3: 5.1") catch _ { panic("not a table") }
+  var manifest = Manifest(Vessel { bays: 3, rows: 1, tiers: 2, usual_limit: 100 }, table)
+  fuel = Container { slot: slot(1, 1, 1), weight: 60, hazard: :flammable_liquid }
+  toys = Container { slot: slot(2, 1, 1), weight: 50, hazard: :harmless }
+  manifest.amend(amendment(0, "FUEL", :add(fuel)))
+  manifest.amend(amendment(1, "TOYS", :add(toys)))
+  manifest
+}
+
+test "each kind of amendment changes one thing, and raises the version by one" {
+  var manifest = with_two_aboard()
+  manifest.amend(amendment(2, "TOYS", :move(slot(3, 1, 2))))
+  manifest.amend(amendment(3, "TOYS", :set_weight(100)))
+  manifest.amend(amendment(4, "TOYS", :set_hazard(:oxidizer)))
+  expect manifest.version() == 5
+  expect manifest.stowage.containers["TOYS"]
+    == Container { slot: slot(3, 1, 2), weight: 100, hazard: :oxidizer }
+}
+
+test "each refusal gives its reason, and changes nothing" {
+  var manifest = with_two_aboard()
+  again = Container { slot: slot(3, 1, 1), weight: 1, hazard: :harmless }
+  expect manifest.amend(amendment(2, "TOYS", :add(again))) fails :already_aboard(_)
+  expect manifest.amend(amendment(2, "RICE", :set_weight(1))) fails :no_such_container
+  expect manifest.amend(amendment(2, "TOYS", :move(slot(1, 1, 1)))) fails :unsafe(:occupied(_, _))
+  expect manifest.amend(amendment(2, "TOYS", :move(slot(1, 1, 2)))) fails :unsafe(
+    :overweight(_, 110, 100)
+  )
+  expect manifest.amend(amendment(2, "TOYS", :set_weight(101))) fails :unsafe(
+    :overweight(_, 101, 100)
+  )
+  expect manifest.amend(amendment(2, "TOYS", :set_hazard(:oxidizer))) fails :unsafe(
+    :segregation(_, :flammable_liquid)
+  )
+  expect manifest == with_two_aboard()
+}
+
+fn refusal_at(manifest: Manifest, base: Version) -> Refusal? {
+  _ = manifest.check(amendment(base, "FUEL", :set_weight(1))) catch refusal { return refusal }
+  none
+}
+
+test "a stale amendment is told each slot that changed since, even if it changed back" {
+  var manifest = with_two_aboard()
+  manifest.amend(amendment(2, "TOYS", :move(slot(3, 1, 1))))
+  manifest.amend(amendment(3, "TOYS", :move(slot(2, 1, 1))))
+  expect refusal_at(manifest, 0) == :stale(4, [slot(1, 1, 1), slot(2, 1, 1), slot(3, 1, 1)])
+  expect refusal_at(manifest, 2) == :stale(4, [slot(2, 1, 1), slot(3, 1, 1)])
+  expect refusal_at(manifest, 4) is none
+}
+
+test "a base in the future is refused too" {
+  expect refusal_at(with_two_aboard(), each(3, Int.max_value())) == :stale(2, [])
+}
