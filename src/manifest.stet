@@ -3,7 +3,7 @@
 import bytes { Bytes }
 import ./names { ContainerId, Name }
 import ./segregation { Hazard }
-import ./stowage { Container, Stowage, Violation, Weight }
+import ./stowage { Container, Containers, Stowage, Violation, Weight, is_safe }
 import ./vessel { Slot, Vessel }
 
 pub type Version = Int where it >= 0
@@ -23,9 +23,32 @@ pub type Refusal =
 // An accepted amendment, with the slot that its container was in, and what the container became.
 pub data Entry { amendment: Amendment, from: Slot?, container: Container }
 
+// The containers in the version that these entries lead to.
+spec fn replay(history: [Entry]) -> SpecMap<ContainerId, Container> {
+  last = history.last() else return SpecMap<ContainerId, Container>()
+  replay(history[..history.size - 1]).with_entry(last.amendment.id, last.container)
+}
+
+proof fn replay_one_more(history: [Entry], index: Int) {
+  require 0 <= index < history.size
+  claim identical(
+    replay(history[..index + 1]),
+    replay(history[..index]).with_entry(history[index].amendment.id, history[index].container),
+  )
+}
+
 pub type Manifest { pub readonly stowage: Stowage, pub readonly history: List<Entry> = [] }
   // **One line of versions.** Each accepted amendment was based on the version that it replaced.
   claim every version, entry in @history { entry.amendment.base == version }
+
+  // The history is a true record, and every version in it was safe.
+  claim identical(SpecMap.of(@stowage.containers), replay(@history))
+  claim every version, entry in @history {
+    entry.from == replay(@history[..version]).get(entry.amendment.id)?.slot
+  }
+  claim every version in 0..=@history.size {
+    is_safe(@stowage.vessel, @stowage.table, replay(@history[..version]))
+  }
 
 pub fn Manifest.new(take vessel: Vessel, take table: segregation.Table) -> Manifest {
   claim result.version() == 0 and result.stowage.containers.is_empty()
@@ -35,6 +58,29 @@ pub fn Manifest.new(take vessel: Vessel, take table: segregation.Table) -> Manif
 }
 
 pub fn Manifest.version(self) -> Version { @history.size }
+
+// Returns none for a version that doesn't exist yet.
+pub fn Manifest.containers_at(self, version: Version) -> Containers? {
+  claim (result is none) == (version > @version())
+  claim if result is some(containers) {
+    identical(SpecMap.of(containers), replay(@history[..version]))
+      and is_safe(@stowage.vessel, @stowage.table, SpecMap.of(containers))
+  }
+
+  if version > @version() { return none }
+  if version == @version() { return @stowage.containers }
+
+  var containers = Containers()
+  for index in 0..version {
+    invariant identical(SpecMap.of(containers), replay(@history[..index]))
+
+    entry = @history[index]
+    proof replay_one_more(@history, index)
+    containers[entry.amendment.id] = entry.container
+  }
+
+  containers
+}
 
 // What a change asks for, given its container as it is now. It's none if the change adds a
 // container that's aboard, or alters one that isn't.
@@ -61,6 +107,9 @@ pub fn Manifest.amend(edit self, amendment: Amendment) fails Refusal {
   claim if fails { identical(self, old self) }
   claim if succeeds { @version() == old @version() + 1 }
 
+  // Earlier versions stay as they were.
+  claim @history[..old @version()] == old @history
+
   // It does what was asked to its own container, and leaves the others and the rules alone.
   claim if succeeds { @stowage.containers.get(id) == wanted }
   claim every other: ContainerId {
@@ -75,8 +124,35 @@ pub fn Manifest.amend(edit self, amendment: Amendment) fails Refusal {
   @history.push(entry)
 }
 
+// Whether `slots` has the old and the new slot of each container that differs between two versions.
+spec fn covers_changes(
+  slots: [Slot],
+  then: SpecMap<ContainerId, Container>,
+  now: SpecMap<ContainerId, Container>,
+) -> Bool {
+  every id: ContainerId {
+    then.get(id) == now.get(id)
+      or (has_slot_of(slots, then.get(id)) and has_slot_of(slots, now.get(id)))
+  }
+}
+
+spec fn has_slot_of(slots: [Slot], container: Container?) -> Bool {
+  if container is some(aboard) { slots.has(aboard.slot) } else { true }
+}
+
 // Returns what `amend` would add to the history, or fails as it would.
 pub fn Manifest.check(self, amendment: Amendment) -> Entry fails Refusal {
+  // **Stale amendments** are told the current version, and no change since their base is hidden.
+  claim if amendment.base < @version() {
+    fails Refusal.stale(current, changed)
+      and current == @version()
+      and covers_changes(
+        changed,
+        replay(@history[..amendment.base]),
+        SpecMap.of(@stowage.containers),
+      )
+  }
+
   if amendment.base != @version() {
     fail Refusal.stale(@version(), @slots_changed_since(amendment.base))
   }
@@ -100,9 +176,18 @@ fn apply(change: Change, now: Container?) -> Container fails Refusal {
 
 // The slots that later amendments touched, in no set order. A base in the future has none.
 fn Manifest.slots_changed_since(self, base: Version) -> List<Slot> {
+  claim if base <= @version() {
+    covers_changes(result, replay(@history[..base]), SpecMap.of(@stowage.containers))
+  }
+
   var slots = Set<Slot>()
   for index in base..@history.size {
+    invariant if base <= @version() {
+      covers_changes(slots.keys(), replay(@history[..base]), replay(@history[..index]))
+    }
+
     entry = @history[index]
+    proof replay_one_more(@history, index)
     if entry.from is some(from) { slots.add(from) }
     slots.add(entry.container.slot)
   }

@@ -60,3 +60,14 @@ test "a stale amendment is told each slot that changed since, even if it changed
 test "a base in the future is refused too" {
   expect refusal_at(with_two_aboard(), each(3, Int.max_value())) == :stale(2, [])
 }
+
+test "each version reads as it did when it was current" {
+  var manifest = with_two_aboard()
+  second = copy manifest.stowage.containers
+  manifest.amend(amendment(2, "FUEL", :set_weight(70)))
+  expect manifest.containers_at(0)?.keys() == []
+  expect manifest.containers_at(1)?.keys() == ["FUEL"]
+  expect manifest.containers_at(2) == second
+  expect manifest.containers_at(3)?.get("FUEL")?.weight == 70
+  expect manifest.containers_at(4) is none
+}

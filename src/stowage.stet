@@ -15,8 +15,9 @@ pub type Violation =
   | overweight(stack: Stack, weight: Int, limit: WeightLimit)
   | segregation(neighbor: Slot, hazard: Hazard)
 
-pub spec fn stack_weight(containers: Containers, stack: Stack) -> Int {
-  containers.values()
+pub spec fn stack_weight(containers: SpecMap<ContainerId, Container>, stack: Stack) -> Int {
+  containers.entry_list()
+    .map(entry => entry.value)
     .sum(container => if container.slot.stack == stack { container.weight } else { 0 })
 }
 
@@ -27,7 +28,11 @@ pub spec fn clash(table: segregation.Table, a: Container, b: Container) -> Bool 
 
 // **Safety.** Each container has one of the vessel's slots to itself, no neighbors are forbidden
 // together, and each stack is within its limit.
-pub spec fn is_safe(vessel: Vessel, table: segregation.Table, containers: Containers) -> Bool {
+pub spec fn is_safe(
+  vessel: Vessel,
+  table: segregation.Table,
+  containers: SpecMap<ContainerId, Container>,
+) -> Bool {
   every _, container in containers { vessel.has_slot(container.slot) }
     and every id, a in containers {
       every other_id, b in containers { id == other_id or not clash(table, a, b) }
@@ -43,11 +48,11 @@ pub type Stowage {
   occupants: Map<Slot, ContainerId> = Map(),
   stack_weights: Map<Stack, Int> = Map(),
 }
-  claim is_safe(@vessel, @table, @containers)
+  claim is_safe(@vessel, @table, SpecMap.of(@containers))
   claim every id, container in @containers { @occupants.get(container.slot) == id }
   claim every slot, id in @occupants { @containers.has(id) and @containers[id].slot == slot }
   claim every stack: Stack {
-    (@stack_weights.get(stack) else 0) == stack_weight(@containers, stack)
+    (@stack_weights.get(stack) else 0) == stack_weight(SpecMap.of(@containers), stack)
   }
 
 pub fn Stowage.new(take vessel: Vessel, take table: segregation.Table) -> Stowage {
@@ -67,7 +72,8 @@ pub spec fn Stowage.has_room_for(self, id: ContainerId, container: Container) ->
     and every other_id, other in @containers {
       other_id == id or not clash(@table, container, other)
     }
-    and stack_weight(@containers, stack) - replaced + container.weight <= @vessel.limit(stack)
+    and stack_weight(SpecMap.of(@containers), stack) - replaced + container.weight
+      <= @vessel.limit(stack)
 }
 
 // Fails with the first rule that `put` would break.
@@ -108,9 +114,8 @@ fn Stowage.weight_without(self, id: ContainerId, stack: Stack) -> Int {
 pub fn Stowage.put(edit self, id: ContainerId, container: Container) fails Violation {
   claim succeeds == (old self).has_room_for(id, container)
   claim if fails { identical(self, old self) }
-  claim if succeeds { @containers.get(id) == container }
-  claim every other: ContainerId {
-    other == id or @containers.get(other) == (old @containers).get(other)
+  claim if succeeds {
+    identical(SpecMap.of(@containers), (SpecMap.of(old @containers)).with_entry(id, container))
   }
 
   claim identical(@vessel, old @vessel) and identical(@table, old @table)
