@@ -51,6 +51,7 @@ fn main() {
       registry.new,
       execute: (state, command) => state.execute(command),
       look_up: (state, query) => state.look_up(query),
+      precheck: (state, command) => state.precheck(command),
       serve: () => serve_clients(options.listen, table),
     )
   }

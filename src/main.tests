@@ -48,6 +48,52 @@ test "when two planners create a manifest at once, only one succeeds" {
   })
 }
 
+test "clerks amend in turn, and a stale one is told what changed" {
+  with_server(() => {
+    expect send("ann", "CREATE aurora 12 3 4 90000") == "CREATED 0"
+    expect send("ann", "AMEND aurora ann 1 0 ADD FUEL1 10-1-1 30000 3") == "ACCEPTED 1 1"
+    expect send("bob", "AMEND aurora bob 7 0 ADD TOYS1 1-1-1 9000 none") == "STALE 7 1 10-1-1"
+    expect send("bob", "AMEND aurora bob 8 1 ADD TOYS1 1-1-1 9000 none") == "ACCEPTED 8 2"
+    expect send("bob", "AMEND aurora bob 9 2 MOVE FUEL1 02-03-04") == "ACCEPTED 9 3"
+    expect send("ann", "AMEND aurora ann 2 1 WEIGHT FUEL1 5") == "STALE 2 3 1-1-1 2-3-4 10-1-1"
+    expect send("ann", "AMEND aurora ann 3 4 WEIGHT FUEL1 5") == "STALE 3 3"
+    expect send("ann", "AMEND borealis ann 4 0 WEIGHT FUEL1 5") == "ERR no_such_manifest"
+  })
+}
+
+test "a refusal says which rule the amendment would break" {
+  with_server(() => {
+    expect send("ann", "CREATE aurora 3 3 3 90000 1-1=40000") == "CREATED 0"
+    expect send("ann", "AMEND aurora ann 1 0 ADD FUEL1 1-1-1 30000 3") == "ACCEPTED 1 1"
+    for (change, reason) in [
+      ("ADD FUEL1 3-3-3 1 3", "already_aboard 1-1-1"),
+      ("CLASS TOYS1 8", "no_such_container"),
+      ("MOVE FUEL1 1-1-4", "no_such_slot 1-1-4"),
+      ("ADD TOYS1 1-1-1 1 none", "occupied 1-1-1 FUEL1"),
+      ("ADD TOYS1 1-1-2 10001 none", "overweight 1-1 40001 40000"),
+      ("ADD BLEACH1 2-2-2 1 5.1", "segregation 1-1-1 3"),
+    ] {
+      expect send("ann", "AMEND aurora ann 2 1 {change}") == "REFUSED 2 {reason}"
+    }
+  })
+}
+
+test "a manifest keeps its table when the operator's file changes" {
+  with_server(() => {
+    expect send("before", "CREATE earlier 2 2 2 9") == "CREATED 0"
+    write_file("table.txt", "3: 8\n")
+    restart_after(each(:shutdown, :crash))
+    expect send("after", "CREATE later 2 2 2 9") == "CREATED 0"
+    for name in ["earlier", "later"] {
+      expect send("after", "AMEND {name} ann 1 0 ADD A 1-1-1 1 3") == "ACCEPTED 1 1"
+    }
+
+    expect send("after", "AMEND earlier ann 2 1 ADD B 1-1-2 1 5.1")
+      == "REFUSED 2 segregation 1-1-1 3"
+    expect send("after", "AMEND later ann 2 1 ADD B 1-1-2 1 5.1") == "ACCEPTED 2 2"
+  })
+}
+
 test "a bad argument leaves the connection open, but a line that isn't a command closes it" {
   with_server(() => {
     expect send("stranger", "CREATE aurora 0 3 4 90000") == "ERR invalid size"

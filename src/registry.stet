@@ -2,30 +2,68 @@
 // runs these one at a time, and logs each command before its caller gets an answer.
 import bytes { Bytes }
 import server/state_machine
+import ./manifest { Amendment, Manifest, Version }
 import ./names { Name }
 import ./segregation
 import ./vessel { Vessel }
 
-pub type Registry { manifests: Map<Name, (Vessel, segregation.Table)> = Map() }
+pub type Registry { manifests: Map<Name, Manifest> = Map() }
 
 // A manifest's table is saved with it, so a later change to the operator's file can't make an
 // accepted version unsafe, or change what a logged command does.
-pub type Command = create(name: Name, vessel: Vessel, table: segregation.Table)
+pub type Command =
+  | create(name: Name, vessel: Vessel, table: segregation.Table)
+  | amend(name: Name, amendment: Amendment)
+
 pub Command is Bytes
 
-pub type Refusal = name_taken
+pub type Refusal = name_taken | no_such_manifest | amendment(number: Int, reason: manifest.Refusal)
 
-pub shared port Engine = state_machine.Machine<Registry, Command, Name, Int, Refusal, Bool>
+pub shared port Engine = state_machine.Machine<Registry, Command, Name, Version, Refusal, Bool>
 
 pub fn new() -> Registry { Registry {} }
 
 // Returns the manifest's new version.
-pub fn Registry.execute(edit self, command: Command) -> Int fails Refusal {
+pub fn Registry.execute(edit self, command: Command) -> Version fails Refusal {
+  spec target = match command {
+    :create(name, _, _) | :amend(name, _) => name
+  }
+
+  // A command reaches just the manifest that it names, and a refusal leaves that alone too.
+  claim every name: Name {
+    (succeeds and name == target) or identical(@manifests.get(name), (old @manifests).get(name))
+  }
+
+  // A manifest is never replaced, and the version that's reported is the one after the base.
+  claim if succeeds {
+    @manifests[target].version() == result and match command {
+      :create(_, _, _) => result == 0 and not (old @manifests).has(target)
+      :amend(_, amendment) =>
+        result == amendment.base + 1 and amendment.base == (old @manifests)[target].version()
+    }
+  }
+
   match command {
     :create(name, vessel, table) => {
       if @manifests.has(name) { fail Refusal.name_taken }
-      @manifests[name] = (vessel, table)
+      @manifests[name] = Manifest(vessel, table)
       0
+    }
+    :amend(name, amendment) => {
+      edit amended = @manifests.get(name) else fail Refusal.no_such_manifest
+      amended.amend(amendment) catch reason { fail Refusal.amendment(amendment.number, reason) }
+      amended.version()
+    }
+  }
+}
+
+// Fails as `execute` would. What's refused here isn't logged, so a lost race costs no disk write.
+pub fn Registry.precheck(self, command: Command) fails Refusal {
+  match command {
+    :create(name, _, _) => if @manifests.has(name) { fail Refusal.name_taken }
+    :amend(name, amendment) => {
+      amended = @manifests.get(name) else fail Refusal.no_such_manifest
+      _ = amended.check(amendment) catch reason { fail Refusal.amendment(amendment.number, reason) }
     }
   }
 }
@@ -37,7 +75,10 @@ pub Registry is state_machine.InRows {
   Row = Command
 
   fn each_row(self, save: fn(take Command)) {
-    for name, (vessel, table) in @manifests { save(:create(name, vessel, table)) }
+    for name, saved in @manifests {
+      save(:create(name, saved.stowage.vessel, saved.stowage.table))
+      for entry in saved.history { save(:amend(name, entry.amendment)) }
+    }
   }
 
   fn restore(edit self, row: Command) {

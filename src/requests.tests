@@ -21,5 +21,25 @@ test "a bad CREATE is told which part is wrong" {
   }
 }
 
+test "a bad AMEND is told which part is wrong" {
+  expect parse("AMEND aurora ann 1 0 MOVE") fails :invalid(:arguments)
+  expect parse("AMEND aurora zoë 1 0 MOVE A 1-1-1") fails :invalid(:clerk)
+  expect parse("AMEND aurora ann -1 0 MOVE A 1-1-1") fails :invalid(:number)
+  expect parse("AMEND aurora ann 1 9223372036854775808 MOVE A 1-1-1") fails :invalid(:version)
+  expect parse("AMEND aurora ann 1 0 MOVE a 1-1-1") fails :invalid(:container)
+  expect parse("AMEND aurora ann 1 0 CLASS A 5") fails :invalid(:class)
+  for change in ["DROP A", "MOVE A", "ADD A 1-1-1 5", "WEIGHT A 5 000"] {
+    expect parse("AMEND aurora ann 1 0 {change}") fails :invalid(:change)
+  }
+
+  for slot in ["1", "1-1", "1-1-", "1-1-1-1", "0-1-1", "1-41-1", "1-1-31"] {
+    expect parse("AMEND aurora ann 1 0 MOVE A {slot}") fails :invalid(:slot)
+  }
+
+  for weight in ["0", "-5", "2.5", "1000000001"] {
+    expect parse("AMEND aurora ann 1 0 WEIGHT A {weight}") fails :invalid(:weight)
+  }
+}
+
 expect parse("") fails :unknown_command
 expect parse("create aurora 2 3 4 9") fails :unknown_command

@@ -5,6 +5,7 @@ import net
 import server/listener
 import server/state_machine
 import ./registry { Engine, Refusal }
+import ./replies
 import ./requests { BadRequest, Request }
 import ./segregation
 
@@ -28,7 +29,9 @@ pub fn handle_connection(edit connection: listener.Connection, table: segregatio
         // The client may be speaking another protocol, so its later lines mustn't run as commands.
         BadRequest(:unknown_command) => return connection.send("ERR unknown_command\n")
         BadRequest(:invalid(part)) => "ERR invalid {part.name}"
-        Refusal(refusal) => "ERR {refusal.name}"
+        Refusal(:name_taken) => "ERR name_taken"
+        Refusal(:no_such_manifest) => "ERR no_such_manifest"
+        Refusal(:amendment(number, reason)) => replies.refused(number, reason)
         error.Error(failure) => {
           Log.line("can't serve a request: {failure}")
           if failure.had_no_effect() { "ERR unavailable" } else { "ERR unconfirmed" }
@@ -42,7 +45,14 @@ pub fn handle_connection(edit connection: listener.Connection, table: segregatio
 
 fn respond(request: Request, table: segregation.Table) -> Text {
   match request {
-    :create(name, vessel) => "CREATED {state_machine.execute(Engine, :create(name, vessel, table))}"
+    :create(name, vessel) => {
+      version = state_machine.execute(Engine, :create(name, vessel, table))
+      "CREATED {version}"
+    }
+    :amend(name, amendment) => {
+      version = state_machine.execute(Engine, :amend(name, amendment))
+      "ACCEPTED {amendment.number} {version}"
+    }
   }
 }
 
