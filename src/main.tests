@@ -1,7 +1,7 @@
 // These tests run the real main on a simulated network, disk and clock.
 import tasks
 import server/scenarios {
-  checkpoint, kill, power_loss, send_sigterm, start, wait, write_bytes, write_file,
+  checkpoint, close, kill, power_loss, send_sigterm, start, wait, write_bytes, write_file,
 }
 
 with scenarios
@@ -58,6 +58,44 @@ test "clerks amend in turn, and a stale one is told what changed" {
     expect send("ann", "AMEND aurora ann 2 1 WEIGHT FUEL1 5") == "STALE 2 3 1-1-1 2-3-4 10-1-1"
     expect send("ann", "AMEND aurora ann 3 4 WEIGHT FUEL1 5") == "STALE 3 3"
     expect send("ann", "AMEND borealis ann 4 0 WEIGHT FUEL1 5") == "ERR no_such_manifest"
+  })
+}
+
+test "every version can be fetched, before and after a restart" {
+  with_server(() => {
+    expect send("ann", "CREATE aurora 12 3 4 90000 1-1=9000") == "CREATED 0"
+    expect send("ann", "AMEND aurora ann 1 0 ADD FUEL1 10-1-1 30000 3") == "ACCEPTED 1 1"
+    expect send("bob", "AMEND aurora bob 7 1 ADD TOYS1 1-1-1 9000 none") == "ACCEPTED 7 2"
+    expect send("bob", "AMEND aurora bob 8 2 CLASS TOYS1 9") == "ACCEPTED 8 3"
+    expect_three_versions("before")
+
+    restart_after(each(Stop.all))
+    expect_three_versions("after")
+    expect send("after", "AMEND aurora ann 2 1 WEIGHT TOYS1 9001") == "STALE 2 3 1-1-1"
+    expect send("after", "AMEND aurora ann 3 3 WEIGHT TOYS1 9001")
+      == "REFUSED 3 overweight 1-1 9001 9000"
+  })
+}
+
+fn expect_three_versions(reader: Str) {
+  expect send(reader, "GET aurora 0") == "MANIFEST 0 0"
+  expect send(reader, "GET aurora 1") == "MANIFEST 1 1 ann 1\n10-1-1 FUEL1 30000 3"
+  expect send(reader, "GET aurora 2")
+    == "MANIFEST 2 2 bob 7\n1-1-1 TOYS1 9000 none\n10-1-1 FUEL1 30000 3"
+  expect send(reader, "GET aurora")
+    == "MANIFEST 3 2 bob 8\n1-1-1 TOYS1 9000 9\n10-1-1 FUEL1 30000 3"
+  expect send(reader, "GET aurora 4") == "ERR no_such_version 3"
+  expect send(reader, "GET borealis") == "ERR no_such_manifest"
+}
+
+test "an amendment that's cut off partway isn't applied with the weight that got through" {
+  with_server(() => {
+    expect send("ann", "CREATE aurora 1 1 1 90000") == "CREATED 0"
+    expect send("ann", "AMEND aurora ann 1 0 ADD A 1-1-1 20000 none") == "ACCEPTED 1 1"
+    expect write_bytes("ann", "AMEND aurora ann 2 1 WEIGHT A 30", 1s).bytes() == ""
+    close("ann")
+    wait(1s)
+    expect send("bob", "GET aurora") == "MANIFEST 1 1 ann 1\n1-1-1 A 20000 none"
   })
 }
 

@@ -5,6 +5,7 @@ import server/state_machine
 import ./manifest { Amendment, Manifest, Version }
 import ./names { Name }
 import ./segregation
+import ./stowage { Containers }
 import ./vessel { Vessel }
 
 pub type Registry { manifests: Map<Name, Manifest> = Map() }
@@ -19,7 +20,15 @@ pub Command is Bytes
 
 pub type Refusal = name_taken | no_such_manifest | amendment(number: Int, reason: manifest.Refusal)
 
-pub shared port Engine = state_machine.Machine<Registry, Command, Name, Version, Refusal, Bool>
+// Asks for a version of a manifest, or with none, for the current one.
+pub data Query { name: Name, version: Version? }
+
+// One version of a manifest. No amendment made version 0.
+pub data Edition { version: Version, made_by: Amendment?, containers: Containers }
+
+pub type Lookup = found(Edition) | no_such_manifest | no_such_version(current: Version)
+
+pub shared port Engine = state_machine.Machine<Registry, Command, Query, Version, Refusal, Lookup>
 
 pub fn new() -> Registry { Registry {} }
 
@@ -68,7 +77,13 @@ pub fn Registry.precheck(self, command: Command) fails Refusal {
   }
 }
 
-pub fn Registry.look_up(self, name: Name) -> Bool { @manifests.has(name) }
+pub fn Registry.look_up(self, query: Query) -> Lookup {
+  wanted = @manifests.get(query.name) else return :no_such_manifest
+  version = query.version else wanted.version()
+  containers = wanted.containers_at(version) else return :no_such_version(wanted.version())
+  made_by = if version == 0 { none } else { wanted.history[version - 1].amendment }
+  :found(Edition { version, made_by, containers })
+}
 
 // A snapshot is the commands that were accepted, so what's loaded passes the same checks again.
 pub Registry is state_machine.InRows {

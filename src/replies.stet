@@ -1,6 +1,28 @@
 // Words the server's replies, each without its last line break. README.md describes the protocol.
 import ./manifest
+import ./registry { Edition, Lookup }
 import ./vessel { Slot, Stack }
+
+pub fn looked_up(lookup: Lookup) -> Text {
+  match lookup {
+    :found(edition) => listing(edition)
+    :no_such_manifest => "ERR no_such_manifest"
+    :no_such_version(current) => "ERR no_such_version {current}"
+  }
+}
+
+fn listing(edition: Edition) -> Text {
+  var reply = "MANIFEST {edition.version} {edition.containers.size}"
+  if edition.made_by is some(amendment) { reply.add(" {amendment.clerk} {amendment.number}") }
+
+  var entries = edition.containers.entry_list()
+  entries.sort_by(entry => slot_order(entry.value.slot))
+  for MapEntry { key: id, value: container } in entries {
+    reply.add("\n{slot_text(container.slot)} {id} {container.weight} {container.hazard.code}")
+  }
+
+  reply
+}
 
 // `number` is the amendment's own.
 pub fn refused(number: Int, refusal: manifest.Refusal) -> Text {

@@ -41,5 +41,7 @@ test "a bad AMEND is told which part is wrong" {
   }
 }
 
+expect parse("GET aurora 1 2") fails :invalid(:arguments)
+expect parse("GET aurora -1") fails :invalid(:version)
 expect parse("") fails :unknown_command
 expect parse("create aurora 2 3 4 9") fails :unknown_command

@@ -53,6 +53,7 @@ fn respond(request: Request, table: segregation.Table) -> Text {
       version = state_machine.execute(Engine, :amend(name, amendment))
       "ACCEPTED {amendment.number} {version}"
     }
+    :get(query) => replies.looked_up(state_machine.look_up(Engine, query))
   }
 }
 
