@@ -1,15 +1,17 @@
 // These tests run the real main on a simulated network, disk and clock.
+import random
 import tasks
 import server/scenarios {
   checkpoint, close, kill, power_loss, send_sigterm, start, wait, write_bytes, write_file,
 }
+import ./model { Ask, Edit, Id }
 
 with scenarios
 
 const flags: [Str] = ["--listen", "127.0.0.1:8090", "--data", "data", "--segregation", "table.txt"]
 
 fn with_server(scenario: fn()) {
-  scenarios.run(main, settings: flags, files: [("table.txt", "3: 5.1\n")], scenario)
+  scenarios.run(main, settings: flags, files: [("table.txt", model.table_file)], scenario)
 }
 
 // Sends a request on the named connection, which stays open. Returns the reply, which is empty if
@@ -162,5 +164,57 @@ test "a shutdown doesn't wait for an idle client" {
     expect since.exit_codes() == [0]
     elapsed_ms = checkpoint().at - since.at
     expect elapsed_ms < 1000
+  })
+}
+
+// ## Against the model
+
+type Offset = Int where -3 <= it <= 1  // from the current version
+type Step = amend(Id, Edit) | amend_other_version(Offset, Id, Edit) | get(Offset) | restart(Stop)
+
+test "the server gives the same replies as a plain model" (steps: List<Step>) {
+  with_server(() => {
+    expect send("0", model.create_request) == "CREATED 0"
+    var plain = model.new(), restarts = 0
+    for number, step in steps {
+      ask: Ask = match step {
+        :amend(id, change) => :amend(number % 2, number, plain.version(), id, change)
+        :amend_other_version(offset, id, change) =>
+          :amend(number % 2, number, max(plain.version() + offset, 0), id, change)
+        :get(offset) => :get(max(plain.version() + offset, 0))
+        :restart(stop) => {
+          restart_after(stop)
+          restarts += 1
+          :get(none)
+        }
+      }
+
+      expect send("{restarts}", ask.line()) == plain.reply(ask)
+    }
+  })
+}
+
+// Short runs leave the vessel nearly empty, so this one goes on until every refusal is common.
+test "the server still matches the model after many amendments" {
+  with_server(() => {
+    expect send("clerk", model.create_request) == "CREATED 0"
+    var plain = model.new(), rng = random.new(each(0..5)), replies = ""
+    for number in 0..300 {
+      ask = model.random_amendment(edit rng, 0, number, plain.version())
+      reply = send("clerk", ask.line())
+      expect reply == plain.reply(ask)
+      replies.add(reply)
+    }
+
+    for word in ["ACCEPTED", "occupied", "overweight", "segregation"] {
+      expect replies.contains(word)
+    }
+
+    restart_after(:shutdown)
+    for version in 0..=plain.version() {
+      for ask in [Ask.get(version), Ask.amend(1, 0, version, 0, :move(18))] {
+        expect send("reader", ask.line()) == plain.reply(ask)
+      }
+    }
   })
 }
