@@ -1,8 +1,11 @@
 // These tests run the real main on a simulated network, disk and clock.
+import concurrency_check { Call, Timing }
 import random
+import sim
 import tasks
 import server/scenarios {
-  checkpoint, close, kill, power_loss, send_sigterm, start, wait, write_bytes, write_file,
+  checkpoint, close, kill, power_loss, send_sigterm, set_disk_fault, start, wait, write_bytes,
+  write_file,
 }
 import ./model { Ask, Edit, Id }
 
@@ -216,5 +219,123 @@ test "the server still matches the model after many amendments" {
         expect send("reader", ask.line()) == plain.reply(ask)
       }
     }
+  })
+}
+
+// ## Races and failures
+
+// Records a request and its reply, which is none if the client can't tell what became of it.
+fn record(connection: Str, ask: Ask) -> Call<Ask, Text> {
+  concurrency_check.call_or_unknown(ask, Timing { gaps: [0s, 0s, 1ms, 150ms] }, request => {
+    reply = send(connection, request.line())
+    if reply is "" | "ERR unconfirmed" { none } else { reply }
+  })
+}
+
+// The version that a GET reported.
+fn version_read(call: Call<Ask, Text>) -> Int? {
+  ["MANIFEST", version, ..] = (try call.result).words().list() else return none
+  version.to_int()
+}
+
+// Three clerks at once each read the manifest and then amend it, `rounds` times.
+fn race_clerks(rounds: Int) -> List<List<Call<Ask, Text>>> {
+  tasks.map_index(3, clerk => {
+    var rng = random.new(Sim.below(1000)), calls = List<Call<Ask, Text>>()
+    for number in 0..rounds {
+      connection = "clerk-{clerk}-{number}"
+      reading = record(connection, :get(none))
+      calls.push(reading)
+      base = version_read(reading) else continue
+      calls.push(record(connection, model.random_amendment(edit rng, clerk, number, base)))
+    }
+
+    calls
+  })
+}
+
+// Creates the manifest with some cargo for the clerks to fight over, and returns its model.
+fn load_some_cargo() -> model.Model {
+  expect send("planner", model.create_request) == "CREATED 0"
+  var plain = model.new()
+  for ask in model.first_cargo { expect send("planner", ask.line()) == plain.reply(ask) }
+
+  plain
+}
+
+fn read_every_version() -> List<Call<Ask, Text>> {
+  latest = record("auditor", :get(none))
+  current = version_read(latest) else panic("the manifest can't be read")
+  var calls: List<Call<Ask, Text>> = [latest]
+  for version in 0..current { calls.push(record("auditor", :get(version))) }
+
+  calls
+}
+
+test "racing clerks get the replies that some one-at-a-time order would give" {
+  with_server(() => {
+    first = load_some_cargo()
+    raced = simulate(only: [], () => race_clerks(4))
+    calls = concurrency_check.merge(raced + [read_every_version()])
+    expect calls.all(call => call.result is not none)
+    expect concurrency_check.find_violation(first, calls, (plain, call) => {
+      call.result == plain.reply(call.request)
+    }) is none
+  })
+}
+
+// This runs many times, with a crash, a power loss, a full disk or a failed sync at each step.
+test "whatever fails during a race, nothing that a clerk was told is undone" {
+  with_server(() => {
+    first = load_some_cargo()
+    raced = simulate(() => race_clerks(2))
+    before_power_loss = read_every_version()
+    restart_after(:power_failure)
+    close("auditor")
+    calls = concurrency_check.merge(raced + [before_power_loss, read_every_version()])
+    expect concurrency_check.find_violation(first, calls, (plain, call) => {
+      call.result == "ERR unavailable" or call.result == plain.reply(call.request)
+    }) is none
+  })
+}
+
+test "of several clerks who amend the same version at once, exactly one succeeds" {
+  with_server(() => {
+    expect send("planner", "CREATE aurora 1 1 3 90000") == "CREATED 0"
+    replies = simulate(only: [], () => {
+      tasks.map_index(3, i => send("{i}", "AMEND aurora clerk{i} 1 0 ADD C{i} 1-1-{i + 1} 5 none"))
+    })
+
+    winner = replies.find("ACCEPTED 1 1") else panic("nobody won")
+    expect replies.count(reply => reply == "STALE 1 1 1-1-{winner + 1}") == 2
+  })
+}
+
+test "whatever fails as the server shuts down and starts again, an amendment is applied once" {
+  with_server(() => {
+    expect send("planner", "CREATE aurora 1 1 1 90000") == "CREATED 0"
+    amendment = "AMEND aurora ann 1 0 ADD A 1-1-1 5 none"
+    reply = simulate(() => {
+      first_reply = send("first try", amendment)
+      restart_after(:shutdown)
+      first_reply
+    })
+
+    retry = send("second try", amendment)
+    expect retry == "STALE 1 1 1-1-1" or (retry == "ACCEPTED 1 1" and reply != "ACCEPTED 1 1")
+    expect send("reader", "GET aurora") == "MANIFEST 1 1 ann 1\n1-1-1 A 5 none"
+  })
+}
+
+test "an amendment that can't be saved isn't shown to anyone" {
+  with_server(() => {
+    expect send("ann", "CREATE aurora 1 1 1 90000") == "CREATED 0"
+    set_disk_fault(:full)
+    expect send("ann", "AMEND aurora ann 1 0 ADD A 1-1-1 5 none") == "ERR unavailable"
+    expect send("bob", "GET aurora") == "MANIFEST 0 0"
+
+    set_disk_fault(:ok)
+    wait(5s)
+    expect send("ann", "AMEND aurora ann 1 0 ADD A 1-1-1 5 none") == "ACCEPTED 1 1"
   })
 }

@@ -20,6 +20,13 @@ pub table Class | code: Str {
 pub type Edit = add(Position, Kilos, Class) | move(Position) | weigh(Kilos) | classify(Class)
 pub type Ask = amend(clerk: Int, number: Int, base: Int, id: Id, Edit) | get(version: Int?)
 
+// Leaves most amendments something to change, and something to clash with.
+pub const first_cargo: List<Ask> = [
+  :amend(9, 1, 0, 0, :add(0, 4, :fuel)),
+  :amend(9, 2, 1, 1, :add(12, 5, :bleach)),
+  :amend(9, 3, 2, 2, :add(7, 6, :toys)),
+]
+
 pub data Cargo { id: Text, slot: (Int, Int, Int), kilos: Int, class: Text }
 
 data Version { cargo: List<Cargo> = [], touched: List<(Int, Int, Int)> = [], author: Text = "" }
