@@ -1,0 +1,65 @@
+// The state machine keeps its Registry to itself, so these clerks share one through a port, where
+// `always` can look at it between any two of their steps.
+import random
+import sim
+import tasks
+import ./model { Cargo }
+import ./requests
+
+shared port Desk = SharedRegistry { submit, current }
+
+type SharedRegistry { registry: Registry = new(), accepted: Int = 0 }
+
+fn SharedRegistry.submit(edit self, line: Str) {
+  request = requests.parse(line) catch _ { panic("not a request") }
+  match request {
+    :create(name, vessel) => {
+      table = segregation.parse(model.table_file) catch _ { panic("not a table") }
+      _ = @registry.execute(:create(name, vessel, table)) catch _ { panic("it wasn't created") }
+    }
+    :amend(name, amendment) => {
+      _ = @registry.execute(:amend(name, amendment)) catch _ { return }
+      @accepted += 1
+    }
+    :get(_) => panic("not a command")
+  }
+}
+
+// The current version, and the number of amendments that were reported as accepted.
+fn SharedRegistry.current(self) -> (Edition, Int) {
+  :found(edition) =
+    @registry.look_up(Query { name: "aurora", version: none }) else panic("no manifest")
+  (edition, @accepted)
+}
+
+fn is_safe_and_counted() -> Bool {
+  (edition, accepted) = Desk.current()
+  cargo = edition.containers.map((id, container) => Cargo {
+    id,
+    slot: (container.slot.stack.bay, container.slot.stack.row, container.slot.tier),
+    kilos: container.weight,
+    class: container.hazard.code,
+  })
+
+  model.danger(cargo) is none and edition.version == accepted
+}
+
+fn work_as_clerk(clerk: Int) {
+  var rng = random.new(Sim.below(1000))
+  for number in 0..40 {
+    base = Desk.current().0.version
+    _ = tasks.sleep(1ms * rng.below(3))  // Other clerks may amend meanwhile.
+    Desk.submit(model.random_amendment(edit rng, clerk, number, base).line())
+  }
+}
+
+test "weights and segregation hold at every step of a race" with Desk = SharedRegistry {} {
+  Desk.submit(model.create_request)
+  for ask in model.first_cargo { Desk.submit(ask.line()) }
+
+  always(is_safe_and_counted, () => {
+    simulate(only: [], () => _ = tasks.map_index(3, clerk => work_as_clerk(clerk)))
+  })
+
+  expect Desk.current().1 > model.first_cargo.size
+}
