@@ -1,0 +1,133 @@
+#!/usr/bin/env python3
+"""Tries the built server on real sockets and a real disk, with many clients and a kill.
+
+It's run in an empty folder, with the program's path in PROGRAM and a free port in PORT. The argument
+is how many bays of the largest vessel to fill, out of 99.
+"""
+import os
+import socket
+import subprocess
+import sys
+import time
+from concurrent.futures import ThreadPoolExecutor
+from contextlib import contextmanager
+from pathlib import Path
+
+PORT = int(os.environ["PORT"])
+TABLE = Path(__file__).resolve().parent.parent / "segregation.sample.txt"
+BAYS, ROWS, TIERS = 99, 40, 30
+HEAVIEST = 1_000_000_000
+
+
+@contextmanager
+def running_server():
+    flags = ["--listen", f"127.0.0.1:{PORT}", "--data", "data", "--segregation", TABLE]
+    server = subprocess.Popen([os.environ["PROGRAM"], *flags], stdout=subprocess.PIPE)
+    try:
+        assert server.stdout.readline().startswith(b"listening"), "the server didn't start"
+        yield server
+    finally:
+        server.kill()
+        server.wait()
+
+
+@contextmanager
+def timed(label):
+    start = time.monotonic()
+    yield
+    print(f"{label}: {time.monotonic() - start:.2f} s", flush=True)
+
+
+class Client:
+    def __init__(self):
+        self.socket = socket.create_connection(("127.0.0.1", PORT), timeout=60)
+        self.replies = self.socket.makefile("r")
+
+    def ask(self, request):
+        self.socket.sendall(f"{request}\n".encode())
+        return self.replies.readline().rstrip("\n")
+
+    def expect(self, request, expected):
+        reply = self.ask(request)
+        assert reply == expected, f"{request[:200]}: {reply[:200]}"
+
+    def get(self, arguments):
+        """Returns the version and the containers' lines."""
+        header = self.ask(f"GET {arguments}").split()
+        assert header[:1] == ["MANIFEST"], header
+        return int(header[1]), [self.replies.readline().rstrip("\n") for _ in range(int(header[2]))]
+
+
+def race_for_one_stack():
+    """Thirty clerks each retry until they get an answer, and the stack has room for just ten."""
+    Client().expect("CREATE race 1 1 30 100000", "CREATED 0")
+
+    def load(tier):
+        clerk, base = Client(), 0
+        while True:
+            reply = clerk.ask(f"AMEND race clerk{tier} 1 {base} ADD C{tier} 1-1-{tier} 10000 none")
+            if not reply.startswith("STALE"):
+                return reply
+            base = int(reply.split()[2])
+
+    with ThreadPoolExecutor(30) as pool:
+        replies = sorted(pool.map(load, range(1, 31)))
+
+    accepted = sorted(f"ACCEPTED 1 {version}" for version in range(1, 11))
+    assert replies == accepted + ["REFUSED 1 overweight 1-1 110000 100000"] * 20, replies
+
+
+def use_sample_table():
+    clerk = Client()
+    clerk.expect("CREATE sample 1 1 2 9", "CREATED 0")
+    clerk.expect("AMEND sample ann 1 0 ADD A 1-1-1 1 5.1", "ACCEPTED 1 1")
+    clerk.expect("AMEND sample ann 2 1 ADD B 1-1-2 1 3", "REFUSED 2 segregation 1-1-1 5.1")
+    clerk.expect("GET " + "x" * (128 << 10), "ERR too_long")
+
+
+def fill_largest_vessel(name, bays):
+    """Uses the longest names. Returns the lines that a GET should list."""
+    planner = Client()
+    stacks = [(bay, row) for bay in range(1, BAYS + 1) for row in range(1, ROWS + 1)]
+    limits = " ".join(f"{bay}-{row}={HEAVIEST}" for bay, row in stacks)
+    planner.expect(f"CREATE {name} {BAYS} {ROWS} {TIERS} 0 {limits}", "CREATED 0")
+
+    lines = []
+    for bay, row in stacks[: bays * ROWS]:
+        for tier in range(1, TIERS + 1):
+            base = len(lines)
+            slot, container, cargo = f"{bay}-{row}-{tier}", f"{base:064}", f"{HEAVIEST // TIERS} 5.1"
+            amendment = f"AMEND {name} {'c' * 64} {base} {base} ADD {container} {slot} {cargo}"
+            planner.expect(amendment, f"ACCEPTED {base} {base + 1}")
+            lines.append(f"{slot} {container} {cargo}")
+
+    return lines
+
+
+def read_back(name, lines):
+    def read(version):
+        assert Client().get(f"{name} {version}") == (version, lines[:version])
+
+    with ThreadPoolExecutor(20) as pool:
+        list(pool.map(read, range(len(lines) - 19, len(lines) + 1)))
+
+    slots = " ".join(line.split()[0] for line in lines)
+    Client().expect(f"AMEND {name} ann 1 0 WEIGHT A 1", f"STALE 1 {len(lines)} {slots}")
+
+
+def main():
+    name, bays = "m" * 64, int(sys.argv[1]) if len(sys.argv) > 1 else 3
+    with running_server():
+        race_for_one_stack()
+        use_sample_table()
+        with timed(f"filling {bays} bays"):
+            lines = fill_largest_vessel(name, bays)
+
+    for stop in ["a kill", "a shutdown"]:
+        with timed(f"starting, reading and stopping after {stop}"), running_server() as server:
+            read_back(name, lines)
+            server.terminate()
+            assert server.wait(30) == 0, "the server didn't stop cleanly"
+
+
+main()
