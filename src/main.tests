@@ -5,7 +5,7 @@ import sim
 import tasks
 import server/scenarios {
   checkpoint, close, kill, power_loss, send_sigterm, set_disk_fault, start, wait, write_bytes,
-  write_file,
+  write_bytes_until, write_file,
 }
 import ./model { Ask, Edit, Id }
 
@@ -79,6 +79,25 @@ test "every version can be fetched, before and after a restart" {
     expect send("after", "AMEND aurora ann 2 1 WEIGHT TOYS1 9001") == "STALE 2 3 1-1-1"
     expect send("after", "AMEND aurora ann 3 3 WEIGHT TOYS1 9001")
       == "REFUSED 3 overweight 1-1 9001 9000"
+  })
+}
+
+test "a manifest that needs memory reserved is listed whole" {
+  with_server(() => {
+    expect send("ann", "CREATE aurora 1 10 30 90000") == "CREATED 0"
+    slots = List.filled_by(300, n => "1-{n / 30 + 1}-{n % 30 + 1}")
+    amendments = List.filled_by(300, n => "AMEND aurora ann {n} {n} ADD C{n} {slots[n]} 5 none")
+    accepted = List.filled_by(300, n => "ACCEPTED {n} {n + 1}\n").join("")
+    replies = write_bytes_until(
+      "ann",
+      "{amendments.join("\n")}\n",
+      10s,
+      reply => reply.bytes().size >= accepted.size,
+    )
+    expect replies.bytes() == accepted
+
+    lines = List.filled_by(300, n => "{slots[n]} C{n} 5 none")
+    expect send("bob", "GET aurora") == "MANIFEST 300 300 ann 299\n{lines.join("\n")}"
   })
 }
 

@@ -20,13 +20,18 @@ pub Command is Bytes
 
 pub type Refusal = name_taken | no_such_manifest | amendment(number: Int, reason: manifest.Refusal)
 
-// Asks for a version of a manifest, or with none, for the current one.
-pub data Query { name: Name, version: Version? }
+// Asks for a version of a manifest, or with none, for the current one. `room` is the number of
+// containers that the caller has memory for.
+pub data Query { name: Name, version: Version?, room: Size }
 
 // One version of a manifest. No amendment made version 0.
 pub data Edition { version: Version, made_by: Amendment?, containers: Containers }
 
-pub type Lookup = found(Edition) | no_such_manifest | no_such_version(current: Version)
+pub type Lookup =
+  | found(Edition)
+  | no_such_manifest
+  | no_such_version(current: Version)
+  | needs_room(containers: Size)
 
 pub shared port Engine = state_machine.Machine<Registry, Command, Query, Version, Refusal, Lookup>
 
@@ -78,8 +83,20 @@ pub fn Registry.precheck(self, command: Command) fails Refusal {
 }
 
 pub fn Registry.look_up(self, query: Query) -> Lookup {
+  // What's found is the version that was asked for, of the manifest that was named.
+  claim if result is :found(edition) {
+    named = @manifests[query.name]
+    edition.version == (query.version else named.version())
+      and identical(named.containers_at(edition.version), edition.containers)
+  }
+
   wanted = @manifests.get(query.name) else return :no_such_manifest
   version = query.version else wanted.version()
+
+  // No container is ever removed, so no earlier version is larger than the current one.
+  aboard = wanted.stowage.containers.size
+  if aboard > query.room { return :needs_room(aboard) }
+
   containers = wanted.containers_at(version) else return :no_such_version(wanted.version())
   made_by = if version == 0 { none } else { wanted.history[version - 1].amendment }
   :found(Edition { version, made_by, containers })

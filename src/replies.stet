@@ -1,17 +1,9 @@
 // Words the server's replies, each without its last line break. README.md describes the protocol.
 import ./manifest
-import ./registry { Edition, Lookup }
+import ./registry { Edition }
 import ./vessel { Slot, Stack }
 
-pub fn looked_up(lookup: Lookup) -> Text {
-  match lookup {
-    :found(edition) => listing(edition)
-    :no_such_manifest => "ERR no_such_manifest"
-    :no_such_version(current) => "ERR no_such_version {current}"
-  }
-}
-
-fn listing(edition: Edition) -> Text {
+pub fn listing(edition: Edition) -> Text {
   var reply = "MANIFEST {edition.version} {edition.containers.size}"
   if edition.made_by is some(amendment) { reply.add(" {amendment.clerk} {amendment.number}") }
 

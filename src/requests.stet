@@ -1,7 +1,6 @@
 // Parses a client's line into a request. README.md describes the protocol.
 import ./manifest { Amendment, Change, Version }
 import ./names { ContainerId, Name }
-import ./registry { Query }
 import ./segregation { Hazard }
 import ./stowage { Container, Weight }
 import ./vessel { Bay, Row, Slot, Stack, Tier, Vessel, WeightLimit }
@@ -9,7 +8,7 @@ import ./vessel { Bay, Row, Slot, Stack, Tier, Vessel, WeightLimit }
 pub type Request =
   | create(name: Name, vessel: Vessel)
   | amend(name: Name, amendment: Amendment)
-  | get(Query)
+  | get(name: Name, version: Version?)
 
 // The part of a request that's malformed or out of range. `arguments` means too many or too few.
 pub type Part =
@@ -45,9 +44,8 @@ pub fn parse(line: [u8]) -> Request fails BadRequest {
         change: parse_change(action, words[7..]),
       },
     )
-    ["GET", name] => :get(Query { name: parse_name(name, :manifest), version: none })
-    ["GET", name, version] =>
-      :get(Query { name: parse_name(name, :manifest), version: parse_version(version) })
+    ["GET", name] => :get(parse_name(name, :manifest), none)
+    ["GET", name, version] => :get(parse_name(name, :manifest), parse_version(version))
     ["CREATE" | "AMEND" | "GET", ..] => fail BadRequest.invalid(:arguments)
     else => fail BadRequest.unknown_command
   }

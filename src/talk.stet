@@ -4,13 +4,21 @@ import error
 import net
 import server/listener
 import server/state_machine
-import ./registry { Engine, Refusal }
+import ./manifest { Version }
+import ./names { Name }
+import ./registry { Engine, Query, Refusal }
 import ./replies
 import ./requests { BadRequest, Request }
 import ./segregation
 
 // There's room for a CREATE that gives every stack of the largest vessel a limit of its own.
 const max_line_size = 128 << 10
+
+// About what it takes to list a container that has the longest id.
+const memory_per_container = 400
+
+// This many containers can be listed without reserving memory.
+const spare_room = 100
 
 pub const options: listener.Options = listener.Options {
   idle_timeout: 30m,  // A clerk may think for a while between reading and amending.
@@ -24,7 +32,7 @@ pub fn handle_connection(edit connection: listener.Connection, table: segregatio
   loop {
     connection.mark_idle()  // A shutdown doesn't wait for a connection that is between requests.
     line = connection.read_line(max_line_size)
-    reply = respond(requests.parse(line), table) catch e {
+    reply = respond(edit connection, requests.parse(line), table) catch e {
       match e {
         // The client may be speaking another protocol, so its later lines mustn't run as commands.
         BadRequest(:unknown_command) => return connection.send("ERR unknown_command\n")
@@ -32,6 +40,7 @@ pub fn handle_connection(edit connection: listener.Connection, table: segregatio
         Refusal(:name_taken) => "ERR name_taken"
         Refusal(:no_such_manifest) => "ERR no_such_manifest"
         Refusal(:amendment(number, reason)) => replies.refused(number, reason)
+        listener.EndReason(reason) => fail reason
         error.Error(failure) => {
           Log.line("can't serve a request: {failure}")
           if failure.had_no_effect() { "ERR unavailable" } else { "ERR unconfirmed" }
@@ -43,7 +52,11 @@ pub fn handle_connection(edit connection: listener.Connection, table: segregatio
   }
 }
 
-fn respond(request: Request, table: segregation.Table) -> Text {
+fn respond(
+  edit connection: listener.Connection,
+  request: Request,
+  table: segregation.Table,
+) -> Text {
   match request {
     :create(name, vessel) => {
       version = state_machine.execute(Engine, :create(name, vessel, table))
@@ -53,7 +66,24 @@ fn respond(request: Request, table: segregation.Table) -> Text {
       version = state_machine.execute(Engine, :amend(name, amendment))
       "ACCEPTED {amendment.number} {version}"
     }
-    :get(query) => replies.looked_up(state_machine.look_up(Engine, query))
+    :get(name, version) => fetch(edit connection, name, version)
+  }
+}
+
+// A large listing first waits for its memory, so that a crowd of readers take turns and aren't cut
+// off. Reserving for the largest vessel every time would shut out small reads when memory is short.
+fn fetch(edit connection: listener.Connection, name: Name, version: Version?) -> Text {
+  var room: Size = spare_room
+  loop {
+    match state_machine.look_up(Engine, Query { name, version, room }) {
+      :found(edition) => return replies.listing(edition)
+      :no_such_manifest => return "ERR no_such_manifest"
+      :no_such_version(current) => return "ERR no_such_version {current}"
+      :needs_room(containers) => {
+        room = containers + containers / 8 + spare_room  // More may be added during the wait.
+        connection.reserve_memory(room * memory_per_container)
+      }
+    }
   }
 }
 
