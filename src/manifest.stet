@@ -104,6 +104,7 @@ pub fn Manifest.amend(edit self, amendment: Amendment) fails Refusal {
       and wanted is some(container)
       and (old @stowage).has_room_for(id, container))
 
+  claim never panics
   claim if fails { identical(self, old self) }
   claim if succeeds { @version() == old @version() + 1 }
 
