@@ -1,13 +1,11 @@
 #!/usr/bin/env python3
 """Tries the built server on real sockets and a real disk, with many clients and a kill.
 
-It's run in an empty folder, with the program's path in PROGRAM and a free port in PORT. The argument
-is how many bays of the largest vessel to fill, out of 99.
+It's run in an empty folder, with the program's path in PROGRAM and a free port in PORT.
 """
 import os
 import socket
 import subprocess
-import sys
 import time
 from concurrent.futures import ThreadPoolExecutor
 from contextlib import contextmanager
@@ -85,7 +83,7 @@ def use_sample_table():
     clerk.expect("GET " + "x" * (128 << 10), "ERR too_long")
 
 
-def fill_largest_vessel(name, bays):
+def fill_largest_vessel(name):
     """Uses the longest names. Returns the lines that a GET should list."""
     planner = Client()
     stacks = [(bay, row) for bay in range(1, BAYS + 1) for row in range(1, ROWS + 1)]
@@ -93,7 +91,7 @@ def fill_largest_vessel(name, bays):
     planner.expect(f"CREATE {name} {BAYS} {ROWS} {TIERS} 0 {limits}", "CREATED 0")
 
     lines = []
-    for bay, row in stacks[: bays * ROWS]:
+    for bay, row in stacks:
         for tier in range(1, TIERS + 1):
             base = len(lines)
             slot, container, cargo = f"{bay}-{row}-{tier}", f"{base:064}", f"{HEAVIEST // TIERS} 5.1"
@@ -116,12 +114,12 @@ def read_back(name, lines):
 
 
 def main():
-    name, bays = "m" * 64, int(sys.argv[1]) if len(sys.argv) > 1 else 3
+    name = "m" * 64
     with running_server():
         race_for_one_stack()
         use_sample_table()
-        with timed(f"filling {bays} bays"):
-            lines = fill_largest_vessel(name, bays)
+        with timed("filling the largest vessel"):
+            lines = fill_largest_vessel(name)
 
     for stop in ["a kill", "a shutdown"]:
         with timed(f"starting, reading and stopping after {stop}"), running_server() as server:
