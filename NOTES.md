@@ -15,3 +15,14 @@
 5. A clerk whose amendment is stale is told the current version, and every slot that changed since their base.
 6. An amendment changes just the container that it names. No container is lost, and no two share a slot.
 7. A version reads the same forever, and an amendment that was confirmed survives a restart or a crash.
+
+## Other rules
+- A slot has "changed" if a later amendment touched it, even if it's now as it was. A move touches both of its slots.
+- A base in the future is refused as stale, with no slots. An amendment that's sent again after it was accepted is stale too.
+- An amendment that leaves its container as it was, such as a move to its own slot, is accepted and makes a version.
+- A container fills one slot and has one class. It needn't have another beneath it, so a stack can be planned in any order.
+- Containers, versions and manifests are never removed. All are kept in memory, and once that's full, changes get `ERR unavailable`.
+- A large GET waits its turn when memory is short, and gets `ERR busy` if there's still no room.
+- A line that's cut off before its line break is ignored.
+- A connection is closed after 30 minutes of silence, or if a request takes over 30 seconds to arrive.
+- The server won't start if its segregation table has a mistake or no pairs, or if a saved amendment breaks this build's rules. So a stricter rule needs a plan for the manifests that already exist.
