@@ -94,6 +94,26 @@ spec fn asked_for(change: Change, now: Container?) -> Container? {
   }
 }
 
+// **Acceptance.** The base is current, the change makes sense, and the whole load would be safe.
+pub spec fn Manifest.accepts(self, amendment: Amendment) -> Bool {
+  aboard = SpecMap.of(@stowage.containers)
+  amendment.base == @history.size
+    and asked_for(amendment.change, aboard.get(amendment.id)) is some(container)
+    and is_safe(@stowage.vessel, @stowage.table, aboard.with_entry(amendment.id, container))
+}
+
+// Whether this is `before` with one more version, which that amendment made as it asked.
+pub spec fn Manifest.follows(self, before: Manifest, amendment: Amendment) -> Bool {
+  was_aboard = SpecMap.of(before.stowage.containers)
+  @history.size == before.history.size + 1
+    and @history[..before.history.size] == before.history
+    and @history[before.history.size].amendment == amendment
+    and asked_for(amendment.change, was_aboard.get(amendment.id)) is some(container)
+    and identical(SpecMap.of(@stowage.containers), was_aboard.with_entry(amendment.id, container))
+    and identical(@stowage.vessel, before.stowage.vessel)
+    and identical(@stowage.table, before.stowage.table)
+}
+
 pub fn Manifest.amend(edit self, amendment: Amendment) fails Refusal {
   spec id = amendment.id
   spec wanted = asked_for(amendment.change, (old @stowage).containers.get(id))
@@ -103,6 +123,9 @@ pub fn Manifest.amend(edit self, amendment: Amendment) fails Refusal {
     == (amendment.base == old @version()
       and wanted is some(container)
       and (old @stowage).has_room_for(id, container))
+
+  claim succeeds == (old self).accepts(amendment)
+  claim if succeeds { @follows(old self, amendment) }
 
   claim never panics
   claim if fails { identical(self, old self) }
@@ -143,6 +166,8 @@ spec fn has_slot_of(slots: [Slot], container: Container?) -> Bool {
 
 // Returns what `amend` would add to the history, or fails as it would.
 pub fn Manifest.check(self, amendment: Amendment) -> Entry fails Refusal {
+  claim succeeds == @accepts(amendment)
+
   // **Stale amendments** are told the current version, and no change since their base is hidden.
   claim if amendment.base < @version() {
     fails Refusal.stale(current, changed)

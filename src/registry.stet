@@ -37,10 +37,32 @@ pub shared port Engine = state_machine.Machine<Registry, Command, Query, Version
 
 pub fn new() -> Registry { Registry {} }
 
+// A new manifest needs a free name, and an amendment needs its manifest to accept it.
+spec fn Registry.accepts(self, command: Command) -> Bool {
+  match command {
+    :create(name, _, _) => not @manifests.has(name)
+    :amend(name, amendment) => @manifests.get(name) is some(named) and named.accepts(amendment)
+  }
+}
+
 // Returns the manifest's new version.
 pub fn Registry.execute(edit self, command: Command) -> Version fails Refusal {
   spec target = match command {
     :create(name, _, _) | :amend(name, _) => name
+  }
+
+  claim succeeds == (old self).accepts(command)
+  claim never panics
+
+  // It does what it was given: a new manifest is empty, with that vessel and that table.
+  claim if succeeds {
+    made = @manifests[target]
+    match command {
+      :create(_, vessel, table) => made.stowage.containers.is_empty()
+        and identical(made.stowage.vessel, vessel)
+        and identical(made.stowage.table, table)
+      :amend(_, amendment) => made.follows((old @manifests)[target], amendment)
+    }
   }
 
   // A command reaches just the manifest that it names, and a refusal leaves that alone too.
@@ -73,6 +95,9 @@ pub fn Registry.execute(edit self, command: Command) -> Version fails Refusal {
 
 // Fails as `execute` would. What's refused here isn't logged, so a lost race costs no disk write.
 pub fn Registry.precheck(self, command: Command) fails Refusal {
+  claim succeeds == @accepts(command)
+  claim never panics
+
   match command {
     :create(name, _, _) => if @manifests.has(name) { fail Refusal.name_taken }
     :amend(name, amendment) => {

@@ -76,6 +76,15 @@ pub spec fn Stowage.has_room_for(self, id: ContainerId, container: Container) ->
       <= @vessel.limit(stack)
 }
 
+// There's room for a container exactly when the whole load would be safe with it.
+pub proof fn room_means_safe(stowage: Stowage, id: ContainerId, container: Container) {
+  claim stowage.has_room_for(id, container) == is_safe(
+    stowage.vessel,
+    stowage.table,
+    SpecMap.of(stowage.containers).with_entry(id, container),
+  )
+}
+
 // Fails with the first rule that `put` would break.
 pub fn Stowage.check(self, id: ContainerId, container: Container) fails Violation {
   claim succeeds == @has_room_for(id, container)
