@@ -126,6 +126,7 @@ pub fn Manifest.amend(edit self, amendment: Amendment) fails Refusal {
 
   claim succeeds == (old self).accepts(amendment)
   claim if succeeds { @follows(old self, amendment) }
+  claim if fails refusal { (old self).reports_staleness(amendment.base, refusal) }
 
   claim never panics
   claim if fails { identical(self, old self) }
@@ -164,9 +165,27 @@ spec fn has_slot_of(slots: [Slot], container: Container?) -> Bool {
   if container is some(aboard) { slots.has(aboard.slot) } else { true }
 }
 
+// Whether an amendment since `base` took a container from this slot, or left one in it.
+spec fn was_touched(history: [Entry], base: Version, slot: Slot) -> Bool {
+  base < history.size
+    and history[base..].count(entry => entry.from == slot or entry.container.slot == slot) > 0
+}
+
+// **Stale amendments.** A base that isn't current is refused as stale, and no other is. The refusal
+// has the current version and just the slots touched since, so no change is hidden.
+pub spec fn Manifest.reports_staleness(self, base: Version, refusal: Refusal) -> Bool {
+  :stale(current, changed) = refusal else return base == @history.size
+  base != @history.size
+    and current == @history.size
+    and every slot: Slot { changed.has(slot) == was_touched(@history, base, slot) }
+    and (base > current
+      or covers_changes(changed, replay(@history[..base]), SpecMap.of(@stowage.containers)))
+}
+
 // Returns what `amend` would add to the history, or fails as it would.
 pub fn Manifest.check(self, amendment: Amendment) -> Entry fails Refusal {
   claim succeeds == @accepts(amendment)
+  claim if fails refusal { @reports_staleness(amendment.base, refusal) }
 
   // **Stale amendments** are told the current version, and no change since their base is hidden.
   claim if amendment.base < @version() {
@@ -202,12 +221,19 @@ fn apply(change: Change, now: Container?) -> Container fails Refusal {
 
 // The slots that later amendments touched, in no set order. A base in the future has none.
 fn Manifest.slots_changed_since(self, base: Version) -> List<Slot> {
+  claim every slot: Slot { result.has(slot) == was_touched(@history, base, slot) }
   claim if base <= @version() {
     covers_changes(result, replay(@history[..base]), SpecMap.of(@stowage.containers))
   }
 
   var slots = Set<Slot>()
   for index in base..@history.size {
+    invariant if base <= @version() {
+      every slot: Slot {
+        slots.has(slot) == was_touched(@history[..index], base, slot)
+      }
+    }
+
     invariant if base <= @version() {
       covers_changes(slots.keys(), replay(@history[..base]), replay(@history[..index]))
     }

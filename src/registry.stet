@@ -45,6 +45,19 @@ spec fn Registry.accepts(self, command: Command) -> Bool {
   }
 }
 
+// Whether a refusal is true of the command, and tells a stale clerk what changed.
+spec fn Registry.explains(self, command: Command, refusal: Refusal) -> Bool {
+  match command {
+    :create(_, _, _) => refusal is :name_taken
+    :amend(name, amendment) => {
+      named = @manifests.get(name) else return refusal is :no_such_manifest
+      refusal is :amendment(number, reason)
+        and number == amendment.number
+        and named.reports_staleness(amendment.base, reason)
+    }
+  }
+}
+
 // Returns the manifest's new version.
 pub fn Registry.execute(edit self, command: Command) -> Version fails Refusal {
   spec target = match command {
@@ -52,6 +65,7 @@ pub fn Registry.execute(edit self, command: Command) -> Version fails Refusal {
   }
 
   claim succeeds == (old self).accepts(command)
+  claim if fails refusal { (old self).explains(command, refusal) }
   claim never panics
 
   // It does what it was given: a new manifest is empty, with that vessel and that table.
@@ -96,6 +110,7 @@ pub fn Registry.execute(edit self, command: Command) -> Version fails Refusal {
 // Fails as `execute` would. What's refused here isn't logged, so a lost race costs no disk write.
 pub fn Registry.precheck(self, command: Command) fails Refusal {
   claim succeeds == @accepts(command)
+  claim if fails refusal { @explains(command, refusal) }
   claim never panics
 
   match command {
