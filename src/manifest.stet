@@ -37,6 +37,11 @@ proof fn replay_one_more(history: [Entry], index: Int) {
   )
 }
 
+proof fn replay_never_shrinks(history: [Entry], version: Int) {
+  require 0 <= version <= history.size
+  claim replay(history[..version]).size() <= replay(history).size()
+}
+
 pub type Manifest { pub readonly stowage: Stowage, pub readonly history: List<Entry> = [] }
   // **One line of versions.** Each accepted amendment was based on the version that it replaced.
   claim every version, entry in @history { entry.amendment.base == version }
@@ -67,9 +72,13 @@ pub fn Manifest.containers_at(self, version: Version) -> Containers? {
       and is_safe(@stowage.vessel, @stowage.table, SpecMap.of(containers))
   }
 
+  // No container is ever removed.
+  claim if result is some(containers) { containers.size <= @stowage.containers.size }
+
   if version > @version() { return none }
   if version == @version() { return @stowage.containers }
 
+  proof replay_never_shrinks(@history, version)
   var containers = Containers()
   for index in 0..version {
     invariant identical(SpecMap.of(containers), replay(@history[..index]))

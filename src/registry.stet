@@ -128,7 +128,20 @@ pub fn Registry.look_up(self, query: Query) -> Lookup {
     named = @manifests[query.name]
     edition.version == (query.version else named.version())
       and identical(named.containers_at(edition.version), edition.containers)
+      and edition.made_by == named.history.get(edition.version - 1)?.amendment
   }
+
+  // Every version that exists is found, unless the caller has to make room first.
+  claim match result {
+    :found(edition) => edition.containers.size <= query.room
+    :no_such_manifest => not @manifests.has(query.name)
+    :no_such_version(current) =>
+      current == @manifests[query.name].version() and query.version is some(n) and n > current
+    :needs_room(aboard) =>
+      aboard == @manifests[query.name].stowage.containers.size and aboard > query.room
+  }
+
+  claim never panics
 
   wanted = @manifests.get(query.name) else return :no_such_manifest
   version = query.version else wanted.version()

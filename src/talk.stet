@@ -6,7 +6,7 @@ import server/listener
 import server/state_machine
 import ./manifest { Version }
 import ./names { Name }
-import ./registry { Engine, Query, Refusal }
+import ./registry { Command, Engine, Lookup, Query, Refusal, Registry }
 import ./replies
 import ./requests { BadRequest, Request }
 import ./segregation
@@ -73,8 +73,18 @@ fn respond(
 // A large listing first waits for its memory, so that a crowd of readers take turns and aren't cut
 // off. Reserving for the largest vessel every time would shut out small reads when memory is short.
 fn fetch(edit connection: listener.Connection, name: Name, version: Version?) -> Text {
+  // A listing has at most `room` containers, and over 100 of them get 400 bytes each beforehand.
+  claim before state_machine.look_up<Registry, Command, Query, Version, Refusal, Lookup>(_, query) {
+    query.room <= 100
+      or (last listener.Connection.reserve_memory(_, bytes) returned _
+        and bytes >= query.room * 400)
+  }
+
   var room: Size = spare_room
   loop {
+    invariant room <= 100
+      or (last listener.Connection.reserve_memory(_, bytes) returned _ and bytes >= room * 400)
+
     match state_machine.look_up(Engine, Query { name, version, room }) {
       :found(edition) => return replies.listing(edition)
       :no_such_manifest => return "ERR no_such_manifest"

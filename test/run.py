@@ -1,5 +1,5 @@
 #!/usr/bin/env python3
-"""Tries the built server on real sockets and a real disk, with many clients and a kill.
+"""Tries the built server on real sockets and a real disk, with many clients, little memory and a kill.
 
 It's run in an empty folder, with the program's path in PROGRAM and a free port in PORT.
 """
@@ -15,12 +15,15 @@ PORT = int(os.environ["PORT"])
 TABLE = Path(__file__).resolve().parent.parent / "segregation.sample.txt"
 BAYS, ROWS, TIERS = 99, 40, 30
 HEAVIEST = 1_000_000_000
+STACKS = [(bay, row) for bay in range(1, BAYS + 1) for row in range(1, ROWS + 1)]
+LARGEST_VESSEL = f"{BAYS} {ROWS} {TIERS} 0 " + " ".join(f"{b}-{r}={HEAVIEST}" for b, r in STACKS)
 
 
 @contextmanager
-def running_server():
+def running_server(**settings):
     flags = ["--listen", f"127.0.0.1:{PORT}", "--data", "data", "--segregation", TABLE]
-    server = subprocess.Popen([os.environ["PROGRAM"], *flags], stdout=subprocess.PIPE)
+    command = [os.environ["PROGRAM"], *flags]
+    server = subprocess.Popen(command, stdout=subprocess.PIPE, env={**os.environ, **settings})
     try:
         assert server.stdout.readline().startswith(b"listening"), "the server didn't start"
         yield server
@@ -86,12 +89,10 @@ def use_sample_table():
 def fill_largest_vessel(name):
     """Uses the longest names. Returns the lines that a GET should list."""
     planner = Client()
-    stacks = [(bay, row) for bay in range(1, BAYS + 1) for row in range(1, ROWS + 1)]
-    limits = " ".join(f"{bay}-{row}={HEAVIEST}" for bay, row in stacks)
-    planner.expect(f"CREATE {name} {BAYS} {ROWS} {TIERS} 0 {limits}", "CREATED 0")
+    planner.expect(f"CREATE {name} {LARGEST_VESSEL}", "CREATED 0")
 
     lines = []
-    for bay, row in stacks:
+    for bay, row in STACKS:
         for tier in range(1, TIERS + 1):
             base = len(lines)
             slot, container, cargo = f"{bay}-{row}-{tier}", f"{base:064}", f"{HEAVIEST // TIERS} 5.1"
@@ -113,6 +114,41 @@ def read_back(name, lines):
     Client().expect(f"AMEND {name} ann 1 0 WEIGHT A 1", f"STALE 1 {len(lines)} {slots}")
 
 
+def read_in_a_crowd(name, lines):
+    """There's memory for only a few of these listings at once, so they have to take turns."""
+    expected = "".join(f"{line}\n" for line in lines)
+    readers = [Client() for _ in range(30)]
+    for reader in readers:
+        reader.socket.sendall(f"GET {name}\n".encode())
+
+    def read(reader):
+        header = reader.replies.readline()
+        assert header.startswith(f"MANIFEST {len(lines)} {len(lines)} "), header
+        assert reader.replies.read(len(expected)) == expected, "a listing was cut short"
+
+    with ThreadPoolExecutor(len(readers)) as pool:
+        list(pool.map(read, readers))
+
+
+def fill_memory(large_manifest):
+    """Creates manifests until there's no room. Returns how many were confirmed."""
+    planner = Client()
+    for count in range(5000):
+        reply = planner.ask(f"CREATE spare{count} {LARGEST_VESSEL}")
+        if reply != "CREATED 0":
+            break
+
+    assert reply == "ERR unavailable" and count > 0, (count, reply)
+    planner.expect(f"GET spare{count}", "ERR no_such_manifest")
+    assert planner.get("sample") == (1, ["1-1-1 A 1 5.1"])
+
+    # A reader who has stopped sending is told at once, and not after the 30 seconds' wait.
+    planner.socket.sendall(f"GET {large_manifest}\n".encode())
+    planner.socket.shutdown(socket.SHUT_WR)
+    assert planner.replies.read(100) == "ERR busy\n"
+    return count
+
+
 def main():
     name = "m" * 64
     with running_server():
@@ -126,6 +162,16 @@ def main():
             read_back(name, lines)
             server.terminate()
             assert server.wait(30) == 0, "the server didn't stop cleanly"
+
+    with timed("running short of memory"), running_server(STET_MEMORY="256M"):
+        read_in_a_crowd(name, lines)
+        spares = fill_memory(name)
+
+    with timed(f"restarting with {spares} more manifests"), running_server():
+        clerk = Client()
+        for number in range(spares):
+            clerk.expect(f"GET spare{number}", "MANIFEST 0 0")
+        clerk.expect(f"GET spare{spares}", "ERR no_such_manifest")
 
 
 main()
