@@ -7,14 +7,19 @@ import server/scenarios {
   checkpoint, close, kill, power_loss, send_sigterm, set_disk_fault, start, wait, write_bytes,
   write_bytes_until, write_file,
 }
-import ./model { Ask, Edit, Id }
+import ./model { Ask, Edit, Id, aurora }
 
 with scenarios
 
 const flags: [Str] = ["--listen", "127.0.0.1:8090", "--data", "data", "--segregation", "table.txt"]
 
 fn with_server(scenario: fn()) {
-  scenarios.run(main, settings: flags, files: [("table.txt", model.table_file)], scenario)
+  scenarios.run(
+    main,
+    settings: flags,
+    files: [("table.txt", model.table_file(aurora.forbidden))],
+    scenario,
+  )
 }
 
 // Sends a request on the named connection, which stays open. Returns the reply, which is empty if
@@ -196,8 +201,8 @@ type Step = amend(Id, Edit) | amend_other_version(Offset, Id, Edit) | get(Offset
 
 test "the server gives the same replies as a plain model" (steps: List<Step>) {
   with_server(() => {
-    expect send("0", model.create_request) == "CREATED 0"
-    var plain = model.new(), restarts = 0
+    expect send("0", aurora.create_request()) == "CREATED 0"
+    var plain = model.new(aurora), restarts = 0
     for number, step in steps {
       ask: Ask = match step {
         :amend(id, change) => :amend(number % 2, number, plain.version(), id, change)
@@ -219,8 +224,8 @@ test "the server gives the same replies as a plain model" (steps: List<Step>) {
 // Short runs leave the vessel nearly empty, so this one goes on until every refusal is common.
 test "the server still matches the model after many amendments" {
   with_server(() => {
-    expect send("clerk", model.create_request) == "CREATED 0"
-    var plain = model.new(), rng = random.new(each(0..5)), replies = ""
+    expect send("clerk", aurora.create_request()) == "CREATED 0"
+    var plain = model.new(aurora), rng = random.new(each(0..5)), replies = ""
     for number in 0..300 {
       ask = model.random_amendment(edit rng, 0, number, plain.version())
       reply = send("clerk", ask.line())
@@ -275,8 +280,8 @@ fn race_clerks(rounds: Int) -> List<List<Call<Ask, Text>>> {
 
 // Creates the manifest with some cargo for the clerks to fight over, and returns its model.
 fn load_some_cargo() -> model.Model {
-  expect send("planner", model.create_request) == "CREATED 0"
-  var plain = model.new()
+  expect send("planner", aurora.create_request()) == "CREATED 0"
+  var plain = model.new(aurora)
   for ask in model.first_cargo { expect send("planner", ask.line()) == plain.reply(ask) }
 
   plain

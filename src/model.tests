@@ -2,37 +2,84 @@
 // version whole, checks every pair and every stack, and calls none of the server's code.
 import random
 
+pub const classes: [Str] = [
+  "none", "1.1", "1.2", "1.3", "1.4", "1.5", "1.6", "2.1", "2.2", "2.3", "3", "4.1", "4.2", "4.3",
+  "5.1", "5.2", "6.1", "6.2", "7", "8", "9",
+]
+
+pub type Class = Int where 0 <= it <= 20  // a position in `classes`
+pub type Pairs = List<(Class, Class)>
+
+const toys = 0
+const fuel = 10
+const bleach = 14
+
+// What a manifest is created with.
+pub data Plan {
+  name: Text,
+  size: (Int, Int, Int),
+  usual_limit: Int,
+  own_limits: List<((Int, Int), Int)>,
+  forbidden: Pairs,
+}
+
 // A small vessel and few containers, so that random amendments often collide.
-pub const create_request = "CREATE aurora 3 2 3 10 1-1=6"
-pub const table_file = "3: 5.1\n7: 7\n"
+pub const aurora = Plan {
+  name: "aurora",
+  size: (3, 2, 3),
+  usual_limit: 10,
+  own_limits: [((1, 1), 6)],
+  forbidden: usual_pairs(),
+}
+
+// Fuel and bleach, and about a quarter of all dangerous pairs. Some are a class and itself.
+fn usual_pairs() -> Pairs {
+  var pairs: Pairs = [(fuel, bleach)]
+  for a in 1..21 {
+    for b in 1..21 {
+      if (a + 2 * b) % 7 == 0 { pairs.push((a, b)) }
+    }
+  }
+
+  pairs
+}
+
+pub fn Plan.create_request(self) -> Text {
+  own_limits = @own_limits.map((((bay, row), limit)) => " {bay}-{row}={limit}")
+  "CREATE {@name} {@size.0} {@size.1} {@size.2} {@usual_limit}{own_limits.join("")}"
+}
+
+// Pairs share a line for as long as their first class stays the same.
+pub fn table_file(pairs: [(Class, Class)]) -> Text {
+  var file = "# The model's table"
+  for at, (a, b) in pairs {
+    if at == 0 or pairs[at - 1].0 != a { file.add("\n{classes[a]}:") }
+    file.add(" {classes[b]}")
+  }
+
+  file
+}
 
 pub type Id = Int where 0 <= it <= 4
 pub type Kilos = Int where 1 <= it <= 8
 pub type Position = Int where 0 <= it <= 18  // The last is off the vessel.
-
-pub table Class | code: Str {
-  toys          | "none"
-  fuel          | "3"
-  bleach        | "5.1"
-  isotopes      | "7"
-}
 
 pub type Edit = add(Position, Kilos, Class) | move(Position) | weigh(Kilos) | classify(Class)
 pub type Ask = amend(clerk: Int, number: Int, base: Int, id: Id, Edit) | get(version: Int?)
 
 // Leaves most amendments something to change, and something to clash with.
 pub const first_cargo: List<Ask> = [
-  :amend(9, 1, 0, 0, :add(0, 4, :fuel)),
-  :amend(9, 2, 1, 1, :add(12, 5, :bleach)),
-  :amend(9, 3, 2, 2, :add(7, 6, :toys)),
+  :amend(9, 1, 0, 0, :add(0, 4, fuel)),
+  :amend(9, 2, 1, 1, :add(12, 5, bleach)),
+  :amend(9, 3, 2, 2, :add(7, 6, toys)),
 ]
 
-pub data Cargo { id: Text, slot: (Int, Int, Int), kilos: Int, class: Text }
+pub data Cargo { id: Text, slot: (Int, Int, Int), kilos: Int, class: Class }
 
 data Version { cargo: List<Cargo> = [], touched: List<(Int, Int, Int)> = [], author: Text = "" }
-pub type Model { versions: List<Version> = [Version {}] }
+pub type Model { pub readonly plan: Plan, versions: List<Version> = [Version {}] }
 
-pub fn new() -> Model { Model {} }
+pub fn new(take plan: Plan) -> Model { Model { plan } }
 
 pub fn Model.version(self) -> Int { @versions.size - 1 }
 
@@ -42,19 +89,20 @@ fn slot_at(position: Position) -> (Int, Int, Int) {
 
 fn spell(slot: (Int, Int, Int)) -> Text { "{slot.0}-{slot.1}-{slot.2}" }
 
-pub fn Ask.line(self) -> Text {
+pub fn Ask.line(self, name: Str = "aurora") -> Text {
   match self {
-    :get(none) => "GET aurora"
-    :get(some(version)) => "GET aurora {version}"
+    :get(none) => "GET {name}"
+    :get(some(version)) => "GET {name} {version}"
     :amend(clerk, number, base, id, change) => {
       words = match change {
-        :add(position, kilos, class) => "ADD C{id} {spell(slot_at(position))} {kilos} {class.code}"
+        :add(position, kilos, class) =>
+          "ADD C{id} {spell(slot_at(position))} {kilos} {classes[class]}"
         :move(position) => "MOVE C{id} {spell(slot_at(position))}"
         :weigh(kilos) => "WEIGHT C{id} {kilos}"
-        :classify(class) => "CLASS C{id} {class.code}"
+        :classify(class) => "CLASS C{id} {classes[class]}"
       }
 
-      "AMEND aurora clerk{clerk} {number} {base} {words}"
+      "AMEND {name} clerk{clerk} {number} {base} {words}"
     }
   }
 }
@@ -62,7 +110,7 @@ pub fn Ask.line(self) -> Text {
 pub fn random_amendment(edit rng: random.Rng, clerk: Int, number: Int, base: Int) -> Ask {
   position = rng.below(19)
   kilos = 1 + rng.below(8)
-  class = Class.all[rng.below(4)]
+  class = rng.below(classes.size)
   changes: [Edit; 4] = [
     :add(position, kilos, class),
     :move(position),
@@ -90,8 +138,9 @@ pub fn Model.reply(edit self, ask: Ask) -> Text {
 
 fn Model.listing(self, number: Int) -> Text {
   version = @versions.get(number) else return "ERR no_such_version {@version()}"
-  lines =
-    version.cargo.sorted_by(c => c.slot).map(c => "\n{spell(c.slot)} {c.id} {c.kilos} {c.class}")
+  lines = version.cargo
+    .sorted_by(c => c.slot)
+    .map(c => "\n{spell(c.slot)} {c.id} {c.kilos} {classes[c.class]}")
   "MANIFEST {number} {version.cargo.size}{version.author}{lines.join("")}"
 }
 
@@ -111,48 +160,54 @@ fn Model.amend(edit self, id: Str, change: Edit, author: Str) -> Text? {
   cargo = copy @versions[@version()].cargo
   before = cargo.filter(c => c.id == id)
   after = match (change, before[..]) {
-    (:add(position, kilos, class), []) => Cargo {
-      id,
-      slot: slot_at(position),
-      kilos,
-      class: class.code,
-    }
+    (:add(position, kilos, class), []) => Cargo { id, slot: slot_at(position), kilos, class }
     (:add(_, _, _), [was, ..]) => return "already_aboard {spell(was.slot)}"
     (_, []) => return "no_such_container"
     (:move(position), [was, ..]) => Cargo { ..was, slot: slot_at(position) }
     (:weigh(kilos), [was, ..]) => Cargo { ..was, kilos }
-    (:classify(class), [was, ..]) => Cargo { ..was, class: class.code }
+    (:classify(class), [was, ..]) => Cargo { ..was, class }
   }
 
   // The amended container comes last, so that a clash is reported by the other one.
   next = cargo.filter(c => c.id != id).sorted_by(c => c.slot) + [after]
-  if danger(next) is some(reason) { return reason }
+  if @plan.danger(next) is some(reason) { return reason }
   @versions.push(Version { cargo: next, touched: before.map(c => c.slot) + [after.slot], author })
   none
 }
 
 // Returns what's wrong with a whole load, if anything.
-pub fn danger(cargo: [Cargo]) -> Text? {
+pub fn Plan.danger(self, cargo: [Cargo]) -> Text? {
   for i, a in cargo {
-    if a.slot.0 > 3 or a.slot.1 > 2 or a.slot.2 > 3 { return "no_such_slot {spell(a.slot)}" }
+    if a.slot.0 > @size.0 or a.slot.1 > @size.1 or a.slot.2 > @size.2 {
+      return "no_such_slot {spell(a.slot)}"
+    }
+
     if cargo[i + 1..].any(b => b.slot == a.slot) { return "occupied {spell(a.slot)} {a.id}" }
   }
 
   for a in cargo {
     (bay, row, _) = a.slot
     total = cargo.filter(b => b.slot.0 == bay and b.slot.1 == row).sum(b => b.kilos)
-    limit = if bay == 1 and row == 1 { 6 } else { 10 }
+    limit = @limit(bay, row)
     if total > limit { return "overweight {bay}-{row} {total} {limit}" }
   }
 
   for i, a in cargo {
     for b in cargo[i + 1..] {
       gaps = [a.slot.0 - b.slot.0, a.slot.1 - b.slot.1, a.slot.2 - b.slot.2]
-      if gaps.all(gap => gap.abs() <= 1) and "{a.class} {b.class}" is "3 5.1" | "5.1 3" | "7 7" {
-        return "segregation {spell(a.slot)} {a.class}"
+      if gaps.all(gap => gap.abs() <= 1) and @forbids(a.class, b.class) {
+        return "segregation {spell(a.slot)} {classes[a.class]}"
       }
     }
   }
 
   none
+}
+
+pub fn Plan.limit(self, bay: Int, row: Int) -> Int {
+  @own_limits.first_where(((stack, _)) => stack == (bay, row))?.1 else @usual_limit
+}
+
+pub fn Plan.forbids(self, a: Class, b: Class) -> Bool {
+  @forbidden.has((a, b)) or @forbidden.has((b, a))
 }

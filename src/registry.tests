@@ -3,7 +3,7 @@
 import random
 import sim
 import tasks
-import ./model { Cargo }
+import ./model { Cargo, aurora }
 import ./requests
 
 shared port Desk = SharedRegistry { submit, current }
@@ -14,7 +14,7 @@ fn SharedRegistry.submit(edit self, line: Str) {
   request = requests.parse(line) catch _ { panic("not a request") }
   match request {
     :create(name, vessel) => {
-      table = segregation.parse(model.table_file) catch _ { panic("not a table") }
+      table = segregation.parse(model.table_file(aurora.forbidden)) catch _ { panic("not a table") }
       _ = @registry.execute(:create(name, vessel, table)) catch _ { panic("it wasn't created") }
     }
     :amend(name, amendment) => {
@@ -38,10 +38,10 @@ fn is_safe_and_counted() -> Bool {
     id,
     slot: (container.slot.stack.bay, container.slot.stack.row, container.slot.tier),
     kilos: container.weight,
-    class: container.hazard.code,
+    class: model.classes.find(container.hazard.code) else panic("not a class"),
   })
 
-  model.danger(cargo) is none and edition.version == accepted
+  aurora.danger(cargo) is none and edition.version == accepted
 }
 
 fn work_as_clerk(clerk: Int) {
@@ -54,7 +54,7 @@ fn work_as_clerk(clerk: Int) {
 }
 
 test "weights and segregation hold at every step of a race" with Desk = SharedRegistry {} {
-  Desk.submit(model.create_request)
+  Desk.submit(aurora.create_request())
   for ask in model.first_cargo { Desk.submit(ask.line()) }
 
   always(is_safe_and_counted, () => {
