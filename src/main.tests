@@ -246,6 +246,93 @@ test "the server still matches the model after many amendments" {
   })
 }
 
+fn expect_models_reply(connection: Str, edit plain: model.Model, ask: Ask) {
+  expect send(connection, ask.line(plain.plan.name)) == plain.reply(ask)
+}
+
+// Each run of the server has a new table, creates two more manifests, and amends all of them.
+test "several manifests each keep their own versions, limits and table over restarts" (
+  seed: Int,
+  stops: [Stop; 3],
+) {
+  with_server(() => {
+    var rng = random.new(seed), fleet = List<model.Model>(), forbidden = aurora.forbidden
+    for run, stop in stops {
+      for name in ["north{run}", "south{run}"] {
+        plan = model.random_plan(edit rng, name, forbidden)
+        expect send("clerk{run}", plan.create_request()) == "CREATED 0"
+        fleet.push(model.new(plan))
+      }
+
+      for number in 0..20 * fleet.size {
+        edit plain = fleet[rng.below(fleet.size)]
+        ask = model.random_amendment(edit rng, run, number, plain.version())
+        expect_models_reply("clerk{run}", edit plain, ask)
+      }
+
+      forbidden = model.random_pairs(edit rng)
+      write_file("table.txt", model.table_file(forbidden))
+      restart_after(stop)
+      for edit plain in fleet {
+        for version in 0..=plain.version() + 1 {
+          expect_models_reply("reader{run}", edit plain, :get(version))
+        }
+      }
+    }
+  })
+}
+
+test "after a restart, every pair of classes gets the answer that its manifest's table gave" {
+  with_server(() => {
+    var rng = random.new(1), fleet = List<model.Model>()
+
+    // The first table has long lines, and the second has many.
+    long_lines = model.random_pairs(edit rng).sorted()
+    var many_lines = model.random_pairs(edit rng)
+    rng.shuffle(edit many_lines)
+    for forbidden in [long_lines, many_lines] {
+      write_file("table.txt", model.table_file(forbidden))
+      restart_after(:shutdown)
+      plan = model.Plan { ..aurora, name: "vessel{fleet.size}", forbidden }
+      expect send(plan.name, plan.create_request()) == "CREATED 0"
+      fleet.push(model.new(plan))
+    }
+
+    write_file("table.txt", "3: 5.1")
+    restart_after(each(Stop.all))
+    for edit plain in fleet {
+      // Container 1 is on top of container 0. It's made harmless before the lower one changes.
+      var changes: List<(Id, Edit)> = [(0, :add(0, 1, 0)), (1, :add(1, 1, 0))]
+      for below in 0..21 {
+        changes.extend([(1, :classify(0)), (0, :classify(below))])
+        for above in 0..21 { changes.push((1, :classify(above))) }
+      }
+
+      for number, (id, change) in changes {
+        expect_models_reply("clerk", edit plain, :amend(0, number, plain.version(), id, change))
+      }
+    }
+  })
+}
+
+test "after a restart, every stack has the limit that it was given" {
+  with_server(() => {
+    expect send("ann", "CREATE aurora 3 3 3 100 1-1=5 3-3=5 2-1=101 1-2=0 3-1=99") == "CREATED 0"
+    expect send("ann", "CREATE borealis 3 3 3 7 3-3=9 1-1=2") == "CREATED 0"
+    restart_after(each(Stop.all))
+    for (name, limits) in [
+      ("aurora", [5, 0, 100, 101, 100, 100, 99, 100, 5]),
+      ("borealis", [2, 7, 7, 7, 7, 7, 7, 7, 9]),
+    ] {
+      for at, limit in limits {
+        stack = "{at / 3 + 1}-{at % 3 + 1}"
+        expect send("bob", "AMEND {name} bob 1 0 ADD A {stack}-1 {limit + 1} none")
+          == "REFUSED 1 overweight {stack} {limit + 1} {limit}"
+      }
+    }
+  })
+}
+
 // ## Races and failures
 
 // Records a request and its reply, which is none if the client can't tell what became of it.

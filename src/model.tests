@@ -44,6 +44,33 @@ fn usual_pairs() -> Pairs {
   pairs
 }
 
+// About a third of all dangerous pairs, either way round, on a few long lines or many short ones.
+pub fn random_pairs(edit rng: random.Rng) -> Pairs {
+  var pairs = Pairs()
+  for a in 1..21 {
+    for b in 1..21 {
+      if rng.below(5) == 0 { pairs.push((a, b)) }
+    }
+  }
+
+  if rng.below(2) == 0 { rng.shuffle(edit pairs) }
+  pairs
+}
+
+// About half of its stacks have their own limit, which may be above the usual one or below it.
+pub fn random_plan(edit rng: random.Rng, name: Str, forbidden: Pairs) -> Plan {
+  size = (2 + rng.below(2), 2, 2 + rng.below(2))
+  var own_limits = List<((Int, Int), Int)>()
+  for bay in 1..=size.0 {
+    for row in 1..=size.1 {
+      if rng.below(2) == 0 { own_limits.push(((bay, row), rng.below(16))) }
+    }
+  }
+
+  rng.shuffle(edit own_limits)
+  Plan { name, size, usual_limit: 6 + rng.below(6), own_limits, forbidden }
+}
+
 pub fn Plan.create_request(self) -> Text {
   own_limits = @own_limits.map((((bay, row), limit)) => " {bay}-{row}={limit}")
   "CREATE {@name} {@size.0} {@size.1} {@size.2} {@usual_limit}{own_limits.join("")}"
