@@ -4,10 +4,12 @@ import random
 import sim
 import tasks
 import server/scenarios {
-  checkpoint, close, kill, power_loss, send_sigterm, set_disk_fault, start, wait, write_bytes,
-  write_bytes_until, write_file,
+  checkpoint, close, kill, main_host, power_loss, send_sigterm, set_disk_fault, start, start_build,
+  wait, write_bytes, write_bytes_until, write_file,
 }
 import ./model { Ask, Edit, Id, aurora }
+import ./registry { Command, Refusal }
+import ./requests
 
 with scenarios
 
@@ -448,5 +450,90 @@ test "an amendment that can't be saved isn't shown to anyone" {
     set_disk_fault(:ok)
     wait(5s)
     expect send("ann", "AMEND aurora ann 1 0 ADD A 1-1-1 5 none") == "ACCEPTED 1 1"
+  })
+}
+
+// ## Data from a build with other rules
+
+// The state of a build that accepts every command.
+type Unchecked { commands: List<Command> = [] }
+
+Unchecked is state_machine.InRows {
+  Row = Command
+
+  fn each_row(self, save: fn(take Command)) {
+    for command in @commands { save(command) }
+  }
+
+  fn restore(edit self, row: Command) { @commands.push(row) }
+}
+
+fn new_unchecked() -> Unchecked { Unchecked {} }
+
+shared port UncheckedEngine = state_machine.Machine<Unchecked, Command, Int, Int, Refusal, Int>
+
+type SavedIn = snapshot | log
+
+// Leaves a data folder in which every one of these requests was accepted.
+fn save_unchecked(lines: [Str], saved_in: SavedIn) {
+  table = segregation.parse("3: 5.1")
+  commands: List<Command> = lines.map(line => match requests.parse(line) {
+    :create(name, vessel) => :create(name, vessel, table)
+    :amend(name, amendment) => :amend(name, amendment)
+    :get(_, _) => panic("not a command")
+  })
+
+  last_snapshot_timeout = if saved_in is :snapshot { 20s } else { 0s }
+  main_host().run_function(() => {
+    with UncheckedEngine = state_machine.new() {
+      state_machine.run(
+        UncheckedEngine,
+        "data",
+        new_unchecked,
+        state_machine.Config<Command> { last_snapshot_timeout },
+        execute: (state, command) => {
+          state.restore(command)
+          0
+        },
+        look_up: (_, _) => 0,
+        serve: () => for command in commands {
+          _ = state_machine.execute(UncheckedEngine, command) catch _ { panic("it wasn't saved") }
+        },
+      )
+    }
+  })
+}
+
+// A panic in main would fail the test, so this gives the exit code that a real process would have.
+fn main_that_may_panic() -> u8 {
+  tasks.isolated(() => main()) catch _ { 101 }
+}
+
+// Saves a manifest whose second amendment makes this change, and starts the real server on it.
+fn start_after_saving(change: Str, saved_in: SavedIn, scenario: fn(List<Int>)) {
+  files: [(Str, [u8])] = [("table.txt", "7: 8")]
+  scenarios.run(main_that_may_panic, autostart: false, settings: flags, files: files, () => {
+    first = "AMEND aurora ann 1 0 ADD A 1-1-1 5 3"
+    save_unchecked(["CREATE aurora 1 1 2 10", first, "AMEND aurora ann 2 1 {change}"], saved_in)
+    since = checkpoint()
+    start_build(1, each([], ["DATA_NEW_RULES=1"]))
+    wait(1s)
+    scenario(since.exit_codes())
+  })
+}
+
+test "the server loads another build's amendments if they keep the rules" {
+  start_after_saving("ADD B 1-1-2 5 3", each(SavedIn.all), exit_codes => {
+    expect exit_codes == []
+    expect send("bob", "GET aurora") == "MANIFEST 2 2 ann 2\n1-1-1 A 5 3\n1-1-2 B 5 3"
+  })
+}
+
+test "the server won't start if a saved amendment breaks the rules" {
+  (saved_in, exit_code) = each((SavedIn.snapshot, 101), (SavedIn.log, 4))
+  if saved_in is :snapshot { sim.allow_panics(1) }
+  start_after_saving(each("ADD B 1-1-2 6 3", "ADD B 1-1-2 5 5.1"), saved_in, exit_codes => {
+    expect exit_codes == [exit_code]
+    expect send("bob", "GET aurora") == ""
   })
 }
