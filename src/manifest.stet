@@ -51,6 +51,10 @@ pub type Manifest { pub readonly stowage: Stowage, pub readonly history: List<En
   claim every version, entry in @history {
     entry.from == replay(@history[..version]).get(entry.amendment.id)?.slot
   }
+  claim every version, entry in @history {
+    asked_for(entry.amendment.change, replay(@history[..version]).get(entry.amendment.id))
+      == entry.container
+  }
   claim every version in 0..=@history.size {
     is_safe(@stowage.vessel, @stowage.table, replay(@history[..version]))
   }
@@ -156,6 +160,29 @@ pub fn Manifest.amend(edit self, amendment: Amendment) fails Refusal {
   entry = @check(amendment)
   @stowage.put(amendment.id, entry.container) catch _ { panic("it has just been checked") }
   @history.push(entry)
+}
+
+// Whether this is `later` as it was at that version.
+pub spec fn Manifest.is_as_of(self, later: Manifest, version: Int) -> Bool {
+  0 <= version <= later.history.size
+    and @history == later.history[..version]
+    and identical(@stowage.vessel, later.stowage.vessel)
+    and identical(@stowage.table, later.stowage.table)
+}
+
+// An amendment in the history is accepted again by the version that it was based on.
+pub proof fn next_is_accepted(earlier: Manifest, later: Manifest, version: Int) {
+  require earlier.is_as_of(later, version) and version < later.history.size
+  claim earlier.accepts(later.history[version].amendment)
+
+  replay_one_more(later.history, version)
+}
+
+// It then makes the version that it made the first time.
+pub proof fn next_is_the_same(earlier: Manifest, next: Manifest, later: Manifest, version: Int) {
+  require earlier.is_as_of(later, version) and version < later.history.size
+  require next.follows(earlier, later.history[version].amendment)
+  claim next.is_as_of(later, version + 1)
 }
 
 // Whether `slots` has the old and the new slot of each container that differs between two versions.

@@ -8,7 +8,7 @@ import ./segregation
 import ./stowage { Containers }
 import ./vessel { Vessel }
 
-pub type Registry { manifests: Map<Name, Manifest> = Map() }
+pub type Registry { pub readonly manifests: Map<Name, Manifest> = Map() }
 
 // A manifest's table is saved with it, so a later change to the operator's file can't make an
 // accepted version unsafe, or change what a logged command does.
