@@ -27,6 +27,8 @@ pub table Hazard        | code: Str {
 }
 
 pub fn Hazard.from_code(code: Str) -> Hazard? {
+  claim every hazard: Hazard { (result == hazard) == (hazard.code == code) }
+
   Hazard.all.first_where(hazard => hazard.code == code)
 }
 
@@ -48,14 +50,61 @@ pub proof fn order_is_ignored(segregation: Table, a: Hazard, b: Hazard) {
 
 pub type BadTable = bad_line(number: Int) | empty
 
+// Whether a rule has `a` before its colon, and `b` among the words after it.
+spec fn lists(rule: [u8], a: Hazard, b: Hazard) -> Bool {
+  (before, after) = rule.cut(':')
+  before.trim() == a.code.bytes and after is some(words) and words.word_list().has(b.code.bytes)
+}
+
+spec fn is_class(word: [u8]) -> Bool { Hazard.all.any(hazard => hazard.code.bytes == word) }
+
+// A rule is a class, a colon, and one or more classes.
+spec fn is_rule(rule: [u8]) -> Bool {
+  (before, after) = rule.cut(':')
+  is_class(before.trim())
+    and after is some(words)
+    and words.word_list().size > 0
+    and every word in words.word_list() { is_class(word) }
+}
+
+spec fn has_just_the_pairs(pairs: Set<(Hazard, Hazard)>, lines: [Str]) -> Bool {
+  every a: Hazard {
+    every b: Hazard {
+      pairs.has((a, b))
+        == any line in lines { not rule_on(line).is_blank() and lists(rule_on(line), a, b) }
+    }
+  }
+}
+
+// A line without its comment.
+fn rule_on(line: Str) -> Str {
+  claim result == line[..line.find_or_end('#')]
+
+  line.cut('#').0
+}
+
 // Reads lines such as "3: 2.1 5.1", which forbids class 3 next to 2.1 or 5.1. A `#` starts a
 // comment. A table with no pairs is refused, since it's likelier to be the wrong file than meant.
 pub fn parse(text: Str) -> Table fails BadTable {
+  // The table has every pair that the file lists, and no others.
+  claim if succeeds { has_just_the_pairs(result.pairs, text.lines()) }
+
+  // It's read exactly when no line has a mistake, and some line has a rule.
+  claim succeeds
+    == (text.lines().all(line => rule_on(line).is_blank() or is_rule(rule_on(line)))
+      and text.lines().any(line => not rule_on(line).is_blank()))
+
   var pairs = Set<(Hazard, Hazard)>()
   for index, line in text.lines() {
-    (rule, _) = line.cut('#')
+    invariant has_just_the_pairs(pairs, text.lines()[..index])
+    invariant text.lines()[..index].all(done => rule_on(done).is_blank() or is_rule(rule_on(done)))
+    invariant pairs.is_empty() == text.lines()[..index].all(done => rule_on(done).is_blank())
+
+    rule = rule_on(line)
     if rule.is_blank() { continue }
-    pairs.extend(parse_rule(rule) else fail BadTable.bad_line(index + 1))
+    listed = parse_rule(rule) else fail BadTable.bad_line(index + 1)
+    pairs.extend(listed)
+    prove pairs.has(listed[0])
   }
 
   if pairs.is_empty() { fail BadTable.empty }
@@ -63,10 +112,24 @@ pub fn parse(text: Str) -> Table fails BadTable {
 }
 
 fn parse_rule(rule: Str) -> List<(Hazard, Hazard)>? {
+  claim (result is not none) == is_rule(rule)
+  claim if result is some(listed) { listed.size > 0 }
+  claim if result is some(listed) {
+    every a: Hazard {
+      every b: Hazard { listed.has((a, b)) == lists(rule, a, b) }
+    }
+  }
+
   (code, other_codes) = rule.cut(':')
   hazard = try Hazard.from_code(code.trim())
   var pairs = List<(Hazard, Hazard)>()
-  for other in (try other_codes).words() { pairs.push((hazard, try Hazard.from_code(other))) }
+  for at, other in (try other_codes).words().list() {
+    invariant other_codes is some(codes)
+      and pairs.map(pair => pair.1.code.bytes) == codes.word_list()[..at]
+    invariant every pair in pairs { pair.0 == hazard }
+
+    pairs.push((hazard, try Hazard.from_code(other)))
+  }
 
   if pairs.is_empty() { none } else { pairs }
 }

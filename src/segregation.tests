@@ -17,3 +17,13 @@ test "each class has a code of its own" {
   hazard = each(Hazard.all)
   expect Hazard.from_code(hazard.code) == hazard
 }
+
+const sample: [u8] = embed "../segregation.sample.txt"
+
+test "the sample table is read to the end of its longest line, and to its last line" {
+  segregation = parse(sample.utf8_lossy())
+  expect segregation.forbids(:oxidizer, :mass_explosive)
+  expect segregation.forbids(:corrosive, :mass_explosive)
+  expect segregation.forbids(:corrosive, :radioactive)
+  expect not segregation.forbids(:miscellaneous, :mass_explosive)
+}
