@@ -28,7 +28,68 @@ pub type Part =
 
 pub type BadRequest = unknown_command | invalid(Part)
 
+spec fn says_number(word: [u8], number: Int) -> Bool { word.parse_digits(10) == number }
+
+spec fn says_stack(word: [u8], stack: Stack) -> Bool {
+  word.parts('-') is [bay, row] and says_number(bay, stack.bay) and says_number(row, stack.row)
+}
+
+spec fn says_slot(word: [u8], slot: Slot) -> Bool {
+  word.find_last('-') is some(dash)
+    and says_stack(word[..dash], slot.stack)
+    and says_number(word[dash + 1..], slot.tier)
+}
+
+// Whether the stacks with a limit of their own are just those that the words name, with the limits
+// that the words give.
+spec fn says_own_limits(words: [Str], own_limits: Map<Stack, WeightLimit>) -> Bool {
+  own_limits.size == words.size and every at, entry in own_limits.entry_list() {
+    (stack, limit) = words[at].bytes.cut('=')
+    says_stack(stack, entry.key) and limit is some(digits) and says_number(digits, entry.value)
+  }
+}
+
+spec fn says_change(action: Str, values: [Str], change: Change) -> Bool {
+  match change {
+    :add(container) => action == "ADD"
+      and values is [slot, weight, class]
+      and says_slot(slot, container.slot)
+      and says_number(weight, container.weight)
+      and class == container.hazard.code
+    :move(to) => action == "MOVE" and values is [slot] and says_slot(slot, to)
+    :set_weight(kilos) => action == "WEIGHT" and values is [weight] and says_number(weight, kilos)
+    :set_hazard(hazard) => action == "CLASS" and values is [class] and class == hazard.code
+  }
+}
+
+// Whether a request is what these words say, with none of them left out.
+spec fn says(words: [Str], request: Request) -> Bool {
+  match request {
+    :create(manifest, vessel) => words is ["CREATE", name, bays, rows, tiers, limit, ..]
+      and name == manifest
+      and says_number(bays, vessel.bays)
+      and says_number(rows, vessel.rows)
+      and says_number(tiers, vessel.tiers)
+      and says_number(limit, vessel.usual_limit)
+      and says_own_limits(words[6..], vessel.own_limits)
+    :amend(manifest, amendment) => words is ["AMEND", name, clerk, number, base, action, id, ..]
+      and name == manifest
+      and clerk == amendment.clerk
+      and says_number(number, amendment.number)
+      and says_number(base, amendment.base)
+      and id == amendment.id
+      and says_change(action, words[7..], amendment.change)
+    :get(manifest, none) => words is ["GET", name] and name == manifest
+    :get(manifest, some(wanted)) =>
+      words is ["GET", name, version] and name == manifest and says_number(version, wanted)
+  }
+}
+
 pub fn parse(line: [u8]) -> Request fails BadRequest {
+  // A line may be refused, but it's never misread.
+  claim if succeeds { says(line.utf8_lossy().words().list(), result) }
+  claim never panics
+
   text = line.utf8_lossy()
   words = text.words().list()
   match words {
@@ -52,6 +113,14 @@ pub fn parse(line: [u8]) -> Request fails BadRequest {
 }
 
 fn parse_vessel(bays: Str, rows: Str, tiers: Str, limit: Str, own_limits: [Str]) -> Vessel {
+  claim if succeeds {
+    says_number(bays, result.bays)
+      and says_number(rows, result.rows)
+      and says_number(tiers, result.tiers)
+      and says_number(limit, result.usual_limit)
+      and says_own_limits(own_limits, result.own_limits)
+  }
+
   var vessel = Vessel {
     bays: Bay.of(parse_number(bays, :size)) else fail BadRequest.invalid(:size),
     rows: Row.of(parse_number(rows, :size)) else fail BadRequest.invalid(:size),
@@ -59,7 +128,9 @@ fn parse_vessel(bays: Str, rows: Str, tiers: Str, limit: Str, own_limits: [Str])
     usual_limit: parse_limit(limit),
   }
 
-  for word in own_limits {
+  for at, word in own_limits {
+    invariant says_own_limits(own_limits[..at], vessel.own_limits)
+
     (stack_text, limit_text) = word.cut('=')
     stack = parse_stack(stack_text, :stack)
     if not vessel.has_stack(stack) or vessel.own_limits.has(stack) {
@@ -73,6 +144,8 @@ fn parse_vessel(bays: Str, rows: Str, tiers: Str, limit: Str, own_limits: [Str])
 }
 
 fn parse_change(action: Str, values: [Str]) -> Change {
+  claim if succeeds { says_change(action, values, result) }
+
   match (action, values) {
     ("ADD", [slot, weight, class]) => :add(Container {
       slot: parse_slot(slot),
@@ -88,6 +161,8 @@ fn parse_change(action: Str, values: [Str]) -> Change {
 
 // Reads BAY-ROW-TIER.
 fn parse_slot(word: Str) -> Slot {
+  claim if succeeds { says_slot(word, result) }
+
   (stack, tier) = word.cut_last('-')
   number = parse_number(tier else fail BadRequest.invalid(:slot), :slot)
   Slot {
@@ -98,6 +173,8 @@ fn parse_slot(word: Str) -> Slot {
 
 // Reads BAY-ROW.
 fn parse_stack(word: Str, part: Part) -> Stack {
+  claim if succeeds { says_stack(word, result) }
+
   [bay, row] = word.split('-').list() else fail BadRequest.invalid(part)
   Stack {
     bay: Bay.of(parse_number(bay, part)) else fail BadRequest.invalid(part),

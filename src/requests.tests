@@ -4,6 +4,41 @@ test "CREATE gives the vessel's size, its usual limit and any stacks with their 
     == :create("aurora", Vessel { bays: 2, rows: 3, tiers: 4, usual_limit: 90_000, own_limits })
 }
 
+test "every valid CREATE is read back" (name: Name, drawn: Vessel) {
+  var vessel = copy drawn
+  vessel.own_limits.retain((stack, _) => stack.bay <= drawn.bays and stack.row <= drawn.rows)
+  limits = vessel.own_limits.map((stack, limit) => " {stack.bay}-{stack.row}={limit}").join("")
+  size = "{vessel.bays} {vessel.rows} {vessel.tiers}"
+  expect parse("CREATE {name} {size} {vessel.usual_limit}{limits}") == :create(name, vessel)
+}
+
+fn spell(slot: Slot) -> Text { "{slot.stack.bay}-{slot.stack.row}-{slot.tier}" }
+
+type Number = Int where it >= 0
+
+test "every valid AMEND is read back" (name: Name, drawn: Amendment, number: Number) {
+  id = drawn.id
+  change = match drawn.change {
+    :add(added) => "ADD {id} {spell(added.slot)} {added.weight} {added.hazard.code}"
+    :move(slot) => "MOVE {id} {spell(slot)}"
+    :set_weight(weight) => "WEIGHT {id} {weight}"
+    :set_hazard(hazard) => "CLASS {id} {hazard.code}"
+  }
+
+  expect parse("AMEND {name} {drawn.clerk} {number} {drawn.base} {change}")
+    == :amend(name, Amendment { ..drawn, number })
+}
+
+test "every valid GET is read back" (name: Name, version: Version) {
+  expect parse("GET {name}") == :get(name, none)
+  expect parse("GET {name} {version}") == :get(name, version)
+}
+
+test "a name may have each kind of character that README.md allows" {
+  expect parse("GET azAZ09-_.") == :get("azAZ09-_.", none)
+  expect parse("AMEND aurora azAZ09-_. 1 0 WEIGHT AZ09 1") succeeds
+}
+
 test "a bad CREATE is told which part is wrong" {
   expect parse("CREATE aurora 2 3 4") fails :invalid(:arguments)
   expect parse("CREATE a/b 2 3 4 9") fails :invalid(:manifest)
