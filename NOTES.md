@@ -8,7 +8,7 @@
 - **Who may amend?** The spec has no sign-in, so anyone who can reach the port may, under any clerk's name.
 
 ## Rules that must always hold
-1. Nobody's amendment lands on a manifest that they haven't seen: it's accepted only if its base is the current version, and then the version goes up by exactly one.
+1. An amendment is accepted only if its base is the current version, and then the version goes up by exactly one. So a clerk who gives the version that they last read as the base never amends one that they haven't seen.
 2. No stack is ever heavier than its limit.
 3. No two neighboring slots ever hold classes that the table forbids together, whichever came first and whichever way round the table lists them.
 4. A refused amendment changes nothing.

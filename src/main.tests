@@ -73,6 +73,17 @@ test "clerks amend in turn, and a stale one is told what changed" {
   })
 }
 
+// README.md warns of this. The server can't tell a base that was read from one that was guessed.
+test "an amendment that's sent without waiting can land on another clerk's version" {
+  with_server(() => {
+    expect send("ann", "CREATE aurora 1 1 3 90000") == "CREATED 0"
+    expect send("ann", "AMEND aurora ann 1 0 ADD A 1-1-1 5 none") == "ACCEPTED 1 1"
+    both = "AMEND aurora bob 1 0 ADD B 1-1-2 5 none\nAMEND aurora bob 2 1 ADD C 1-1-3 5 none"
+    expect send("bob", both) == "STALE 1 1 1-1-1\nACCEPTED 2 2"
+    expect send("bob", "GET aurora") == "MANIFEST 2 2 bob 2\n1-1-1 A 5 none\n1-1-3 C 5 none"
+  })
+}
+
 test "every version can be fetched, before and after a restart" {
   with_server(() => {
     expect send("ann", "CREATE aurora 12 3 4 90000 1-1=9000") == "CREATED 0"
