@@ -184,15 +184,51 @@ test "a bad argument leaves the connection open, but a line that isn't a command
   })
 }
 
-test "the server won't start with a mistake in its segregation table" {
+test "the server won't start with a mistake or no pairs in its segregation table" {
+  (file, complaint) = each(
+    ("3: 5.1\n8: 4.4\n", "line 2 of the segregation table"),
+    ("# 3: 5.1\n", "the segregation table has no pairs"),
+  )
   with_server(() => {
     send_sigterm()
-    write_file("table.txt", "3: 5.1\n8: 4.4\n")
+    write_file("table.txt", file)
     since = checkpoint()
     start([])
     wait(1s)
     expect since.exit_codes() == [2]
-    expect since.was_logged("line 2 of the segregation table")
+    expect since.was_logged(complaint)
+  })
+}
+
+test "a connection is closed after 30 minutes of silence, and not before" {
+  with_server(() => {
+    expect send("ann", "CREATE aurora 1 1 1 9") == "CREATED 0"
+    wait(29m)
+    expect send("ann", "GET aurora") == "MANIFEST 0 0"
+    wait(31m)
+    expect write_bytes("ann", "", 1s).is_closed()
+  })
+}
+
+test "a request has 30 seconds to arrive" {
+  with_server(() => {
+    expect send("ann", "CREATE aurora 1 1 1 9") == "CREATED 0"
+    expect not write_bytes("ann", "GET aur", 28s).is_closed()
+    expect send("ann", "ora") == "MANIFEST 0 0"
+
+    expect not write_bytes("ann", "AMEND aurora ann 1 0 ", 20s).is_closed()
+    expect write_bytes("ann", "ADD A 1-1-1 5 none", 12s).is_closed()
+    expect send("bob", "GET aurora") == "MANIFEST 0 0"
+  })
+}
+
+test "a line may have 128 KiB, and no part of a longer one is carried out" {
+  with_server(() => {
+    expect send("ann", "CREATE aurora 1 1 1 9".pad_end(128 << 10)) == "CREATED 0"
+    too_long = "CREATE borealis 1 1 1 9".pad_end((128 << 10) + 1)
+    reply = write_bytes("ann", "{too_long}\n", 10s)
+    expect reply.bytes() == "ERR too_long\n" and reply.is_closed()
+    expect send("bob", "GET borealis") == "ERR no_such_manifest"
   })
 }
 
