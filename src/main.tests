@@ -500,6 +500,14 @@ test "an amendment that can't be saved isn't shown to anyone" {
   })
 }
 
+test "an amendment whose sync fails isn't reported as done, or as not done" {
+  with_server(() => {
+    expect send("ann", "CREATE aurora 1 1 1 90000") == "CREATED 0"
+    set_disk_fault(:error)
+    expect send("ann", "AMEND aurora ann 1 0 ADD A 1-1-1 5 none") == "ERR unconfirmed"
+  })
+}
+
 // ## Data from a build with other rules
 
 // The state of a build that accepts every command.
