@@ -280,5 +280,8 @@ fn Manifest.slots_changed_since(self, base: Version) -> List<Slot> {
     slots.add(entry.container.slot)
   }
 
+  // This step spares the first claim a long search.
+  prove @history[..@history.size] == @history
+  prove every slot: Slot { slots.keys().has(slot) == slots.has(slot) }
   slots.keys()
 }

@@ -97,7 +97,11 @@ pub fn parse(text: Str) -> Table fails BadTable {
   var pairs = Set<(Hazard, Hazard)>()
   for index, line in text.lines() {
     invariant has_just_the_pairs(pairs, text.lines()[..index])
+
+    // No line so far has a mistake.
     invariant text.lines()[..index].all(done => rule_on(done).is_blank() or is_rule(rule_on(done)))
+
+    // Every rule adds a pair.
     invariant pairs.is_empty() == text.lines()[..index].all(done => rule_on(done).is_blank())
 
     rule = rule_on(line)
