@@ -200,6 +200,18 @@ test "the server won't start with a mistake or no pairs in its segregation table
   })
 }
 
+test "the server won't start without the rules that follow a comment and a lone CR" {
+  with_server(() => {
+    send_sigterm()
+    write_file("table.txt", "3: 5.1 # fuel\r8: 4.3\r")
+    since = checkpoint()
+    start([])
+    wait(1s)
+    expect since.exit_codes() == [2]
+    expect since.was_logged("line 1 of the segregation table has a line break that isn't LF")
+  })
+}
+
 test "a connection is closed after 30 minutes of silence, and not before" {
   with_server(() => {
     expect send("ann", "CREATE aurora 1 1 1 9") == "CREATED 0"
