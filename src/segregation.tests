@@ -27,3 +27,36 @@ test "the sample table is read to the end of its longest line, and to its last l
   expect segregation.forbids(:corrosive, :radioactive)
   expect not segregation.forbids(:miscellaneous, :mass_explosive)
 }
+
+// All that Unicode counts as ending a line, so an editor may show what follows on a new one.
+table Ending          | text: Str {
+  lf                  | "\n"
+  cr_lf               | "\r\n"
+  cr                  | "\r"
+  vertical_tab        | "\u{b}"
+  form_feed           | "\u{c}"
+  next_line           | "\u{85}"
+  line_separator      | "\u{2028}"
+  paragraph_separator | "\u{2029}"
+}
+
+data Line { pair: (Hazard, Hazard)?, has_comment: Bool, ending: Ending }
+
+test "a table is refused or has every pair that an editor shows, however its lines end" (
+  lines: List<Line>,
+) {
+  var text = ""
+  for line in lines {
+    if line.pair is some((a, b)) { text.add("{a.code}: {b.code}") }
+    if line.has_comment { text.add(" # Århus – see §7…") }
+    text.add(line.ending.text)
+  }
+
+  shown = Set.of(lines.filter_map(line => line.pair))
+  segregation = parse(text) catch _ {
+    expect shown.is_empty() or lines.any(line => line.ending is not :lf | :cr_lf)
+    return
+  }
+
+  expect segregation.pairs == shown
+}
