@@ -25,4 +25,5 @@
 - A large GET waits its turn when memory is short, and gets `ERR busy` if there's still no room.
 - A line that's cut off before its line break is ignored.
 - A connection is closed after 30 minutes of silence, or if a request takes over 30 seconds to arrive.
+- The table's lines end with LF or CR LF. Any other line break, such as a lone CR, counts as a mistake, even in a comment.
 - The server won't start if its segregation table has a mistake or no pairs, or if a saved amendment breaks this build's rules. So a stricter rule needs a plan for the manifests that already exist.

@@ -23,6 +23,8 @@ fn read_table(file: cli.File) -> segregation.Table {
   segregation.parse(io.read(file.path()).utf8_lossy()) catch segregation.BadTable(problem) {
     fail config.exit_error(2, match problem {
       :bad_line(number) => "line {number} of the segregation table isn't CLASS: CLASS ..."
+      :odd_line_break(number) =>
+        "line {number} of the segregation table has a line break that isn't LF or CR LF"
       :empty => "the segregation table has no pairs"
     })
   }

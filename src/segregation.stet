@@ -48,7 +48,7 @@ pub proof fn order_is_ignored(segregation: Table, a: Hazard, b: Hazard) {
   claim segregation.forbids(a, b) == segregation.forbids(b, a)
 }
 
-pub type BadTable = bad_line(number: Int) | empty
+pub type BadTable = bad_line(number: Int) | odd_line_break(number: Int) | empty
 
 // Whether a rule has `a` before its colon, and `b` among the words after it.
 spec fn lists(rule: [u8], a: Hazard, b: Hazard) -> Bool {
@@ -83,6 +83,12 @@ fn rule_on(line: Str) -> Str {
   line.cut('#').0
 }
 
+// An editor may start a new line at any of these, but `lines` doesn't. So a comment that ran on
+// past one would hide what looks like a rule.
+fn has_odd_break(line: Str) -> Bool {
+  ["\r", "\u{b}", "\u{c}", "\u{85}", "\u{2028}", "\u{2029}"].any(odd => line.contains(odd))
+}
+
 // Reads lines such as "3: 2.1 5.1", which forbids class 3 next to 2.1 or 5.1. A `#` starts a
 // comment. A table with no pairs is refused, since it's likelier to be the wrong file than meant.
 pub fn parse(text: Str) -> Table fails BadTable {
@@ -92,6 +98,7 @@ pub fn parse(text: Str) -> Table fails BadTable {
   // It's read exactly when no line has a mistake, and some line has a rule.
   claim succeeds
     == (text.lines().all(line => rule_on(line).is_blank() or is_rule(rule_on(line)))
+      and text.lines().all(line => not has_odd_break(line))
       and text.lines().any(line => not rule_on(line).is_blank()))
 
   var pairs = Set<(Hazard, Hazard)>()
@@ -100,10 +107,12 @@ pub fn parse(text: Str) -> Table fails BadTable {
 
     // No line so far has a mistake.
     invariant text.lines()[..index].all(done => rule_on(done).is_blank() or is_rule(rule_on(done)))
+    invariant text.lines()[..index].all(done => not has_odd_break(done))
 
     // Every rule adds a pair.
     invariant pairs.is_empty() == text.lines()[..index].all(done => rule_on(done).is_blank())
 
+    if has_odd_break(line) { fail BadTable.odd_line_break(index + 1) }
     rule = rule_on(line)
     if rule.is_blank() { continue }
     listed = parse_rule(rule) else fail BadTable.bad_line(index + 1)
