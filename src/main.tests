@@ -512,6 +512,21 @@ test "an amendment that can't be saved isn't shown to anyone" {
   })
 }
 
+test "a reply isn't held back while the next request waits" {
+  (request, reply) = each(
+    ("AMEND aurora ann 1 0 ADD A 1-1-1 5 none", "ACCEPTED 1 1"),
+    ("AMEND aurora ann 1 7 ADD A 1-1-1 5 none", "STALE 1 0"),
+    ("GET aurora", "MANIFEST 0 0"),
+    ("GET", "ERR invalid arguments"),
+  )
+  with_server(() => {
+    expect send("ann", "CREATE aurora 1 1 1 90000") == "CREATED 0"
+    set_disk_fault(:slow(2s))
+    expect send("ann", "{request}\nCREATE borealis 1 1 1 9") == reply
+    expect write_bytes("ann", "", 10s).bytes() == "CREATED 0\n"
+  })
+}
+
 test "an amendment whose sync fails isn't reported as done, or as not done" {
   with_server(() => {
     expect send("ann", "CREATE aurora 1 1 1 90000") == "CREATED 0"
