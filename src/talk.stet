@@ -49,6 +49,9 @@ pub fn handle_connection(edit connection: listener.Connection, table: segregatio
     }
 
     connection.send("{reply}\n")
+
+    // The next request may be here already, and have to wait for disk or memory.
+    connection.flush()
   }
 }
 
