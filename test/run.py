@@ -130,7 +130,7 @@ def read_in_a_crowd(name, lines):
         list(pool.map(read, readers))
 
 
-def fill_memory(large_manifest):
+def fill_memory():
     """Creates manifests until there's no room. Returns how many were confirmed."""
     planner = Client()
     for count in range(5000):
@@ -140,13 +140,22 @@ def fill_memory(large_manifest):
 
     assert reply == "ERR unavailable" and count > 0, (count, reply)
     planner.expect(f"GET spare{count}", "ERR no_such_manifest")
-    assert planner.get("sample") == (1, ["1-1-1 A 1 5.1"])
+    return count
+
+
+def read_with_full_memory(name, lines):
+    reader = Client()
+    assert reader.get("sample") == (1, ["1-1-1 A 1 5.1"])
+
+    # These replies are small, however large the manifest has become since.
+    for version in [0, 1, 100]:
+        assert reader.get(f"{name} {version}") == (version, lines[:version])
+    reader.expect(f"GET {name} {len(lines) + 1}", f"ERR no_such_version {len(lines)}")
 
     # A reader who has stopped sending is told at once, and not after the 30 seconds' wait.
-    planner.socket.sendall(f"GET {large_manifest}\n".encode())
-    planner.socket.shutdown(socket.SHUT_WR)
-    assert planner.replies.read(100) == "ERR busy\n"
-    return count
+    reader.socket.sendall(f"GET {name}\n".encode())
+    reader.socket.shutdown(socket.SHUT_WR)
+    assert reader.replies.read(100) == "ERR busy\n"
 
 
 def main():
@@ -165,7 +174,8 @@ def main():
 
     with timed("running short of memory"), running_server(STET_MEMORY="256M"):
         read_in_a_crowd(name, lines)
-        spares = fill_memory(name)
+        spares = fill_memory()
+        read_with_full_memory(name, lines)
 
     with timed(f"restarting with {spares} more manifests"), running_server():
         clerk = Client()
