@@ -131,14 +131,17 @@ pub fn Registry.look_up(self, query: Query) -> Lookup {
       and edition.made_by == named.history.get(edition.version - 1)?.amendment
   }
 
-  // Every version that exists is found, unless the caller has to make room first.
+  // Every version that exists is found, unless the caller has no room for that very version.
   claim match result {
     :found(edition) => edition.containers.size <= query.room
     :no_such_manifest => not @manifests.has(query.name)
     :no_such_version(current) =>
       current == @manifests[query.name].version() and query.version is some(n) and n > current
-    :needs_room(aboard) =>
-      aboard == @manifests[query.name].stowage.containers.size and aboard > query.room
+    :needs_room(aboard) => {
+      named = @manifests[query.name]
+      aboard == named.containers_at(query.version else named.version())?.size
+        and aboard > query.room
+    }
   }
 
   claim never panics
