@@ -68,6 +68,25 @@ pub fn Manifest.new(take vessel: Vessel, take table: segregation.Table) -> Manif
 
 pub fn Manifest.version(self) -> Version { @history.size }
 
+// Counts a version's containers without building it. Returns none if it doesn't exist yet.
+pub fn Manifest.count_at(self, version: Version) -> Size? {
+  claim (result is none) == (version > @version())
+  claim if result is some(count) { count == replay(@history[..version]).size() }
+
+  if version > @version() { return none }
+  if version == @version() { return @stowage.containers.size }
+
+  var count = 0
+  for index in 0..version {
+    invariant count == replay(@history[..index]).size()
+
+    proof replay_one_more(@history, index)
+    if @history[index].from is none { count += 1 }
+  }
+
+  count
+}
+
 // Returns none for a version that doesn't exist yet.
 pub fn Manifest.containers_at(self, version: Version) -> Containers? {
   claim (result is none) == (version > @version())

@@ -71,3 +71,13 @@ test "each version reads as it did when it was current" {
   expect manifest.containers_at(3)?.get("FUEL")?.weight == 70
   expect manifest.containers_at(4) is none
 }
+
+test "each version is counted as it was, whatever was added or altered since" {
+  var manifest = with_two_aboard()
+  rice = Container { slot: slot(3, 1, 1), weight: 1, hazard: :harmless }
+  manifest.amend(amendment(2, "FUEL", :set_weight(70)))
+  manifest.amend(amendment(3, "RICE", :add(rice)))
+  for version, count in [0, 1, 2, 2, 3] { expect manifest.count_at(version) == count }
+
+  expect manifest.count_at(5) is none
+}

@@ -139,8 +139,7 @@ pub fn Registry.look_up(self, query: Query) -> Lookup {
       current == @manifests[query.name].version() and query.version is some(n) and n > current
     :needs_room(aboard) => {
       named = @manifests[query.name]
-      aboard == named.containers_at(query.version else named.version())?.size
-        and aboard > query.room
+      aboard == named.count_at(query.version else named.version()) and aboard > query.room
     }
   }
 
@@ -148,12 +147,10 @@ pub fn Registry.look_up(self, query: Query) -> Lookup {
 
   wanted = @manifests.get(query.name) else return :no_such_manifest
   version = query.version else wanted.version()
-
-  // No container is ever removed, so no earlier version is larger than the current one.
-  aboard = wanted.stowage.containers.size
+  aboard = wanted.count_at(version) else return :no_such_version(wanted.version())
   if aboard > query.room { return :needs_room(aboard) }
 
-  containers = wanted.containers_at(version) else return :no_such_version(wanted.version())
+  containers = wanted.containers_at(version) else panic("it has just been counted")
   made_by = if version == 0 { none } else { wanted.history[version - 1].amendment }
   :found(Edition { version, made_by, containers })
 }
