@@ -152,6 +152,10 @@ def read_with_full_memory(name, lines):
         assert reader.get(f"{name} {version}") == (version, lines[:version])
     reader.expect(f"GET {name} {len(lines) + 1}", f"ERR no_such_version {len(lines)}")
 
+    # A clerk who is this far behind is told every slot.
+    slots = " ".join(line.split()[0] for line in lines)
+    reader.expect(f"AMEND {name} ann 1 0 WEIGHT A 1", f"STALE 1 {len(lines)} {slots}")
+
     # A reader who has stopped sending is told at once, and not after the 30 seconds' wait.
     reader.socket.sendall(f"GET {name}\n".encode())
     reader.socket.shutdown(socket.SHUT_WR)
