@@ -4,6 +4,7 @@
 It's run in an empty folder, with the program's path in PROGRAM and a free port in PORT.
 """
 import os
+import random
 import socket
 import subprocess
 import time
@@ -162,6 +163,21 @@ def read_with_full_memory(name, lines):
     assert reader.replies.read(100) == "ERR busy\n"
 
 
+def refuse_a_crowd_with_full_memory(name, lines):
+    """Every clerk gets their whole refusal, however far behind they are and whoever else asks."""
+    current, slots = len(lines), [" " + line.split()[0] for line in lines]
+    bases = [0, current - 1, current + 1] + random.Random(1).sample(range(current), 100)
+    clerks = [Client() for _ in bases]
+
+    def amend(clerk, base):
+        expected = f"STALE {base} {current}" + "".join(slots[base:])
+        clerk.expect(f"AMEND {name} ann {base} {base} WEIGHT A 1", expected)
+        clerk.expect(f"AMEND {name} ann 1 {current} WEIGHT A 1", "REFUSED 1 no_such_container")
+
+    with ThreadPoolExecutor(len(clerks)) as pool:
+        list(pool.map(amend, clerks, bases))
+
+
 def main():
     name = "m" * 64
     with running_server():
@@ -179,6 +195,7 @@ def main():
     with timed("running short of memory"), running_server(STET_MEMORY="256M"):
         read_in_a_crowd(name, lines)
         spares = fill_memory()
+        refuse_a_crowd_with_full_memory(name, lines)
         read_with_full_memory(name, lines)
 
     with timed(f"restarting with {spares} more manifests"), running_server():
