@@ -119,6 +119,22 @@ test "a manifest that needs memory reserved is listed whole" {
   })
 }
 
+test "a STALE reply that's sent in pieces arrives whole, and before the next reply" {
+  with_server(() => {
+    expect send("ann", "CREATE aurora 99 40 30 90000") == "CREATED 0"
+    slots = List.filled_by(1200, n => "99-{n / 30 + 1}-{n % 30 + 1}")
+    amendments = List.filled_by(1200, n => "AMEND aurora ann 1 {n} ADD C{n} {slots[n]} 5 none\n")
+    _ = write_bytes_until(
+      "ann",
+      amendments.join(""),
+      60s,
+      reply => reply.bytes().ends_with("ACCEPTED 1 1200\n"),
+    )
+    expect send("bob", "AMEND aurora bob 7 0 WEIGHT C0 6\nGET aurora 0")
+      == "STALE 7 1200 {slots.join(" ")}\nMANIFEST 0 0"
+  })
+}
+
 fn expect_three_versions(reader: Str) {
   expect send(reader, "GET aurora 0") == "MANIFEST 0 0"
   expect send(reader, "GET aurora 1") == "MANIFEST 1 1 ann 1\n10-1-1 FUEL1 30000 3"

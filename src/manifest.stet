@@ -3,6 +3,7 @@
 import bytes { Bytes }
 import ./names { ContainerId, Name }
 import ./segregation { Hazard }
+import ./slot_set { SlotSet }
 import ./stowage { Container, Containers, Stowage, Violation, Weight, is_safe }
 import ./vessel { Slot, Vessel }
 
@@ -15,7 +16,7 @@ pub data Amendment { clerk: Name, number: Int, base: Version, id: ContainerId, c
 pub Amendment is Bytes
 
 pub type Refusal =
-  | stale(current: Version, changed: List<Slot>)
+  | stale(current: Version, changed: SlotSet)
   | already_aboard(Slot)
   | no_such_container
   | unsafe(Violation)
@@ -206,7 +207,7 @@ pub proof fn next_is_the_same(earlier: Manifest, next: Manifest, later: Manifest
 
 // Whether `slots` has the old and the new slot of each container that differs between two versions.
 spec fn covers_changes(
-  slots: [Slot],
+  slots: SlotSet,
   then: SpecMap<ContainerId, Container>,
   now: SpecMap<ContainerId, Container>,
 ) -> Bool {
@@ -216,7 +217,7 @@ spec fn covers_changes(
   }
 }
 
-spec fn has_slot_of(slots: [Slot], container: Container?) -> Bool {
+spec fn has_slot_of(slots: SlotSet, container: Container?) -> Bool {
   if container is some(aboard) { slots.has(aboard.slot) } else { true }
 }
 
@@ -274,14 +275,14 @@ fn apply(change: Change, now: Container?) -> Container fails Refusal {
   }
 }
 
-// The slots that later amendments touched, in no set order. A base in the future has none.
-fn Manifest.slots_changed_since(self, base: Version) -> List<Slot> {
+// The slots that later amendments touched. A base in the future has none.
+fn Manifest.slots_changed_since(self, base: Version) -> SlotSet {
   claim every slot: Slot { result.has(slot) == was_touched(@history, base, slot) }
   claim if base <= @version() {
     covers_changes(result, replay(@history[..base]), SpecMap.of(@stowage.containers))
   }
 
-  var slots = Set<Slot>()
+  var slots = SlotSet()
   for index in base..@history.size {
     invariant if base <= @version() {
       every slot: Slot {
@@ -290,7 +291,7 @@ fn Manifest.slots_changed_since(self, base: Version) -> List<Slot> {
     }
 
     invariant if base <= @version() {
-      covers_changes(slots.keys(), replay(@history[..base]), replay(@history[..index]))
+      covers_changes(slots, replay(@history[..base]), replay(@history[..index]))
     }
 
     entry = @history[index]
@@ -301,6 +302,5 @@ fn Manifest.slots_changed_since(self, base: Version) -> List<Slot> {
 
   // This step spares the first claim a long search.
   prove @history[..@history.size] == @history
-  prove every slot: Slot { slots.keys().has(slot) == slots.has(slot) }
-  slots.keys()
+  slots
 }

@@ -43,8 +43,15 @@ test "each refusal gives its reason, and changes nothing" {
   expect manifest == with_two_aboard()
 }
 
-fn refusal_at(manifest: Manifest, base: Version) -> Refusal? {
-  _ = manifest.check(amendment(base, "FUEL", :set_weight(1))) catch refusal { return refusal }
+// The version and the slots that a clerk with this base is told, or none if they're accepted.
+fn refusal_at(manifest: Manifest, base: Version) -> (Version, List<Slot>)? {
+  _ = manifest.check(amendment(base, "FUEL", :set_weight(1))) catch refusal {
+    :stale(current, changed) = refusal else panic("it isn't refused as stale")
+    var slots = List<Slot>()
+    changed.each(touched => slots.push(touched))
+    return (current, slots)
+  }
+
   none
 }
 
@@ -52,13 +59,13 @@ test "a stale amendment is told each slot that changed since, even if it changed
   var manifest = with_two_aboard()
   manifest.amend(amendment(2, "TOYS", :move(slot(3, 1, 1))))
   manifest.amend(amendment(3, "TOYS", :move(slot(2, 1, 1))))
-  expect refusal_at(manifest, 0) == :stale(4, [slot(1, 1, 1), slot(2, 1, 1), slot(3, 1, 1)])
-  expect refusal_at(manifest, 2) == :stale(4, [slot(2, 1, 1), slot(3, 1, 1)])
+  expect refusal_at(manifest, 0) == (4, [slot(1, 1, 1), slot(2, 1, 1), slot(3, 1, 1)])
+  expect refusal_at(manifest, 2) == (4, [slot(2, 1, 1), slot(3, 1, 1)])
   expect refusal_at(manifest, 4) is none
 }
 
 test "a base in the future is refused too" {
-  expect refusal_at(with_two_aboard(), each(3, Int.max_value())) == :stale(2, [])
+  expect refusal_at(with_two_aboard(), each(3, Int.max_value())) == (2, [])
 }
 
 test "each version reads as it did when it was current" {

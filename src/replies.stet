@@ -1,7 +1,10 @@
 // Words the server's replies, each without its last line break. README.md describes the protocol.
 import ./manifest
 import ./registry { Edition }
+import ./slot_set { SlotSet }
 import ./vessel { Slot, Stack }
+
+const piece_size = 8 << 10
 
 pub fn listing(edition: Edition) -> Text {
   var reply = "MANIFEST {edition.version} {edition.containers.size}"
@@ -16,10 +19,11 @@ pub fn listing(edition: Edition) -> Text {
   reply
 }
 
-// `number` is the amendment's own.
-pub fn refused(number: Int, refusal: manifest.Refusal) -> Text {
+// `number` is the amendment's own. A STALE reply can list a megabyte of slots, so the start of a
+// long one is given to `send_ahead` in pieces, and only its end is returned.
+pub fn refused<E>(number: Int, refusal: manifest.Refusal, send_ahead: fn(Str) fails E) -> Text {
   reason = match refusal {
-    :stale(current, changed) => return stale(number, current, changed)
+    :stale(current, changed) => return stale(number, current, changed, send_ahead)
     :already_aboard(slot) => "already_aboard {slot_text(slot)}"
     :no_such_container => "no_such_container"
     :unsafe(:no_such_slot(slot)) => "no_such_slot {slot_text(slot)}"
@@ -31,11 +35,23 @@ pub fn refused(number: Int, refusal: manifest.Refusal) -> Text {
   "REFUSED {number} {reason}"
 }
 
-fn stale(number: Int, current: manifest.Version, changed: [Slot]) -> Text {
-  var reply = "STALE {number} {current}"
-  for slot in changed.sorted_by(slot_order) { reply.add(" {slot_text(slot)}") }
+fn stale<E>(
+  number: Int,
+  current: manifest.Version,
+  changed: SlotSet,
+  send_ahead: fn(Str) fails E,
+) -> Text {
+  var piece = "STALE {number} {current}"
+  changed.each(slot => {
+    if piece.size >= piece_size {
+      send_ahead(piece)
+      piece.clear()
+    }
 
-  reply
+    piece.add(" {slot_text(slot)}")
+  })
+
+  piece
 }
 
 fn slot_order(slot: Slot) -> (Int, Int, Int) { (slot.stack.bay, slot.stack.row, slot.tier) }

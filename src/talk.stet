@@ -39,7 +39,8 @@ pub fn handle_connection(edit connection: listener.Connection, table: segregatio
         BadRequest(:invalid(part)) => "ERR invalid {part.name}"
         Refusal(:name_taken) => "ERR name_taken"
         Refusal(:no_such_manifest) => "ERR no_such_manifest"
-        Refusal(:amendment(number, reason)) => replies.refused(number, reason)
+        Refusal(:amendment(number, reason)) =>
+          replies.refused(number, reason, piece => connection.send(piece))
         listener.EndReason(reason) => fail reason
         error.Error(failure) => {
           Log.line("can't serve a request: {failure}")
