@@ -79,9 +79,9 @@ pub fn Manifest.count_at(self, version: Version) -> Size? {
 
   var count = 0
   for index in 0..version {
+    // Only an amendment that adds a container has no slot that it came from.
     invariant count == replay(@history[..index]).size()
 
-    proof replay_one_more(@history, index)
     if @history[index].from is none { count += 1 }
   }
 
@@ -284,6 +284,7 @@ fn Manifest.slots_changed_since(self, base: Version) -> SlotSet {
 
   var slots = SlotSet()
   for index in base..@history.size {
+    // The set has just the slots touched so far, and those cover all that has changed so far.
     invariant if base <= @version() {
       every slot: Slot {
         slots.has(slot) == was_touched(@history[..index], base, slot)
@@ -295,7 +296,6 @@ fn Manifest.slots_changed_since(self, base: Version) -> SlotSet {
     }
 
     entry = @history[index]
-    proof replay_one_more(@history, index)
     if entry.from is some(from) { slots.add(from) }
     slots.add(entry.container.slot)
   }

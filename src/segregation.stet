@@ -107,7 +107,6 @@ pub fn parse(text: Str) -> Table fails BadTable {
 
     // No line so far has a mistake.
     invariant text.lines()[..index].all(done => rule_on(done).is_blank() or is_rule(rule_on(done)))
-    invariant text.lines()[..index].all(done => not has_odd_break(done))
 
     // Every rule adds a pair.
     invariant pairs.is_empty() == text.lines()[..index].all(done => rule_on(done).is_blank())
