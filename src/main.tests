@@ -174,6 +174,17 @@ test "a refusal says which rule the amendment would break" {
   })
 }
 
+test "bay-plan numbers can't put an oxidizer on top of a flammable liquid" {
+  with_server(() => {
+    expect send("ann", "CREATE aurora 20 8 6 120000") == "CREATED 0"
+    expect send("ann", "AMEND aurora ann 1 0 ADD MSKU1234565 01-01-02 28000 3")
+      == "ERR invalid slot"
+    expect send("ann", "AMEND aurora ann 2 1 ADD TGHU7654320 01-01-04 21000 5.1")
+      == "ERR invalid slot"
+    expect send("ann", "GET aurora") == "MANIFEST 0 0"
+  })
+}
+
 test "a manifest keeps its table when the operator's file changes" {
   with_server(() => {
     expect send("before", "CREATE earlier 2 2 2 9") == "CREATED 0"
