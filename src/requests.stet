@@ -30,14 +30,19 @@ pub type BadRequest = unknown_command | invalid(Part)
 
 spec fn says_number(word: [u8], number: Int) -> Bool { word.parse_digits(10) == number }
 
+// A bay, a row or a tier is written as it's counted, so its first digit is 1 to 9.
+spec fn says_position(word: [u8], position: Int) -> Bool {
+  says_number(word, position) and word is ['1'..='9', ..]
+}
+
 spec fn says_stack(word: [u8], stack: Stack) -> Bool {
-  word.parts('-') is [bay, row] and says_number(bay, stack.bay) and says_number(row, stack.row)
+  word.parts('-') is [bay, row] and says_position(bay, stack.bay) and says_position(row, stack.row)
 }
 
 spec fn says_slot(word: [u8], slot: Slot) -> Bool {
   word.find_last('-') is some(dash)
     and says_stack(word[..dash], slot.stack)
-    and says_number(word[dash + 1..], slot.tier)
+    and says_position(word[dash + 1..], slot.tier)
 }
 
 // Whether the stacks with a limit of their own are just those that the words name, with the limits

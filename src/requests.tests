@@ -29,6 +29,47 @@ test "every valid AMEND is read back" (name: Name, drawn: Amendment, number: Num
     == :amend(name, Amendment { ..drawn, number })
 }
 
+type Zeros = Int where 0 <= it <= 2
+
+fn padded(number: Int, zeros: Zeros) -> Text { "{"0".repeat(zeros)}{number}" }
+
+test "a slot is read just when it's written as the server writes it" (at: Slot, zeros: [Zeros; 3]) {
+  word =
+    "{padded(at.stack.bay, zeros[0])}-{padded(at.stack.row, zeros[1])}-{padded(at.tier, zeros[2])}"
+  for change in ["ADD A {word} 5 3", "MOVE A {word}"] {
+    line = "AMEND aurora ann 1 0 {change}"
+    if word == spell(at) {
+      expect parse(line) succeeds
+    } else {
+      expect parse(line) fails :invalid(:slot)
+    }
+  }
+}
+
+test "a stack is read just when it's written as the server writes it" (
+  at: Stack,
+  zeros: [Zeros; 2],
+) {
+  word = "{padded(at.bay, zeros[0])}-{padded(at.row, zeros[1])}"
+  line = "CREATE aurora 99 40 30 9 {word}=5"
+  if word == "{at.bay}-{at.row}" {
+    expect parse(line) succeeds
+  } else {
+    expect parse(line) fails :invalid(:stack)
+  }
+}
+
+test "every other number may have leading zeros" {
+  for (with_zeros, without) in [
+    ("CREATE aurora 02 003 04 090 1-1=00 2-3=07", "CREATE aurora 2 3 4 90 1-1=0 2-3=7"),
+    ("AMEND aurora ann 01 00 ADD A 1-1-1 05 3", "AMEND aurora ann 1 0 ADD A 1-1-1 5 3"),
+    ("AMEND aurora ann 00 01 WEIGHT A 005", "AMEND aurora ann 0 1 WEIGHT A 5"),
+    ("GET aurora 01", "GET aurora 1"),
+  ] {
+    expect parse(with_zeros) == parse(without)
+  }
+}
+
 test "every valid GET is read back" (name: Name, version: Version) {
   expect parse("GET {name}") == :get(name, none)
   expect parse("GET {name} {version}") == :get(name, version)
