@@ -6,7 +6,6 @@
 - **Where do the limits come from?** Whoever creates a manifest gives the vessel's size and each stack's limit. They never change afterward.
 - **What is an amendment's number for?** It's the clerk's own label. The server repeats it in the reply and keeps it with the version that it made, but doesn't require numbers to be in order or unused.
 - **Who may amend?** The spec has no sign-in, so anyone who can reach the port may, under any clerk's name.
-- **Do clerks use the trade's slot numbers?** The server counts bays, rows and tiers 1, 2, 3. On a real bay plan, tiers go 02, 04, 06, and rows are odd on one side and even on the other. Slots typed that way are accepted, but 01-01-02 and 01-01-04 aren't neighbors here, so forbidden classes could be stacked. If clerks use those numbers, the server has to translate them.
 - **Should a guessed base be refused?** A clerk who sends two amendments without waiting can have the first refused and the second accepted, on a version that they never read (see README.md). Refusing that would take a base that can't be guessed, such as a token with each version, which changes the protocol.
 - **Should a manifest's limits and table be readable?** No request shows them. So a planner who repeats an unconfirmed CREATE and gets `ERR name_taken` can't tell whether the manifest has their limits or someone else's.
 - **Should there be a quota, or a way to retire a manifest?** There's neither, so one client can fill memory: about 17,000 small CREATEs fill 128 MB. Then nothing can be amended, and a large version can't be fetched, until the server is given more memory.
@@ -19,9 +18,11 @@
 5. A clerk whose amendment is stale is told the current version, and every slot that changed since their base.
 6. An amendment changes just the container that it names. No container is lost, and no two share a slot.
 7. A version reads the same forever, and an amendment that was confirmed survives a restart or a crash.
+8. No request is carried out if it has a slot or a stack with a leading zero.
 
 ## Other rules
 - A slot has "changed" if a later amendment touched it, even if it's now as it was. A move touches both of its slots.
+- A malformed request gets `ERR invalid` before its manifest or its base is looked at.
 - A base in the future is refused as stale, with no slots. An amendment that's sent again after it was accepted is stale too.
 - An amendment that leaves its container as it was, such as a move to its own slot, is accepted and makes a version.
 - A container fills one slot and has one class. It needn't have another beneath it, so a stack can be planned in any order.

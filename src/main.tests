@@ -66,7 +66,7 @@ test "clerks amend in turn, and a stale one is told what changed" {
     expect send("ann", "AMEND aurora ann 1 0 ADD FUEL1 10-1-1 30000 3") == "ACCEPTED 1 1"
     expect send("bob", "AMEND aurora bob 7 0 ADD TOYS1 1-1-1 9000 none") == "STALE 7 1 10-1-1"
     expect send("bob", "AMEND aurora bob 8 1 ADD TOYS1 1-1-1 9000 none") == "ACCEPTED 8 2"
-    expect send("bob", "AMEND aurora bob 9 2 MOVE FUEL1 02-03-04") == "ACCEPTED 9 3"
+    expect send("bob", "AMEND aurora bob 9 2 MOVE FUEL1 2-3-4") == "ACCEPTED 9 3"
     expect send("ann", "AMEND aurora ann 2 1 WEIGHT FUEL1 5") == "STALE 2 3 1-1-1 2-3-4 10-1-1"
     expect send("ann", "AMEND aurora ann 3 4 WEIGHT FUEL1 5") == "STALE 3 3"
     expect send("ann", "AMEND borealis ann 4 0 WEIGHT FUEL1 5") == "ERR no_such_manifest"
@@ -182,6 +182,39 @@ test "bay-plan numbers can't put an oxidizer on top of a flammable liquid" {
     expect send("ann", "AMEND aurora ann 2 1 ADD TGHU7654320 01-01-04 21000 5.1")
       == "ERR invalid slot"
     expect send("ann", "GET aurora") == "MANIFEST 0 0"
+  })
+}
+
+test "a slot or a stack with a leading zero is refused, even on a stale base" {
+  with_server(() => {
+    expect send("ann", "CREATE aurora 20 8 6 120000 10-1=0 2-1=90000 1-3=120000 1-1=60000")
+      == "CREATED 0"
+    for slot in ["01-01-02", "01-1-2", "1-01-2", "1-1-02"] {
+      expect send("ann", "AMEND aurora ann 1 0 ADD MSKU1234565 {slot} 28000 3")
+        == "ERR invalid slot"
+    }
+
+    expect send("ann", "GET aurora") == "MANIFEST 0 0"
+    expect send("ann", "AMEND aurora ann 01 00 ADD MSKU1234565 20-1-1 028000 3") == "ACCEPTED 1 1"
+    for base in [1, 0] {
+      expect send("ann", "AMEND aurora ann 2 {base} MOVE MSKU1234565 20-1-02") == "ERR invalid slot"
+    }
+
+    expect send("ann", "GET aurora 01") == "MANIFEST 1 1 ann 1\n20-1-1 MSKU1234565 28000 3"
+    for stack in ["01-2", "1-02"] {
+      expect send("ann", "CREATE borealis 4 4 4 50000 {stack}=40000") == "ERR invalid stack"
+    }
+
+    expect send("ann", "GET borealis") == "ERR no_such_manifest"
+  })
+}
+
+// README.md warns of this. Without a leading zero, the server can't tell which numbering was meant.
+test "a bay-plan position with no leading zero is read as counted" {
+  with_server(() => {
+    expect send("ann", "CREATE aurora 20 12 14 120000") == "CREATED 0"
+    expect send("ann", "AMEND aurora ann 1 0 ADD A 11-11-12 28000 3") == "ACCEPTED 1 1"
+    expect send("ann", "AMEND aurora ann 2 1 ADD B 11-11-14 21000 5.1") == "ACCEPTED 2 2"
   })
 }
 

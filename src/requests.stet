@@ -169,7 +169,7 @@ fn parse_slot(word: Str) -> Slot {
   claim if succeeds { says_slot(word, result) }
 
   (stack, tier) = word.cut_last('-')
-  number = parse_number(tier else fail BadRequest.invalid(:slot), :slot)
+  number = parse_position(tier else fail BadRequest.invalid(:slot), :slot)
   Slot {
     stack: parse_stack(stack, :slot),
     tier: Tier.of(number) else fail BadRequest.invalid(:slot),
@@ -182,9 +182,16 @@ fn parse_stack(word: Str, part: Part) -> Stack {
 
   [bay, row] = word.split('-').list() else fail BadRequest.invalid(part)
   Stack {
-    bay: Bay.of(parse_number(bay, part)) else fail BadRequest.invalid(part),
-    row: Row.of(parse_number(row, part)) else fail BadRequest.invalid(part),
+    bay: Bay.of(parse_position(bay, part)) else fail BadRequest.invalid(part),
+    row: Row.of(parse_position(row, part)) else fail BadRequest.invalid(part),
   }
+}
+
+// Reads a bay, a row or a tier. A leading zero is the mark of a bay plan, whose tiers go 02,
+// 04, 06. Read as counted, slots that touch on the ship wouldn't be neighbors.
+fn parse_position(word: Str, part: Part) -> Int {
+  if word.starts_with("0") { fail BadRequest.invalid(part) }
+  parse_number(word, part)
 }
 
 fn parse_limit(word: Str) -> WeightLimit {

@@ -1,6 +1,6 @@
 test "CREATE gives the vessel's size, its usual limit and any stacks with their own" {
   own_limits = Map<Stack, WeightLimit>.of_pairs([(Stack { bay: 2, row: 3 }, 0)])
-  expect parse("CREATE aurora 2 3 4 90000 02-03=0")
+  expect parse("CREATE aurora 2 3 4 90000 2-3=0")
     == :create("aurora", Vessel { bays: 2, rows: 3, tiers: 4, usual_limit: 90_000, own_limits })
 }
 
@@ -92,7 +92,7 @@ test "a bad CREATE is told which part is wrong" {
     expect parse("CREATE aurora 2 3 4 {limit}") fails :invalid(:limit)
   }
 
-  for stacks in ["3-1=5", "1-4=5", "0-1=5", "1=5", "1-1-1=5", "1-1=5 01-1=6"] {
+  for stacks in ["3-1=5", "1-4=5", "0-1=5", "1=5", "1-1-1=5", "1-1=5 1-1=6", "1-1=5 01-1=6"] {
     expect parse("CREATE aurora 2 3 4 9 {stacks}") fails :invalid(:stack)
   }
 }
