@@ -1,15 +1,5 @@
 # Notes
 
-## Open questions
-- **Which segregation table?** The spec gives none. The operator supplies one as a file, and each manifest keeps the table that it was created under.
-- **Which slots are neighbors?** Any two that touch, even at an edge or a corner, so a slot has up to 26. That's the safer reading. Counting only shared faces would accept more.
-- **Where do the limits come from?** Whoever creates a manifest gives the vessel's size and each stack's limit. They never change afterward.
-- **What is an amendment's number for?** It's the clerk's own label. The server repeats it in the reply and keeps it with the version that it made, but doesn't require numbers to be in order or unused.
-- **Who may amend?** The spec has no sign-in, so anyone who can reach the port may, under any clerk's name.
-- **Should a guessed base be refused?** A clerk who sends two amendments without waiting can have the first refused and the second accepted, on a version that they never read (see README.md). Refusing that would take a base that can't be guessed, such as a token with each version, which changes the protocol.
-- **Should a manifest's limits and table be readable?** No request shows them. So a planner who repeats an unconfirmed CREATE and gets `ERR name_taken` can't tell whether the manifest has their limits or someone else's.
-- **Should there be a quota, or a way to retire a manifest?** There's neither, so one client can fill memory: about 17,000 small CREATEs fill 128 MB. Then nothing can be amended, and a large version can't be fetched, until the server is given more memory.
-
 ## Rules that must always hold
 1. An amendment is accepted only if its base is the current version, and then the version goes up by exactly one. So a clerk who gives the version that they last read as the base never amends one that they haven't seen.
 2. No stack is ever heavier than its limit.
@@ -19,6 +9,16 @@
 6. An amendment changes just the container that it names. No container is lost, and no two share a slot.
 7. A version reads the same forever, and an amendment that was confirmed survives a restart or a crash.
 8. No request is carried out if it has a slot or a stack with a leading zero.
+9. `RULES` shows exactly the limits and the forbidden pairs that this manifest's amendments are checked against.
+
+## Decided by the owner
+- The operator supplies the segregation table as a file, and each manifest keeps the copy that it was created under.
+- Neighbors include diagonals: any two slots that touch, even at an edge or a corner. So a slot has up to 26.
+- Slots are counted 1, 2, 3, and the server doesn't translate a bay plan's numbers.
+- A vessel's size and limits are given at `CREATE`, and never change.
+- An amendment's number is only the clerk's label. It's repeated in the reply and kept with the version, and needn't be in order or unused.
+- A base is a plain version number. Clerks send the version that they last read, so a guessed base is the client's mistake.
+- There's no sign-in, quota or retiring of manifests, since the server is for a trusted network.
 
 ## Other rules
 - A slot has "changed" if a later amendment touched it, even if it's now as it was. A move touches both of its slots.
@@ -28,6 +28,7 @@
 - A container fills one slot and has one class. It needn't have another beneath it, so a stack can be planned in any order.
 - Containers, versions and manifests are never removed. All are kept in memory, and once that's full, changes get `ERR unavailable`.
 - A GET of a large version waits its turn when memory is short, and gets `ERR busy` if there's still no room. Small versions and refusals don't wait for memory.
+- `RULES` changes nothing. When memory is full it's answered whole or with `ERR busy`, and is never cut short.
 - A line that's cut off before its line break is ignored.
 - A connection is closed after 30 minutes of silence, or if a request takes over 30 seconds to arrive.
 - The table's lines end with LF or CR LF. Any other line break, such as a lone CR, counts as a mistake, even in a comment.
