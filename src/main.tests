@@ -234,6 +234,54 @@ test "a manifest keeps its table when the operator's file changes" {
   })
 }
 
+test "RULES shows the limits and the table that each manifest was created with" {
+  with_server(() => {
+    write_file("table.txt", "5.1: 8 3\n3: 5.1 2.1\n1.1: 1.1\n")
+    restart_after(:shutdown)
+    expect send("before", "CREATE aurora 20 8 6 120000 10-1=0 2-1=90000 1-3=120000 1-1=60000")
+      == "CREATED 0"
+    expect send("before", "CREATE borealis 4 4 4 50000 01-2=40000") == "ERR invalid stack"
+    expect send("before", "RULES borealis") == "ERR no_such_manifest"
+    expect send("before", "CREATE aurora 4 4 4 50000") == "ERR name_taken"
+    auroras = "RULES 20 8 6 120000 3 4\n1-1=60000\n2-1=90000\n10-1=0\n1.1 1.1\n2.1 3\n3 5.1\n5.1 8"
+    expect send("before", "RULES aurora") == auroras
+
+    write_file("table.txt", "8: 4.3 none\n")
+    restart_after(each(Stop.all))
+    expect send("after", "CREATE borealis 04 04 04 050000") == "CREATED 0"
+    expect send("after", "RULES borealis") == "RULES 4 4 4 50000 0 2\nnone 8\n4.3 8"
+    expect send("after", "RULES aurora") == auroras
+    expect send("after", "GET aurora") == "MANIFEST 0 0"
+  })
+}
+
+test "a bad RULES is told what's wrong, and leaves the connection open" {
+  with_server(() => {
+    expect send("ann", "RULES") == "ERR invalid arguments"
+    expect send("ann", "RULES aurora 1") == "ERR invalid arguments"
+    expect send("ann", "RULES a/b") == "ERR invalid manifest"
+    expect send("ann", "RULES aurora") == "ERR no_such_manifest"
+    expect send("ann", "CREATE aurora 1 1 1 9") == "CREATED 0"
+  })
+}
+
+test "the largest vessel's rules arrive whole, and before the next reply" {
+  with_server(() => {
+    write_file("table.txt", "8: 4.3 none\n")
+    restart_after(:shutdown)
+    limits = List.filled_by(3960, n => "{n / 40 + 1}-{n % 40 + 1}=1000000000")
+    expect send("ann", "CREATE big 99 40 30 1 {limits.reversed().join(" ")}") == "CREATED 0"
+    replies = write_bytes_until(
+      "ann",
+      "RULES big\nGET big\n",
+      10s,
+      reply => reply.bytes().ends_with("MANIFEST 0 0\n"),
+    )
+    expect replies.bytes()
+      == "RULES 99 40 30 1 3960 2\n{limits.join("\n")}\nnone 8\n4.3 8\nMANIFEST 0 0\n"
+  })
+}
+
 test "a bad argument leaves the connection open, but a line that isn't a command closes it" {
   with_server(() => {
     expect send("stranger", "CREATE aurora 0 3 4 90000") == "ERR invalid size"
@@ -622,7 +670,7 @@ fn save_unchecked(lines: [Str], saved_in: SavedIn) {
   commands: List<Command> = lines.map(line => match requests.parse(line) {
     :create(name, vessel) => :create(name, vessel, table)
     :amend(name, amendment) => :amend(name, amendment)
-    :get(_, _) => panic("not a command")
+    :get(_, _) | :rules(_) => panic("not a command")
   })
 
   last_snapshot_timeout = if saved_in is :snapshot { 20s } else { 0s }

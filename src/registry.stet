@@ -4,6 +4,7 @@ import bytes { Bytes }
 import server/state_machine
 import ./manifest { Amendment, Manifest, Version }
 import ./names { Name }
+import ./rules { Rules }
 import ./segregation
 import ./stowage { Containers }
 import ./vessel { Vessel }
@@ -22,13 +23,16 @@ pub type Refusal = name_taken | no_such_manifest | amendment(number: Int, reason
 
 // Asks for a version of a manifest, or with none, for the current one. `room` is the number of
 // containers that the caller has memory for.
-pub data Query { name: Name, version: Version?, room: Size }
+pub data EditionQuery { name: Name, version: Version?, room: Size }
+
+pub type Query = edition(EditionQuery) | rules(Name)
 
 // One version of a manifest. No amendment made version 0.
 pub data Edition { version: Version, made_by: Amendment?, containers: Containers }
 
 pub type Lookup =
   | found(Edition)
+  | rules(Rules)
   | no_such_manifest
   | no_such_version(current: Version)
   | needs_room(containers: Size)
@@ -123,6 +127,29 @@ pub fn Registry.precheck(self, command: Command) fails Refusal {
 }
 
 pub fn Registry.look_up(self, query: Query) -> Lookup {
+  claim if query is :edition(wanted) { identical(result, @find_edition(wanted)) }
+
+  // The rules that are shown are those of the manifest that was named.
+  claim if query is :rules(name) {
+    match @manifests.get(name) {
+      some(named) =>
+        result is :rules(shown) and shown.are_those_of(named.stowage.vessel, named.stowage.table)
+      none => result is :no_such_manifest
+    }
+  }
+
+  claim never panics
+
+  match query {
+    :edition(wanted) => @find_edition(wanted)
+    :rules(name) => {
+      named = @manifests.get(name) else return :no_such_manifest
+      :rules(Rules(named.stowage.vessel, named.stowage.table))
+    }
+  }
+}
+
+fn Registry.find_edition(self, query: EditionQuery) -> Lookup {
   // What's found is the version that was asked for, of the manifest that was named.
   claim if result is :found(edition) {
     named = @manifests[query.name]
@@ -141,6 +168,7 @@ pub fn Registry.look_up(self, query: Query) -> Lookup {
       named = @manifests[query.name]
       aboard == named.count_at(query.version else named.version()) and aboard > query.room
     }
+    :rules(_) => false
   }
 
   claim never panics

@@ -21,14 +21,14 @@ fn SharedRegistry.submit(edit self, line: Str) {
       _ = @registry.execute(:amend(name, amendment)) catch _ { return }
       @accepted += 1
     }
-    :get(_, _) => panic("not a command")
+    :get(_, _) | :rules(_) => panic("not a command")
   }
 }
 
 // The current version, and the number of amendments that were reported as accepted.
 fn SharedRegistry.current(self) -> (Edition, Int) {
-  :found(edition) =
-    @registry.look_up(Query { name: "aurora", version: none, room: 5 }) else panic("no manifest")
+  query = EditionQuery { name: "aurora", version: none, room: 5 }
+  :found(edition) = @registry.look_up(:edition(query)) else panic("no manifest")
   (edition, @accepted)
 }
 

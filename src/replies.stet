@@ -1,6 +1,7 @@
 // Words the server's replies, each without its last line break. README.md describes the protocol.
 import ./manifest
 import ./registry { Edition }
+import ./rules { Rules }
 import ./slot_set { SlotSet }
 import ./vessel { Slot, Stack }
 
@@ -42,16 +43,30 @@ fn stale<E>(
   send_ahead: fn(Str) fails E,
 ) -> Text {
   var piece = "STALE {number} {current}"
-  changed.each(slot => {
-    if piece.size >= piece_size {
-      send_ahead(piece)
-      piece.clear()
-    }
+  changed.each(slot => add_to_piece(edit piece, " {slot_text(slot)}", send_ahead))
+  piece
+}
 
-    piece.add(" {slot_text(slot)}")
-  })
+// As with STALE, the start of a long reply is given to `send_ahead`, and only its end is returned.
+pub fn rules<E>(shown: Rules, send_ahead: fn(Str) fails E) -> Text {
+  size = "{shown.bays} {shown.rows} {shown.tiers}"
+  var piece = "RULES {size} {shown.usual_limit} {shown.own_limits.size} {shown.pairs.size}"
+  for own in shown.own_limits {
+    add_to_piece(edit piece, "\n{own.bay}-{own.row}={own.kilos}", send_ahead)
+  }
+
+  for (a, b) in shown.pairs { add_to_piece(edit piece, "\n{a.code} {b.code}", send_ahead) }
 
   piece
+}
+
+fn add_to_piece<E>(edit piece: Text, more: Str, send_ahead: fn(Str) fails E) {
+  if piece.size >= piece_size {
+    send_ahead(piece)
+    piece.clear()
+  }
+
+  piece.add(more)
 }
 
 fn slot_order(slot: Slot) -> (Int, Int, Int) { (slot.stack.bay, slot.stack.row, slot.tier) }

@@ -9,6 +9,7 @@ pub type Request =
   | create(name: Name, vessel: Vessel)
   | amend(name: Name, amendment: Amendment)
   | get(name: Name, version: Version?)
+  | rules(name: Name)
 
 // The part of a request that's malformed or out of range. `arguments` means too many or too few.
 pub type Part =
@@ -87,6 +88,7 @@ spec fn says(words: [Str], request: Request) -> Bool {
     :get(manifest, none) => words is ["GET", name] and name == manifest
     :get(manifest, some(wanted)) =>
       words is ["GET", name, version] and name == manifest and says_number(version, wanted)
+    :rules(manifest) => words is ["RULES", name] and name == manifest
   }
 }
 
@@ -112,7 +114,8 @@ pub fn parse(line: [u8]) -> Request fails BadRequest {
     )
     ["GET", name] => :get(parse_name(name, :manifest), none)
     ["GET", name, version] => :get(parse_name(name, :manifest), parse_version(version))
-    ["CREATE" | "AMEND" | "GET", ..] => fail BadRequest.invalid(:arguments)
+    ["RULES", name] => :rules(parse_name(name, :manifest))
+    ["CREATE" | "AMEND" | "GET" | "RULES", ..] => fail BadRequest.invalid(:arguments)
     else => fail BadRequest.unknown_command
   }
 }

@@ -75,6 +75,8 @@ test "every valid GET is read back" (name: Name, version: Version) {
   expect parse("GET {name} {version}") == :get(name, version)
 }
 
+test "every valid RULES is read back" (name: Name) { expect parse("RULES {name}") == :rules(name) }
+
 test "a name may have each kind of character that README.md allows" {
   expect parse("GET azAZ09-_.") == :get("azAZ09-_.", none)
   expect parse("AMEND aurora azAZ09-_. 1 0 WEIGHT AZ09 1") succeeds

@@ -6,7 +6,7 @@ import server/listener
 import server/state_machine
 import ./manifest { Version }
 import ./names { Name }
-import ./registry { Command, Engine, Lookup, Query, Refusal, Registry }
+import ./registry { Command, EditionQuery, Engine, Lookup, Query, Refusal, Registry }
 import ./replies
 import ./requests { BadRequest, Request }
 import ./segregation
@@ -71,6 +71,7 @@ fn respond(
       "ACCEPTED {amendment.number} {version}"
     }
     :get(name, version) => fetch(edit connection, name, version)
+    :rules(name) => show_rules(edit connection, name)
   }
 }
 
@@ -79,9 +80,10 @@ fn respond(
 fn fetch(edit connection: listener.Connection, name: Name, version: Version?) -> Text {
   // A listing has at most `room` containers, and over 100 of them get 400 bytes each beforehand.
   claim before state_machine.look_up<Registry, Command, Query, Version, Refusal, Lookup>(_, query) {
-    query.room <= 100
-      or (last listener.Connection.reserve_memory(_, bytes) returned _
-        and bytes >= query.room * 400)
+    query is :edition(wanted)
+      and (wanted.room <= 100
+        or (last listener.Connection.reserve_memory(_, bytes) returned _
+          and bytes >= wanted.room * 400))
   }
 
   var room: Size = spare_room
@@ -89,7 +91,7 @@ fn fetch(edit connection: listener.Connection, name: Name, version: Version?) ->
     invariant room <= 100
       or (last listener.Connection.reserve_memory(_, bytes) returned _ and bytes >= room * 400)
 
-    match state_machine.look_up(Engine, Query { name, version, room }) {
+    match state_machine.look_up(Engine, :edition(EditionQuery { name, version, room })) {
       :found(edition) => return replies.listing(edition)
       :no_such_manifest => return "ERR no_such_manifest"
       :no_such_version(current) => return "ERR no_such_version {current}"
@@ -97,7 +99,17 @@ fn fetch(edit connection: listener.Connection, name: Name, version: Version?) ->
         room = containers + containers / 8 + spare_room  // More may be added during the wait.
         connection.reserve_memory(room * memory_per_container)
       }
+      :rules(_) => panic("a version was asked for")
     }
+  }
+}
+
+// The rules are compact and go out in pieces, so they needn't wait for memory.
+fn show_rules(edit connection: listener.Connection, name: Name) -> Text {
+  match state_machine.look_up(Engine, :rules(name)) {
+    :rules(shown) => replies.rules(shown, piece => connection.send(piece))
+    :no_such_manifest => "ERR no_such_manifest"
+    :found(_) | :no_such_version(_) | :needs_room(_) => panic("the rules were asked for")
   }
 }
 
