@@ -60,6 +60,20 @@ test "when two planners create a manifest at once, only one succeeds" {
   })
 }
 
+test "planners who race to create a manifest are all shown the winner's limits" {
+  with_server(() => {
+    replies = simulate(only: [], () => {
+      tasks.map_index(3, i => {
+        created = send("planner-{i}", "CREATE aurora 2 3 4 9 1-1={i}")
+        (created, send("planner-{i}", "RULES aurora"))
+      })
+    })
+
+    winner = replies.find_where(reply => reply.0 == "CREATED 0") else panic("nobody won")
+    for (_, shown) in replies { expect shown.lines()[1] == "1-1={winner}" }
+  })
+}
+
 test "clerks amend in turn, and a stale one is told what changed" {
   with_server(() => {
     expect send("ann", "CREATE aurora 12 3 4 90000") == "CREATED 0"
@@ -366,7 +380,13 @@ test "a shutdown doesn't wait for an idle client" {
 // ## Against the model
 
 type Offset = Int where -3 <= it <= 1  // from the current version
-type Step = amend(Id, Edit) | amend_other_version(Offset, Id, Edit) | get(Offset) | restart(Stop)
+
+type Step =
+  | amend(Id, Edit)
+  | amend_other_version(Offset, Id, Edit)
+  | get(Offset)
+  | rules
+  | restart(Stop)
 
 test "the server gives the same replies as a plain model" (steps: List<Step>) {
   with_server(() => {
@@ -378,6 +398,7 @@ test "the server gives the same replies as a plain model" (steps: List<Step>) {
         :amend_other_version(offset, id, change) =>
           :amend(number % 2, number, max(plain.version() + offset, 0), id, change)
         :get(offset) => :get(max(plain.version() + offset, 0))
+        :rules => :rules
         :restart(stop) => {
           restart_after(stop)
           restarts += 1
@@ -443,6 +464,7 @@ test "several manifests each keep their own versions, limits and table over rest
       write_file("table.txt", model.table_file(forbidden))
       restart_after(stop)
       for edit plain in fleet {
+        expect_models_reply("reader{run}", edit plain, :rules)
         for version in 0..=plain.version() + 1 {
           expect_models_reply("reader{run}", edit plain, :get(version))
         }
@@ -470,6 +492,8 @@ test "after a restart, every pair of classes gets the answer that its manifest's
     write_file("table.txt", "3: 5.1")
     restart_after(each(Stop.all))
     for edit plain in fleet {
+      expect_models_reply("clerk", edit plain, :rules)
+
       // Container 1 is on top of container 0. It's made harmless before the lower one changes.
       var changes: List<(Id, Edit)> = [(0, :add(0, 1, 0)), (1, :add(1, 1, 0))]
       for below in 0..21 {
@@ -481,6 +505,17 @@ test "after a restart, every pair of classes gets the answer that its manifest's
         expect_models_reply("clerk", edit plain, :amend(0, number, plain.version(), id, change))
       }
     }
+  })
+}
+
+test "RULES ranks every class as README.md lists them" {
+  with_server(() => {
+    every_pair: model.Pairs = List.filled_by(21 * 21, n => (20 - n / 21, n % 21))
+    write_file("table.txt", model.table_file(every_pair))
+    restart_after(:shutdown)
+    var plain = model.new(model.Plan { ..aurora, forbidden: every_pair })
+    expect send("ann", plain.plan.create_request()) == "CREATED 0"
+    expect_models_reply("ann", edit plain, :rules)
   })
 }
 

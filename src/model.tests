@@ -92,7 +92,7 @@ pub type Kilos = Int where 1 <= it <= 8
 pub type Position = Int where 0 <= it <= 18  // The last is off the vessel.
 
 pub type Edit = add(Position, Kilos, Class) | move(Position) | weigh(Kilos) | classify(Class)
-pub type Ask = amend(clerk: Int, number: Int, base: Int, id: Id, Edit) | get(version: Int?)
+pub type Ask = amend(clerk: Int, number: Int, base: Int, id: Id, Edit) | get(version: Int?) | rules
 
 // Leaves most amendments something to change, and something to clash with.
 pub const first_cargo: List<Ask> = [
@@ -120,6 +120,7 @@ pub fn Ask.line(self, name: Str = "aurora") -> Text {
   match self {
     :get(none) => "GET {name}"
     :get(some(version)) => "GET {name} {version}"
+    :rules => "RULES {name}"
     :amend(clerk, number, base, id, change) => {
       words = match change {
         :add(position, kilos, class) =>
@@ -152,6 +153,7 @@ pub fn random_amendment(edit rng: random.Rng, clerk: Int, number: Int, base: Int
 pub fn Model.reply(edit self, ask: Ask) -> Text {
   match ask {
     :get(version) => @listing(version else @version())
+    :rules => @plan.rules()
     :amend(clerk, number, base, id, change) => {
       if base != @version() { return "STALE {number} {@version()}{@changed_since(base)}" }
       if @amend("C{id}", change, " clerk{clerk} {number}") is some(reason) {
@@ -169,6 +171,17 @@ fn Model.listing(self, number: Int) -> Text {
     .sorted_by(c => c.slot)
     .map(c => "\n{spell(c.slot)} {c.id} {c.kilos} {classes[c.class]}")
   "MANIFEST {number} {version.cargo.size}{version.author}{lines.join("")}"
+}
+
+fn Plan.rules(self) -> Text {
+  limits = @own_limits
+    .filter(((_, limit)) => limit != @usual_limit)
+    .sorted()
+    .map((((bay, row), limit)) => "\n{bay}-{row}={limit}")
+  var pairs = @forbidden.map(((a, b)) => (min(a, b), max(a, b))).sorted()
+  pairs.dedup()
+  lines = limits + pairs.map(((a, b)) => "\n{classes[a]} {classes[b]}")
+  "RULES {@size.0} {@size.1} {@size.2} {@usual_limit} {limits.size} {pairs.size}{lines.join("")}"
 }
 
 fn Model.changed_since(self, base: Int) -> Text {
