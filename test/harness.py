@@ -1,0 +1,57 @@
+"""Starts the built server and talks to it, for the scripts beside this file.
+
+They're run in an empty folder, with the program's path in PROGRAM and a free port in PORT.
+"""
+import os
+import socket
+import subprocess
+import time
+from contextlib import contextmanager
+from pathlib import Path
+
+PORT = int(os.environ["PORT"])
+TABLE = Path(__file__).resolve().parent.parent / "segregation.sample.txt"
+BAYS, ROWS, TIERS = 99, 40, 30
+HEAVIEST = 1_000_000_000
+STACKS = [(bay, row) for bay in range(1, BAYS + 1) for row in range(1, ROWS + 1)]
+LARGEST_VESSEL = f"{BAYS} {ROWS} {TIERS} 0 " + " ".join(f"{b}-{r}={HEAVIEST}" for b, r in STACKS)
+
+
+@contextmanager
+def running_server(**settings):
+    flags = ["--listen", f"127.0.0.1:{PORT}", "--data", "data", "--segregation", TABLE]
+    command = [os.environ["PROGRAM"], *flags]
+    server = subprocess.Popen(command, stdout=subprocess.PIPE, env={**os.environ, **settings})
+    try:
+        assert server.stdout.readline().startswith(b"listening"), "the server didn't start"
+        yield server
+    finally:
+        server.kill()
+        server.wait()
+
+
+@contextmanager
+def timed(label):
+    start = time.monotonic()
+    yield
+    print(f"{label}: {time.monotonic() - start:.2f} s", flush=True)
+
+
+class Client:
+    def __init__(self):
+        self.socket = socket.create_connection(("127.0.0.1", PORT), timeout=60)
+        self.replies = self.socket.makefile("r")
+
+    def ask(self, request):
+        self.socket.sendall(f"{request}\n".encode())
+        return self.replies.readline().rstrip("\n")
+
+    def expect(self, request, expected):
+        reply = self.ask(request)
+        assert reply == expected, f"{request[:200]}: {reply[:200]}"
+
+    def get(self, arguments):
+        """Returns the version and the containers' lines."""
+        header = self.ask(f"GET {arguments}").split()
+        assert header[:1] == ["MANIFEST"], header
+        return int(header[1]), [self.replies.readline().rstrip("\n") for _ in range(int(header[2]))]
