@@ -38,8 +38,13 @@ def timed(label):
 
 
 class Client:
-    def __init__(self):
-        self.socket = socket.create_connection(("127.0.0.1", PORT), timeout=60)
+    def __init__(self, small_buffers=False):
+        self.socket = socket.socket()
+        self.socket.settimeout(60)
+        if small_buffers:  # as on a real network, where the kernel won't hold a whole large reply
+            self.socket.setsockopt(socket.SOL_SOCKET, socket.SO_RCVBUF, 8192)
+            self.socket.setsockopt(socket.IPPROTO_TCP, socket.TCP_MAXSEG, 1400)
+        self.socket.connect(("127.0.0.1", PORT))
         self.replies = self.socket.makefile("r")
 
     def ask(self, request):
@@ -49,6 +54,13 @@ class Client:
     def expect(self, request, expected):
         reply = self.ask(request)
         assert reply == expected, f"{request[:200]}: {reply[:200]}"
+
+    def rules(self, name):
+        """Returns the whole reply."""
+        header = self.ask(f"RULES {name}")
+        assert header.startswith("RULES "), header
+        count = sum(map(int, header.split()[5:]))
+        return f"{header}\n" + "".join(self.replies.readline() for _ in range(count))
 
     def get(self, arguments):
         """Returns the version and the containers' lines."""
