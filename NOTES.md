@@ -28,7 +28,7 @@
 - A container fills one slot and has one class. It needn't have another beneath it, so a stack can be planned in any order.
 - Containers, versions and manifests are never removed. All are kept in memory, and once that's full, changes get `ERR unavailable`.
 - A GET of a large version waits its turn when memory is short, and gets `ERR busy` if there's still no room. Small versions and refusals don't wait for memory.
-- `RULES` changes nothing. When memory is full it's answered whole or with `ERR busy`, and is never cut short.
+- `RULES` changes nothing. When memory is full it's answered whole or with `ERR busy`, and is never cut short. It waits for memory as a large GET does, but only if it lists over 100 stacks.
 - A line that's cut off before its line break is ignored.
 - A connection is closed after 30 minutes of silence, or if a request takes over 30 seconds to arrive.
 - The table's lines end with LF or CR LF. Any other line break, such as a lone CR, counts as a mistake, even in a comment.

@@ -21,11 +21,11 @@ pub Command is Bytes
 
 pub type Refusal = name_taken | no_such_manifest | amendment(number: Int, reason: manifest.Refusal)
 
-// Asks for a version of a manifest, or with none, for the current one. `room` is the number of
-// containers that the caller has memory for.
-pub data EditionQuery { name: Name, version: Version?, room: Size }
+// A version of a manifest (with none, the current one), or the rules that it's held to.
+pub type Subject = edition(Version?) | rules
 
-pub type Query = edition(EditionQuery) | rules(Name)
+// `room` is the number of containers, or of stacks' own limits, that the caller has memory for.
+pub data Query { name: Name, subject: Subject, room: Size }
 
 // One version of a manifest. No amendment made version 0.
 pub data Edition { version: Version, made_by: Amendment?, containers: Containers }
@@ -35,7 +35,7 @@ pub type Lookup =
   | rules(Rules)
   | no_such_manifest
   | no_such_version(current: Version)
-  | needs_room(containers: Size)
+  | needs_room(count: Size)
 
 pub shared port Engine = state_machine.Machine<Registry, Command, Query, Version, Refusal, Lookup>
 
@@ -127,56 +127,54 @@ pub fn Registry.precheck(self, command: Command) fails Refusal {
 }
 
 pub fn Registry.look_up(self, query: Query) -> Lookup {
-  claim if query is :edition(wanted) { identical(result, @find_edition(wanted)) }
-
-  // The rules that are shown are those of the manifest that was named.
-  claim if query is :rules(name) {
-    match @manifests.get(name) {
-      some(named) =>
-        result is :rules(shown) and shown.are_those_of(named.stowage.vessel, named.stowage.table)
-      none => result is :no_such_manifest
-    }
-  }
-
-  claim never panics
-
-  match query {
-    :edition(wanted) => @find_edition(wanted)
-    :rules(name) => {
-      named = @manifests.get(name) else return :no_such_manifest
-      :rules(Rules(named.stowage.vessel, named.stowage.table))
-    }
-  }
-}
-
-fn Registry.find_edition(self, query: EditionQuery) -> Lookup {
   // What's found is the version that was asked for, of the manifest that was named.
   claim if result is :found(edition) {
     named = @manifests[query.name]
-    edition.version == (query.version else named.version())
+    query.subject is :edition(version)
+      and edition.version == (version else named.version())
       and identical(named.containers_at(edition.version), edition.containers)
       and edition.made_by == named.history.get(edition.version - 1)?.amendment
   }
 
-  // Every version that exists is found, unless the caller has no room for that very version.
+  // Or it's the rules that this manifest's amendments are checked against.
+  claim if result is :rules(shown) {
+    stowage = @manifests[query.name].stowage
+    query.subject is :rules and shown.are_those_of(stowage.vessel, stowage.table)
+  }
+
+  // All that exists is found, unless the caller has no room for just what they asked for.
   claim match result {
     :found(edition) => edition.containers.size <= query.room
+    :rules(shown) => shown.own_limits.size <= query.room
     :no_such_manifest => not @manifests.has(query.name)
-    :no_such_version(current) =>
-      current == @manifests[query.name].version() and query.version is some(n) and n > current
-    :needs_room(aboard) => {
+    :no_such_version(current) => current == @manifests[query.name].version()
+      and query.subject is :edition(some(n))
+      and n > current
+    :needs_room(count) => {
       named = @manifests[query.name]
-      aboard == named.count_at(query.version else named.version()) and aboard > query.room
+      count > query.room and match query.subject {
+        :edition(version) => count == named.count_at(version else named.version())
+        :rules => count == Rules(named.stowage.vessel, named.stowage.table).own_limits.size
+      }
     }
-    :rules(_) => false
   }
 
   claim never panics
 
   wanted = @manifests.get(query.name) else return :no_such_manifest
-  version = query.version else wanted.version()
+  match query.subject {
+    :edition(version) => find_edition(wanted, version else wanted.version(), query.room)
+    :rules => {
+      shown = Rules(wanted.stowage.vessel, wanted.stowage.table)
+      count = shown.own_limits.size
+      if count > query.room { :needs_room(count) } else { :rules(shown) }
+    }
+  }
+}
+
+fn find_edition(wanted: Manifest, version: Version, room: Size) -> Lookup {
   aboard = wanted.count_at(version) else return :no_such_version(wanted.version())
-  if aboard > query.room { return :needs_room(aboard) }
+  if aboard > room { return :needs_room(aboard) }
 
   containers = wanted.containers_at(version) else panic("it has just been counted")
   made_by = if version == 0 { none } else { wanted.history[version - 1].amendment }

@@ -27,8 +27,8 @@ fn SharedRegistry.submit(edit self, line: Str) {
 
 // The current version, and the number of amendments that were reported as accepted.
 fn SharedRegistry.current(self) -> (Edition, Int) {
-  query = EditionQuery { name: "aurora", version: none, room: 5 }
-  :found(edition) = @registry.look_up(:edition(query)) else panic("no manifest")
+  query = Query { name: "aurora", subject: :edition(none), room: 5 }
+  :found(edition) = @registry.look_up(query) else panic("no manifest")
   (edition, @accepted)
 }
 

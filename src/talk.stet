@@ -6,7 +6,7 @@ import server/listener
 import server/state_machine
 import ./manifest { Version }
 import ./names { Name }
-import ./registry { Command, EditionQuery, Engine, Lookup, Query, Refusal, Registry }
+import ./registry { Command, Engine, Lookup, Query, Refusal, Registry, Subject }
 import ./replies
 import ./requests { BadRequest, Request }
 import ./segregation
@@ -14,10 +14,10 @@ import ./segregation
 // There's room for a CREATE that gives every stack of the largest vessel a limit of its own.
 const max_line_size = 128 << 10
 
-// About what it takes to list a container that has the longest id.
-const memory_per_container = 400
+// About what it takes to list a container that has the longest id. A stack's limit takes less.
+const memory_per_line = 400
 
-// This many containers can be listed without reserving memory.
+// This many containers or limits can be listed without reserving memory.
 const spare_room = 100
 
 pub const options: listener.Options = listener.Options {
@@ -70,20 +70,19 @@ fn respond(
       version = state_machine.execute(Engine, :amend(name, amendment))
       "ACCEPTED {amendment.number} {version}"
     }
-    :get(name, version) => fetch(edit connection, name, version)
-    :rules(name) => show_rules(edit connection, name)
+    :get(name, version) => fetch(edit connection, name, :edition(version))
+    :rules(name) => fetch(edit connection, name, :rules)
   }
 }
 
 // A large listing first waits for its memory, so that a crowd of readers take turns and aren't cut
 // off. Reserving for the largest vessel every time would shut out small reads when memory is short.
-fn fetch(edit connection: listener.Connection, name: Name, version: Version?) -> Text {
-  // A listing has at most `room` containers, and over 100 of them get 400 bytes each beforehand.
+fn fetch(edit connection: listener.Connection, name: Name, subject: Subject) -> Text {
+  // A listing has at most `room` containers or limits, and over 100 get 400 bytes each beforehand.
   claim before state_machine.look_up<Registry, Command, Query, Version, Refusal, Lookup>(_, query) {
-    query is :edition(wanted)
-      and (wanted.room <= 100
-        or (last listener.Connection.reserve_memory(_, bytes) returned _
-          and bytes >= wanted.room * 400))
+    query.room <= 100
+      or (last listener.Connection.reserve_memory(_, bytes) returned _
+        and bytes >= query.room * 400)
   }
 
   var room: Size = spare_room
@@ -91,25 +90,17 @@ fn fetch(edit connection: listener.Connection, name: Name, version: Version?) ->
     invariant room <= 100
       or (last listener.Connection.reserve_memory(_, bytes) returned _ and bytes >= room * 400)
 
-    match state_machine.look_up(Engine, :edition(EditionQuery { name, version, room })) {
+    match state_machine.look_up(Engine, Query { name, subject, room }) {
       :found(edition) => return replies.listing(edition)
+      // When memory is short, the listener cuts off a reader who pauses during one large write.
+      :rules(shown) => return replies.rules(shown, piece => connection.send(piece))
       :no_such_manifest => return "ERR no_such_manifest"
       :no_such_version(current) => return "ERR no_such_version {current}"
-      :needs_room(containers) => {
-        room = containers + containers / 8 + spare_room  // More may be added during the wait.
-        connection.reserve_memory(room * memory_per_container)
+      :needs_room(count) => {
+        room = count + count / 8 + spare_room  // More may be added during the wait.
+        connection.reserve_memory(room * memory_per_line)
       }
-      :rules(_) => panic("a version was asked for")
     }
-  }
-}
-
-// The rules are compact and go out in pieces, so they needn't wait for memory.
-fn show_rules(edit connection: listener.Connection, name: Name) -> Text {
-  match state_machine.look_up(Engine, :rules(name)) {
-    :rules(shown) => replies.rules(shown, piece => connection.send(piece))
-    :no_such_manifest => "ERR no_such_manifest"
-    :found(_) | :no_such_version(_) | :needs_room(_) => panic("the rules were asked for")
   }
 }
 
