@@ -43,7 +43,11 @@ fn stale<E>(
   send_ahead: fn(Str) fails E,
 ) -> Text {
   var piece = "STALE {number} {current}"
-  changed.each(slot => add_to_piece(edit piece, " {slot_text(slot)}", send_ahead))
+  changed.each(slot => {
+    send_if_full(edit piece, send_ahead)
+    piece.add(" {slot_text(slot)}")
+  })
+
   piece
 }
 
@@ -52,21 +56,20 @@ pub fn rules<E>(shown: Rules, send_ahead: fn(Str) fails E) -> Text {
   size = "{shown.bays} {shown.rows} {shown.tiers}"
   var piece = "RULES {size} {shown.usual_limit} {shown.own_limits.size} {shown.pairs.size}"
   for own in shown.own_limits {
-    add_to_piece(edit piece, "\n{own.bay}-{own.row}={own.kilos}", send_ahead)
+    send_if_full(edit piece, send_ahead)
+    piece.add("\n{own.bay}-{own.row}={own.kilos}")
   }
 
-  for (a, b) in shown.pairs { add_to_piece(edit piece, "\n{a.code} {b.code}", send_ahead) }
+  for (a, b) in shown.pairs { piece.add("\n{a.code} {b.code}") }
 
   piece
 }
 
-fn add_to_piece<E>(edit piece: Text, more: Str, send_ahead: fn(Str) fails E) {
+fn send_if_full<E>(edit piece: Text, send_ahead: fn(Str) fails E) {
   if piece.size >= piece_size {
     send_ahead(piece)
     piece.clear()
   }
-
-  piece.add(more)
 }
 
 fn slot_order(slot: Slot) -> (Int, Int, Int) { (slot.stack.bay, slot.stack.row, slot.tier) }
