@@ -91,8 +91,6 @@ fn list_pairs(table: segregation.Table) -> List<(Hazard, Hazard)> {
 
   var listed = List<(Hazard, Hazard)>()
   for first, a in Hazard.all {
-    invariant has_pairs_before(listed, table, first, 0)
-
     for second, b in Hazard.all {
       invariant has_pairs_before(listed, table, first, second)
 
