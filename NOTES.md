@@ -6,10 +6,12 @@
 3. No two neighboring slots ever hold classes that the table forbids together, whichever came first and whichever way round the table lists them.
 4. A refused amendment changes nothing.
 5. A clerk whose amendment is stale is told the current version, and every slot that changed since their base.
-6. An amendment changes just the container that it names. No container is lost, and no two share a slot.
+6. An amendment changes just the containers that it names, and no two share a slot. A container leaves a manifest only by a `REMOVE` that names it, and earlier versions still show it.
 7. A version reads the same forever, and an amendment that was confirmed survives a restart or a crash.
 8. No request is carried out if it has a slot or a stack with a leading zero.
 9. `RULES` shows exactly the limits and the forbidden pairs that this manifest's amendments are checked against.
+10. An amendment is applied whole, as one version, or not at all. No reader ever sees part of one, and no refusal or crash leaves part of one.
+11. An amendment is accepted exactly when its base is current, each change makes sense in its turn, and the result is safe. Rules 2, 3 and 6 are about versions, and not about the steps on the way to one.
 
 ## Decided by the owner
 - The operator supplies the segregation table as a file, and each manifest keeps the copy that it was created under.
@@ -21,13 +23,14 @@
 - There's no sign-in, quota or retiring of manifests, since the server is for a trusted network.
 
 ## Other rules
-- A slot has "changed" if a later amendment touched it, even if it's now as it was. A move touches both of its slots.
+- A slot has "changed" if a later amendment touched it, even if it's now as it was. An amendment touches the slot that each container it names had before it, and the slot that each has after it, but none that's only used on the way.
 - A malformed request gets `ERR invalid` before its manifest or its base is looked at.
 - A base in the future is refused as stale, with no slots. An amendment that's sent again after it was accepted is stale too.
-- An amendment that leaves its container as it was, such as a move to its own slot, is accepted and makes a version.
+- An amendment that leaves everything as it was, such as a move to its own slot, is accepted and makes a version.
+- Empty changes count toward the limit of 1,000, so a line with 1,000 `+` words after its base gets `ERR invalid arguments`.
 - A container fills one slot and has one class. It needn't have another beneath it, so a stack can be planned in any order.
-- Containers, versions and manifests are never removed. All are kept in memory, and once that's full, changes get `ERR unavailable`.
-- A GET of a large version waits its turn when memory is short, and gets `ERR busy` if there's still no room. Small versions and refusals don't wait for memory.
+- Versions and manifests are never removed. All are kept in memory, and once that's full, changes get `ERR unavailable`. So does a `REMOVE`, since it adds a version too.
+- A GET of a large version waits its turn when memory is short, and gets `ERR busy` if there's still no room. Small versions and refusals don't wait for memory, however large the manifest was before or became later.
 - `RULES` changes nothing. When memory is full it's answered whole or with `ERR busy`, and is never cut short. It waits for memory as a large GET does, but only if it lists over 100 stacks.
 - A line that's cut off before its line break is ignored.
 - A connection is closed after 30 minutes of silence, or if a request takes over 30 seconds to arrive.
