@@ -8,6 +8,7 @@ import server/scenarios {
   wait, write_bytes, write_bytes_until, write_file,
 }
 import ./model { Ask, Edit, Id, aurora }
+import ./old_data
 import ./registry { Command, Refusal }
 import ./requests
 
@@ -761,4 +762,40 @@ test "the server won't start if a saved amendment breaks the rules" {
     expect exit_codes == [exit_code]
     expect send("bob", "GET aurora") == ""
   })
+}
+
+// ## Data from an earlier build
+
+test "manifests that were saved with one change to an amendment open, read the same and go on" {
+  (saved, settings): (List<List<u8>>, List<Text>) =
+    each((old_data.after_shutdown(), []), (old_data.after_crash(), ["DATA_NEW_RULES=1"]))
+  files: [(Str, [u8])] = [
+    ("table.txt", "7: 8"),
+    ("data/state_machine.0", saved[0]),
+    ("data/state_machine.1", saved[1]),
+  ]
+  scenarios.run(main, autostart: false, settings: flags, files: files, () => {
+    start(settings)
+    expect_old_versions("before")
+    expect send("before", "AMEND aurora ann 3 2 WEIGHT A 1") == "STALE 3 5 1-1-1 1-1-2 4-1-1"
+    expect send("before", "AMEND aurora ann 3 5 MOVE A 4-2-1") == "ACCEPTED 3 6"
+
+    restart_after(each(Stop.all))
+    expect_old_versions("after")
+    expect send("after", "GET aurora") == "MANIFEST 6 2 ann 3\n1-1-2 B 41000 5.1\n4-2-1 A 30000 3"
+  })
+}
+
+fn expect_old_versions(reader: Str) {
+  expect send(reader, "RULES aurora") == "RULES 4 2 2 60000 1 1\n1-2=5\n3 5.1"
+  for version, listing in [
+    "0",
+    "1 ann 1\n1-1-1 A 30000 3",
+    "2 ann 2\n1-1-1 A 30000 3\n1-1-2 B 9000 none",
+    "2 bob 7\n1-1-2 B 9000 none\n4-1-1 A 30000 3",
+    "2 bob 8\n1-1-2 B 41000 none\n4-1-1 A 30000 3",
+    "2 cat 1\n1-1-2 B 41000 5.1\n4-1-1 A 30000 3",
+  ] {
+    expect send(reader, "GET aurora {version}") == "MANIFEST {version} {listing}"
+  }
 }

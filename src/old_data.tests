@@ -1,0 +1,42 @@
+// Data folders that were written by the last build whose amendments had just one change. Its table
+// was "3: 5.1", and it accepted these:
+//
+//     CREATE aurora 4 2 2 60000 1-2=5
+//     AMEND aurora ann 1 0 ADD A 1-1-1 30000 3
+//     AMEND aurora ann 2 1 ADD B 1-1-2 9000 none
+//     AMEND aurora bob 7 2 MOVE A 4-1-1
+//     AMEND aurora bob 8 3 WEIGHT B 41000
+//     AMEND aurora cat 1 4 CLASS B 5.1
+import codec
+
+// The contents of state_machine.0 and state_machine.1.
+pub fn after_shutdown() -> List<List<u8>> { [decode(unused), decode(snapshot)] }
+pub fn after_crash() -> List<List<u8>> { [decode(log), decode(unused)] }
+
+fn decode(lines: Str) -> List<u8> {
+  codec.from_base64(lines.replace("\n", "")) else panic("not base64")
+}
+
+const unused = """
+  Ci0tLS0tLS0tLS0tLS0tLS0tLS0tLS0tLS0tLS0tLS0tLS0tLS0tLS0tLS0tLS0tLS0tLS0tLS0tLS0tLS0tCg==
+  """
+
+const snapshot = """
+  CgoKCgoKCgoKCgoKCgoKCgoKCgoKCgoKCgoKCgoKCgoKCgoKCgoKCgoKCgoKCjMwODIyNjMwMTIgIzIgMzczCgoyOTYyMjIz
+  NDI3IDAgUsPmf0ZhdXJvcmGFWUpXTK5hO26vmRlg6gQCYoJYA3VZAQIFAoH8vmFiwAX+wNauwiYuRmF1cm9yYYXPMNhddmsg
+  cwSpQ2FubkFBAcFNKYPkN368Gc6CrgFY6YJYA3VZAQEBwAX+GTB1AMImLkZhdXJvcmGFzzDYXXZrIHMEqUNhbm5BQgLBTSmD
+  5Dd+vBnOgq4BWOmCWAN1WQEBAsAbRxkoIwHCJi5GYXVyb3Jhhc8w2F12ayBzBKlDYm9iQUEHwV8Ygq4BWOmCWAN1WQQBAQLC
+  Ji5GYXVyb3Jhhc8w2F12ayBzBKlDYm9iQUIIwVPiGSigA8ImLkZhdXJvcmGFzzDYXXZrIHMEqUNjYXRBQgHBEk3A1q4ECgoy
+  MTg0MjEzNDk2IDEgCg==
+  """
+
+// The zeros at the file's end are left out.
+const log = """
+  CjIxODQyMTM0OTYgMSAKCjM0NjU1MjY1NDkgMTUgUgoKMjU1Mzk4NzM0NyAzMiBUYnVpbGRxs4H+ennI+goKMTUyNDU3MjU1
+  MCAzMiBDw+Z/RmF1cm9yYYVZSldMrmE7bq+ZGWDqBAJiglgDdVkBAgUCgfy+YWLABf7A1q4KCjU3NjE2NjU0MiAxMjYgQ8Im
+  LkZhdXJvcmGFzzDYXXZrIHMEqUNhbm5BQQHBTSmD5Dd+vBnOgq4BWOmCWAN1WQEBAcAF/hkwdQAKCjE4OTUwODgxOCAyMDEg
+  Q8ImLkZhdXJvcmGFzzDYXXZrIHMEqUNhbm5BQgLBTSmD5Dd+vBnOgq4BWOmCWAN1WQEBAsAbRxkoIwEKCjM3Mjc2Nzg2MTgg
+  Mjc2IEPCJi5GYXVyb3Jhhc8w2F12ayBzBKlDYm9iQUEHwV8Ygq4BWOmCWAN1WQQBAQIKCjIyNjc1NTk2ODUgMzM5IEPCJi5G
+  YXVyb3Jhhc8w2F12ayBzBKlDYm9iQUIIwVPiGSigAwoKNDA5MzEwMjMxOSAzOTIgQ8ImLkZhdXJvcmGFzzDYXXZrIHMEqUNj
+  YXRBQgHBEk3A1q4ECg==
+  """
