@@ -4,7 +4,7 @@ import bytes { Bytes }
 import ./names { ContainerId, Name }
 import ./segregation { Hazard }
 import ./slot_set { SlotSet }
-import ./stowage { Container, Containers, Stowage, Violation, Weight, is_safe }
+import ./stowage { Container, Containers, Restow, Stowage, Violation, Weight, is_safe }
 import ./vessel { Slot, Vessel }
 
 pub type Version = Int where it >= 0
@@ -152,11 +152,6 @@ pub fn Manifest.amend(edit self, amendment: Amendment) fails Refusal {
   spec wanted = asked_for(amendment.change, (old @stowage).containers.get(id))
 
   // It's accepted exactly when its base is current, it makes sense, and the result is safe.
-  claim succeeds
-    == (amendment.base == old @version()
-      and wanted is some(container)
-      and (old @stowage).has_room_for(id, container))
-
   claim succeeds == (old self).accepts(amendment)
   claim if succeeds { @follows(old self, amendment) }
   claim if fails refusal { (old self).reports_staleness(amendment.base, refusal) }
@@ -178,7 +173,8 @@ pub fn Manifest.amend(edit self, amendment: Amendment) fails Refusal {
   claim identical(@stowage.table, old @stowage.table)
 
   entry = @check(amendment)
-  @stowage.put(amendment.id, entry.container) catch _ { panic("it has just been checked") }
+  restow: Restow = Map.of_pairs([(amendment.id, entry.container)])
+  @stowage.restow(restow) catch _ { panic("it has just been checked") }
   @history.push(entry)
 }
 
@@ -260,7 +256,8 @@ pub fn Manifest.check(self, amendment: Amendment) -> Entry fails Refusal {
 
   now = @stowage.containers.get(amendment.id)
   container = apply(amendment.change, now)
-  @stowage.check(amendment.id, container) catch violation { fail Refusal.unsafe(violation) }
+  restow: Restow = Map.of_pairs([(amendment.id, container)])
+  @stowage.check(restow) catch misfit { fail Refusal.unsafe(misfit.violation) }
   Entry { amendment, from: now?.slot, container }
 }
 

@@ -1,5 +1,5 @@
 // Where each container is, and the rules that make that safe. Other modules can change a Stowage
-// only through `put`, which checks them.
+// only through `restow`, which checks them.
 import ./names { ContainerId }
 import ./segregation { Hazard }
 import ./vessel { Slot, Stack, Vessel, WeightLimit, are_neighbors }
@@ -9,11 +9,18 @@ pub type Weight = Int where 1 <= it <= 1_000_000_000  // in kilograms
 pub data Container { slot: Slot, weight: Weight, hazard: Hazard }
 pub type Containers = Map<ContainerId, Container>
 
+// Containers to lift off, each with what it's put back as, or none if it stays off. They're all
+// lifted first, and then put back in this order.
+pub type Restow = Map<ContainerId, Container?>
+
 pub type Violation =
   | no_such_slot(Slot)
   | occupied(slot: Slot, by: ContainerId)
   | overweight(stack: Stack, weight: Int, limit: WeightLimit)
   | segregation(neighbor: Slot, hazard: Hazard)
+
+// The first container that can't be put back, and why.
+pub data Misfit { id: ContainerId, violation: Violation }
 
 pub spec fn stack_weight(containers: SpecMap<ContainerId, Container>, stack: Stack) -> Int {
   containers.entry_list()
@@ -59,81 +66,110 @@ pub fn Stowage.new(take vessel: Vessel, take table: segregation.Table) -> Stowag
   Stowage { vessel, table }
 }
 
-// Whether `container` fits among the others, in place of any that has the same id.
-pub spec fn Stowage.has_room_for(self, id: ContainerId, container: Container) -> Bool {
-  stack = container.slot.stack
-  replaced = if @containers.get(id) is some(was) and was.slot.stack == stack {
-    was.weight
-  } else {
-    0
+// The load with this container in place of any that has the same id, or with none of that id.
+pub spec fn with_container(
+  load: SpecMap<ContainerId, Container>,
+  id: ContainerId,
+  container: Container?,
+) -> SpecMap<ContainerId, Container> {
+  if container is some(aboard) { load.with_entry(id, aboard) } else { load.without(id) }
+}
+
+// The load after a restow that has these entries.
+pub spec fn restowed(
+  load: SpecMap<ContainerId, Container>,
+  entries: [MapEntry<ContainerId, Container?>],
+) -> SpecMap<ContainerId, Container> {
+  last = entries.last() else return load
+  with_container(restowed(load, entries[..entries.size - 1]), last.key, last.value)
+}
+
+// Whether the whole load would be safe after a restow.
+pub spec fn Stowage.allows(self, restow: Restow) -> Bool {
+  is_safe(@vessel, @table, restowed(SpecMap.of(@containers), restow.entry_list()))
+}
+
+// How far a restow would have got. It has only what differs from the Stowage, so trying a restow
+// takes no longer on a large vessel.
+type Trial { put_back: Map<Slot, ContainerId> = Map(), weight_changes: Map<Stack, Int> = Map() }
+
+// Fails as `restow` would.
+pub fn Stowage.check(self, restow: Restow) fails Misfit {
+  claim succeeds == @allows(restow)
+
+  var trial = Trial {}
+  for id, _ in restow {
+    if @containers.get(id) is some(was) {
+      trial.weight_changes.get_or_insert(was.slot.stack, 0) -= was.weight
+    }
   }
 
-  @vessel.has_slot(container.slot)
-    and every other_id, other in @containers {
-      other_id == id or not clash(@table, container, other)
-    }
-    and stack_weight(SpecMap.of(@containers), stack) - replaced + container.weight
-      <= @vessel.limit(stack)
+  for id, end in restow {
+    container = end else continue
+    @check_fit(container, restow, trial) catch violation { fail Misfit { id, violation } }
+    trial.put_back[container.slot] = id
+    trial.weight_changes.get_or_insert(container.slot.stack, 0) += container.weight
+  }
 }
 
-// There's room for a container exactly when the whole load would be safe with it.
-pub proof fn room_means_safe(stowage: Stowage, id: ContainerId, container: Container) {
-  claim stowage.has_room_for(id, container) == is_safe(
-    stowage.vessel,
-    stowage.table,
-    SpecMap.of(stowage.containers).with_entry(id, container),
-  )
-}
-
-// Fails with the first rule that `put` would break.
-pub fn Stowage.check(self, id: ContainerId, container: Container) fails Violation {
-  claim succeeds == @has_room_for(id, container)
-
+// Fails with the first rule that would be broken by putting `container` back next.
+fn Stowage.check_fit(self, container: Container, restow: Restow, trial: Trial) fails Violation {
   slot = container.slot
   if not @vessel.has_slot(slot) { fail Violation.no_such_slot(slot) }
-  if @occupants.get(slot) is some(occupant) and occupant != id {
+  if trial.put_back.get(slot) is some(occupant) { fail Violation.occupied(slot, occupant) }
+  if @occupants.get(slot) is some(occupant) and not restow.has(occupant) {
     fail Violation.occupied(slot, occupant)
   }
 
-  weight = @weight_without(id, slot.stack) + container.weight
+  weight = (@stack_weights.get(slot.stack) else 0)
+    + (trial.weight_changes.get(slot.stack) else 0)
+    + container.weight
   limit = @vessel.limit(slot.stack)
   if weight > limit { fail Violation.overweight(slot.stack, weight, limit) }
 
   conflict = slot.find_neighbor(neighbor => {
-    @occupants.get(neighbor) is some(occupant)
-      and occupant != id
-      and @table.forbids(container.hazard, @containers[occupant].hazard)
+    @hazard_at(neighbor, restow, trial) is some(hazard) and @table.forbids(container.hazard, hazard)
   })
 
   if conflict is some(neighbor) {
-    fail Violation.segregation(neighbor, @containers[@occupants[neighbor]].hazard)
+    hazard = @hazard_at(neighbor, restow, trial) else panic("it has just been found")
+    fail Violation.segregation(neighbor, hazard)
   }
 }
 
-fn Stowage.weight_without(self, id: ContainerId, stack: Stack) -> Int {
-  weight = @stack_weights.get(stack) else 0
-  if @containers.get(id) is some(own) and own.slot.stack == stack {
-    weight - own.weight
-  } else {
-    weight
-  }
+fn Stowage.hazard_at(self, slot: Slot, restow: Restow, trial: Trial) -> Hazard? {
+  if trial.put_back.get(slot) is some(id) { return restow[id]?.hazard }
+  id = try @occupants.get(slot)
+  if restow.has(id) { none } else { @containers[id].hazard }
 }
 
-// Adds a container, or replaces the one that has this id.
-pub fn Stowage.put(edit self, id: ContainerId, container: Container) fails Violation {
-  claim succeeds == (old self).has_room_for(id, container)
+// Carries out all of a restow, or none of it.
+pub fn Stowage.restow(edit self, restow: Restow) fails Misfit {
+  claim succeeds == (old self).allows(restow)
   claim if fails { identical(self, old self) }
   claim if succeeds {
-    identical(SpecMap.of(@containers), (SpecMap.of(old @containers)).with_entry(id, container))
+    SpecMap.of(@containers) == restowed(SpecMap.of(old @containers), restow.entry_list())
   }
 
   claim identical(@vessel, old @vessel) and identical(@table, old @table)
 
-  @check(id, container)
-  if @containers.get(id) is some(was) {
-    @occupants.swap_remove(was.slot)
-    @stack_weights.get_or_insert(was.slot.stack, 0) -= was.weight
+  @check(restow)
+  for id, _ in restow { @lift(id) }
+
+  for id, end in restow {
+    if end is some(container) { @put(id, container) }
   }
+}
+
+fn Stowage.lift(edit self, id: ContainerId) {
+  was = @containers.swap_remove(id) else return
+  @occupants.swap_remove(was.slot)
+  @stack_weights.get_or_insert(was.slot.stack, 0) -= was.weight
+}
+
+fn Stowage.put(edit self, id: ContainerId, container: Container) {
+  proved require not @containers.has(id)
+  proved require is_safe(@vessel, @table, SpecMap.of(@containers).with_entry(id, container))
 
   @containers[id] = container
   @occupants[container.slot] = id

@@ -4,6 +4,14 @@ fn container(at: Slot, weight: Weight = 1, hazard: Hazard = :harmless) -> Contai
   Container { slot: at, weight, hazard }
 }
 
+fn Stowage.stow(edit self, id: ContainerId, one: Container) {
+  @restow(Map.of_pairs([(id, one)])) catch misfit { fail misfit.violation }
+}
+
+fn Stowage.check_one(self, id: ContainerId, one: Container) {
+  @check(Map.of_pairs([(id, one)])) catch misfit { fail misfit.violation }
+}
+
 const first_stack = Stack { bay: 1, row: 1 }
 
 // Five slots each way. The first stack holds 50 kg, and the others 100.
@@ -15,30 +23,30 @@ fn empty_hold() -> Stowage {
 
 test "a stack can be filled to exactly its own limit" {
   var hold = empty_hold()
-  hold.put("A", container(slot(1, 1, 1), 30))
-  expect hold.put("B", container(slot(1, 1, 5), 21)) fails :overweight(_, 51, 50)
-  hold.put("B", container(slot(1, 1, 5), 20))
-  expect hold.put("C", container(slot(1, 2, 1), 101)) fails :overweight(_, 101, 100)
-  hold.put("C", container(slot(1, 2, 1), 100))
+  hold.stow("A", container(slot(1, 1, 1), 30))
+  expect hold.stow("B", container(slot(1, 1, 5), 21)) fails :overweight(_, 51, 50)
+  hold.stow("B", container(slot(1, 1, 5), 20))
+  expect hold.stow("C", container(slot(1, 2, 1), 101)) fails :overweight(_, 101, 100)
+  hold.stow("C", container(slot(1, 2, 1), 100))
 }
 
 test "a container counts once in its stack, and frees its slot and its weight when it leaves" {
   var hold = empty_hold()
-  hold.put("A", container(slot(1, 1, 1), 50))
-  hold.put("A", container(slot(1, 1, 2), 50))
-  expect hold.put("B", container(slot(1, 1, 2))) fails :occupied(_, "A")
-  hold.put("A", container(slot(2, 1, 1), 50))
-  hold.put("B", container(slot(1, 1, 2), 50))
+  hold.stow("A", container(slot(1, 1, 1), 50))
+  hold.stow("A", container(slot(1, 1, 2), 50))
+  expect hold.stow("B", container(slot(1, 1, 2))) fails :occupied(_, "A")
+  hold.stow("A", container(slot(2, 1, 1), 50))
+  hold.stow("B", container(slot(1, 1, 2), 50))
 }
 
 test "a forbidden class is kept out of just the 26 slots that touch, whichever came first" {
   (first, second) =
     each((Hazard.flammable_liquid, Hazard.oxidizer), (Hazard.oxidizer, Hazard.flammable_liquid))
   var hold = empty_hold(), refused = List<Slot>()
-  hold.put("A", container(slot(3, 3, 3), hazard: first))
+  hold.stow("A", container(slot(3, 3, 3), hazard: first))
   for n in 0..125 {
     at = slot(n / 25 + 1, n / 5 % 5 + 1, n % 5 + 1)
-    hold.check("B", container(at, hazard: second)) catch violation {
+    hold.check_one("B", container(at, hazard: second)) catch violation {
       if violation == :segregation(slot(3, 3, 3), first) { refused.push(at) }
     }
   }
@@ -49,12 +57,53 @@ test "a forbidden class is kept out of just the 26 slots that touch, whichever c
 
 test "a container isn't its own neighbor when it moves one slot" {
   var hold = empty_hold()
-  hold.put("A", container(slot(1, 1, 1), hazard: :radioactive))
-  hold.put("A", container(slot(1, 1, 2), hazard: :radioactive))
-  expect hold.put("B", container(slot(1, 1, 1), hazard: :radioactive)) fails :segregation(_, _)
+  hold.stow("A", container(slot(1, 1, 1), hazard: :radioactive))
+  hold.stow("A", container(slot(1, 1, 2), hazard: :radioactive))
+  expect hold.stow("B", container(slot(1, 1, 1), hazard: :radioactive)) fails :segregation(_, _)
 }
 
 test "a slot has to be on the vessel" {
   outside = each(slot(6, 1, 1), slot(1, 6, 1), slot(1, 1, 6))
-  expect empty_hold().check("A", container(outside)) fails :no_such_slot(_)
+  expect empty_hold().check_one("A", container(outside)) fails :no_such_slot(_)
+}
+
+test "two containers swap, though neither slot is free and neither stack could hold both" {
+  var hold = empty_hold()
+  (here, there) = (slot(2, 1, 1), slot(4, 1, 1))
+  hold.stow("A", container(here, 100, :flammable_liquid))
+  hold.stow("B", container(there, 90, :oxidizer))
+  hold.restow(Map.of_pairs([
+    ("A", container(there, 100, :flammable_liquid)),
+    ("B", container(here, 90, :oxidizer)),
+  ]))
+  expect hold.check_one("C", container(here)) fails :occupied(_, "B")
+  expect hold.check_one("C", container(slot(2, 1, 2), 11)) fails :overweight(_, 101, 100)
+}
+
+test "a container that stays off frees its slot, its weight and its neighbors" {
+  var hold = empty_hold()
+  hold.stow("A", container(slot(1, 1, 1), 50, :flammable_liquid))
+  hold.restow(Map.of_pairs([("A", none)]))
+  expect hold.containers.is_empty()
+  hold.stow("B", container(slot(1, 1, 2), 25, :oxidizer))
+  hold.stow("C", container(slot(1, 1, 1), 25))
+}
+
+test "of two that don't fit together, the later is at fault, and nothing is changed" {
+  var hold = empty_hold()
+  hold.stow("A", container(slot(5, 5, 5)))
+  before = copy hold
+  first = container(slot(1, 1, 1), 30, :flammable_liquid)
+  for (second, violation) in [
+    (container(slot(1, 1, 1)), Violation.occupied(slot(1, 1, 1), "B")),
+    (container(slot(1, 1, 5), 21), Violation.overweight(first_stack, 51, 50)),
+    (container(slot(2, 2, 2), 1, :oxidizer), Violation.segregation(first.slot, first.hazard)),
+  ] {
+    hold.restow(Map.of_pairs([("B", first), ("A", second)])) catch misfit {
+      expect misfit == Misfit { id: "A", violation } and hold == before
+      continue
+    }
+
+    panic("it was accepted")
+  }
 }
