@@ -4,43 +4,99 @@ import bytes { Bytes }
 import ./names { ContainerId, Name }
 import ./segregation { Hazard }
 import ./slot_set { SlotSet }
-import ./stowage { Container, Containers, Restow, Stowage, Violation, Weight, is_safe }
+import ./stowage {
+  Container, Containers, Restow, Stowage, Violation, Weight, is_safe, with_container,
+}
 import ./vessel { Slot, Vessel }
 
 pub type Version = Int where it >= 0
 
 pub type Change = add(Container) | move(Slot) | set_weight(Weight) | set_hazard(Hazard)
 
+// One of an amendment's changes, with the container that it names.
+pub data Step { id: ContainerId, change: Change }
+
+pub const max_steps = 1000
+pub type Steps = List<Step> where 1 <= it.size <= max_steps
+
 // `number` is the clerk's own label, and `base` is the version that they last read.
-pub data Amendment { clerk: Name, number: Int, base: Version, id: ContainerId, change: Change }
-pub Amendment is Bytes
+pub data Amendment { clerk: Name, number: Int, base: Version, steps: Steps }
 
-pub type Refusal =
-  | stale(current: Version, changed: SlotSet)
-  | already_aboard(Slot)
-  | no_such_container
-  | unsafe(Violation)
+pub Amendment is Bytes {
+  is_saved = true
+  version = 2
 
-// An accepted amendment, with the slot that its container was in, and what the container became.
-pub data Entry { amendment: Amendment, from: Slot?, container: Container }
+  fn upgrade(take old: AmendmentV1) -> Amendment {
+    step = Step { id: old.id, change: old.change }
+    Amendment { clerk: old.clerk, number: old.number, base: old.base, steps: [step] }
+  }
+}
+
+// As it was saved when an amendment had just one change.
+data AmendmentV1 { clerk: Name, number: Int, base: Version, id: ContainerId, change: Change }
+pub AmendmentV1 is Bytes
+
+pub type Fault = already_aboard(Slot) | no_such_container | unsafe(Violation)
+pub type Refusal = stale(current: Version, changed: SlotSet) | faulty(id: ContainerId, fault: Fault)
+
+// The slot that a container had before a whole amendment, and what the container was after it.
+pub data Outcome { from: Slot?, container: Container? }
+
+// An accepted amendment, with an outcome for each step's container, and the number left aboard.
+pub data Entry { amendment: Amendment, outcomes: List<Outcome>, count: Size }
+
+// What a change asks for, given its container as it is now.
+spec fn asked_for(change: Change, now: Container?) -> Container? {
+  was = now else return if change is :add(container) { container } else { none }
+  match change {
+    :add(_) => none
+    :move(slot) => Container { slot, weight: was.weight, hazard: was.hazard }
+    :set_weight(weight) => Container { slot: was.slot, weight, hazard: was.hazard }
+    :set_hazard(hazard) => Container { slot: was.slot, weight: was.weight, hazard }
+  }
+}
+
+// The load after these changes have been made in order, whether or not it's safe.
+spec fn after(
+  load: SpecMap<ContainerId, Container>,
+  steps: [Step],
+) -> SpecMap<ContainerId, Container> {
+  last = steps.last() else return load
+  so_far = after(load, steps[..steps.size - 1])
+  with_container(so_far, last.id, asked_for(last.change, so_far.get(last.id)))
+}
+
+// Whether each change adds a container that isn't aboard by then, or alters one that is.
+spec fn make_sense(load: SpecMap<ContainerId, Container>, steps: [Step]) -> Bool {
+  every at, step in steps {
+    (step.change is :add(_)) != after(load, steps[..at]).has(step.id)
+  }
+}
 
 // The containers in the version that these entries lead to.
 spec fn replay(history: [Entry]) -> SpecMap<ContainerId, Container> {
   last = history.last() else return SpecMap<ContainerId, Container>()
-  replay(history[..history.size - 1]).with_entry(last.amendment.id, last.container)
+  after(replay(history[..history.size - 1]), last.amendment.steps)
 }
 
 proof fn replay_one_more(history: [Entry], index: Int) {
   require 0 <= index < history.size
   claim identical(
     replay(history[..index + 1]),
-    replay(history[..index]).with_entry(history[index].amendment.id, history[index].container),
+    after(replay(history[..index]), history[index].amendment.steps),
   )
 }
 
-proof fn replay_never_shrinks(history: [Entry], version: Int) {
-  require 0 <= version <= history.size
-  claim replay(history[..version]).size() <= replay(history).size()
+// Whether this is a true record of what its amendment did to that load.
+spec fn Entry.is_true_of(self, before: SpecMap<ContainerId, Container>) -> Bool {
+  steps = @amendment.steps
+  make_sense(before, steps)
+    and @count == after(before, steps).size()
+    and @outcomes.size == steps.size
+    and every at, step in steps {
+      @outcomes[at].from == before.get(step.id)?.slot
+        and @outcomes[at].container == after(before, steps).get(step.id)
+    }
 }
 
 pub type Manifest { pub readonly stowage: Stowage, pub readonly history: List<Entry> = [] }
@@ -48,14 +104,8 @@ pub type Manifest { pub readonly stowage: Stowage, pub readonly history: List<En
   claim every version, entry in @history { entry.amendment.base == version }
 
   // The history is a true record, and every version in it was safe.
-  claim identical(SpecMap.of(@stowage.containers), replay(@history))
-  claim every version, entry in @history {
-    entry.from == replay(@history[..version]).get(entry.amendment.id)?.slot
-  }
-  claim every version, entry in @history {
-    asked_for(entry.amendment.change, replay(@history[..version]).get(entry.amendment.id))
-      == entry.container
-  }
+  claim SpecMap.of(@stowage.containers) == replay(@history)
+  claim every version, entry in @history { entry.is_true_of(replay(@history[..version])) }
   claim every version in 0..=@history.size {
     is_safe(@stowage.vessel, @stowage.table, replay(@history[..version]))
   }
@@ -75,83 +125,48 @@ pub fn Manifest.count_at(self, version: Version) -> Size? {
   claim if result is some(count) { count == replay(@history[..version]).size() }
 
   if version > @version() { return none }
-  if version == @version() { return @stowage.containers.size }
-
-  var count = 0
-  for index in 0..version {
-    // Only an amendment that adds a container has no slot that it came from.
-    invariant count == replay(@history[..index]).size()
-
-    if @history[index].from is none { count += 1 }
-  }
-
-  count
+  if version == 0 { 0 } else { @history[version - 1].count }
 }
 
 // Returns none for a version that doesn't exist yet.
 pub fn Manifest.containers_at(self, version: Version) -> Containers? {
   claim (result is none) == (version > @version())
   claim if result is some(containers) {
-    identical(SpecMap.of(containers), replay(@history[..version]))
+    SpecMap.of(containers) == replay(@history[..version])
       and is_safe(@stowage.vessel, @stowage.table, SpecMap.of(containers))
   }
-
-  // No container is ever removed.
-  claim if result is some(containers) { containers.size <= @stowage.containers.size }
 
   if version > @version() { return none }
   if version == @version() { return @stowage.containers }
 
-  proof replay_never_shrinks(@history, version)
   var containers = Containers()
-  for index in 0..version {
-    invariant identical(SpecMap.of(containers), replay(@history[..index]))
-
-    entry = @history[index]
-    proof replay_one_more(@history, index)
-    containers[entry.amendment.id] = entry.container
+  for entry in @history[..version] {
+    for at, step in entry.amendment.steps {
+      if entry.outcomes[at].container is some(container) { containers[step.id] = container }
+    }
   }
 
   containers
 }
 
-// What a change asks for, given its container as it is now. It's none if the change adds a
-// container that's aboard, or alters one that isn't.
-spec fn asked_for(change: Change, now: Container?) -> Container? {
-  was = now else return if change is :add(container) { container } else { none }
-  match change {
-    :add(_) => none
-    :move(slot) => Container { slot, weight: was.weight, hazard: was.hazard }
-    :set_weight(weight) => Container { slot: was.slot, weight, hazard: was.hazard }
-    :set_hazard(hazard) => Container { slot: was.slot, weight: was.weight, hazard }
-  }
-}
-
-// **Acceptance.** The base is current, the change makes sense, and the whole load would be safe.
+// **Acceptance.** The base is current, each change makes sense in its turn, and the result is safe.
 pub spec fn Manifest.accepts(self, amendment: Amendment) -> Bool {
-  aboard = SpecMap.of(@stowage.containers)
   amendment.base == @history.size
-    and asked_for(amendment.change, aboard.get(amendment.id)) is some(container)
-    and is_safe(@stowage.vessel, @stowage.table, aboard.with_entry(amendment.id, container))
+    and make_sense(replay(@history), amendment.steps)
+    and is_safe(@stowage.vessel, @stowage.table, after(replay(@history), amendment.steps))
 }
 
-// Whether this is `before` with one more version, which that amendment made as it asked.
+// Whether this is `before` with one more version, which has all of that amendment's changes.
 pub spec fn Manifest.follows(self, before: Manifest, amendment: Amendment) -> Bool {
-  was_aboard = SpecMap.of(before.stowage.containers)
   @history.size == before.history.size + 1
     and @history[..before.history.size] == before.history
     and @history[before.history.size].amendment == amendment
-    and asked_for(amendment.change, was_aboard.get(amendment.id)) is some(container)
-    and identical(SpecMap.of(@stowage.containers), was_aboard.with_entry(amendment.id, container))
+    and SpecMap.of(@stowage.containers) == after(replay(before.history), amendment.steps)
     and identical(@stowage.vessel, before.stowage.vessel)
     and identical(@stowage.table, before.stowage.table)
 }
 
 pub fn Manifest.amend(edit self, amendment: Amendment) fails Refusal {
-  spec id = amendment.id
-  spec wanted = asked_for(amendment.change, (old @stowage).containers.get(id))
-
-  // It's accepted exactly when its base is current, it makes sense, and the result is safe.
   claim succeeds == (old self).accepts(amendment)
   claim if succeeds { @follows(old self, amendment) }
   claim if fails refusal { (old self).reports_staleness(amendment.base, refusal) }
@@ -163,19 +178,22 @@ pub fn Manifest.amend(edit self, amendment: Amendment) fails Refusal {
   // Earlier versions stay as they were.
   claim @history[..old @version()] == old @history
 
-  // It does what was asked to its own container, and leaves the others and the rules alone.
-  claim if succeeds { @stowage.containers.get(id) == wanted }
-  claim every other: ContainerId {
-    other == id or @stowage.containers.get(other) == (old @stowage).containers.get(other)
+  // It leaves the containers that it doesn't name alone, and the rules too.
+  claim every id: ContainerId {
+    amendment.steps.any(step => step.id == id)
+      or @stowage.containers.get(id) == (old @stowage).containers.get(id)
   }
 
   claim identical(@stowage.vessel, old @stowage.vessel)
   claim identical(@stowage.table, old @stowage.table)
 
-  entry = @check(amendment)
-  restow: Restow = Map.of_pairs([(amendment.id, entry.container)])
-  @stowage.restow(restow) catch _ { panic("it has just been checked") }
-  @history.push(entry)
+  restow = @plan(amendment)
+  outcomes = amendment.steps.map(step => {
+    Outcome { from: @stowage.containers.get(step.id)?.slot, container: restow[step.id] }
+  })
+
+  @stowage.restow(restow) catch misfit { fail Refusal.faulty(misfit.id, :unsafe(misfit.violation)) }
+  @history.push(Entry { amendment, outcomes, count: @stowage.containers.size })
 }
 
 // Whether this is `later` as it was at that version.
@@ -217,10 +235,13 @@ spec fn has_slot_of(slots: SlotSet, container: Container?) -> Bool {
   if container is some(aboard) { slots.has(aboard.slot) } else { true }
 }
 
-// Whether an amendment since `base` took a container from this slot, or left one in it.
+// Whether a container that the amendment names had this slot before it, or has it after it.
+spec fn Entry.touches(self, slot: Slot) -> Bool {
+  any outcome in @outcomes { outcome.from == slot or outcome.container?.slot == slot }
+}
+
 spec fn was_touched(history: [Entry], base: Version, slot: Slot) -> Bool {
-  base < history.size
-    and history[base..].count(entry => entry.from == slot or entry.container.slot == slot) > 0
+  any version in base..history.size { history[version].touches(slot) }
 }
 
 // **Stale amendments.** A base that isn't current is refused as stale, and no other is. The refusal
@@ -234,8 +255,8 @@ pub spec fn Manifest.reports_staleness(self, base: Version, refusal: Refusal) ->
       or covers_changes(changed, replay(@history[..base]), SpecMap.of(@stowage.containers)))
 }
 
-// Returns what `amend` would add to the history, or fails as it would.
-pub fn Manifest.check(self, amendment: Amendment) -> Entry fails Refusal {
+// Fails as `amend` would.
+pub fn Manifest.check(self, amendment: Amendment) fails Refusal {
   claim succeeds == @accepts(amendment)
   claim if fails refusal { @reports_staleness(amendment.base, refusal) }
 
@@ -250,22 +271,30 @@ pub fn Manifest.check(self, amendment: Amendment) -> Entry fails Refusal {
       )
   }
 
+  restow = @plan(amendment)
+  @stowage.check(restow) catch misfit { fail Refusal.faulty(misfit.id, :unsafe(misfit.violation)) }
+}
+
+// Makes the changes on paper, and returns how each container ends up, in order of first mention.
+fn Manifest.plan(self, amendment: Amendment) -> Restow fails Refusal {
   if amendment.base != @version() {
     fail Refusal.stale(@version(), @slots_changed_since(amendment.base))
   }
 
-  now = @stowage.containers.get(amendment.id)
-  container = apply(amendment.change, now)
-  restow: Restow = Map.of_pairs([(amendment.id, container)])
-  @stowage.check(restow) catch misfit { fail Refusal.unsafe(misfit.violation) }
-  Entry { amendment, from: now?.slot, container }
+  var restow = Restow()
+  for step in amendment.steps {
+    edit now = restow.get_or_insert(step.id, @stowage.containers.get(step.id))
+    now = apply(step.change, now) catch fault { fail Refusal.faulty(step.id, fault) }
+  }
+
+  restow
 }
 
-fn apply(change: Change, now: Container?) -> Container fails Refusal {
+fn apply(change: Change, now: Container?) -> Container fails Fault {
   match (change, now) {
     (:add(container), none) => container
-    (:add(_), some(aboard)) => fail Refusal.already_aboard(aboard.slot)
-    (_, none) => fail Refusal.no_such_container
+    (:add(_), some(aboard)) => fail Fault.already_aboard(aboard.slot)
+    (_, none) => fail Fault.no_such_container
     (:move(slot), some(aboard)) => Container { ..aboard, slot }
     (:set_weight(weight), some(aboard)) => Container { ..aboard, weight }
     (:set_hazard(hazard), some(aboard)) => Container { ..aboard, hazard }
@@ -292,12 +321,17 @@ fn Manifest.slots_changed_since(self, base: Version) -> SlotSet {
       covers_changes(slots, replay(@history[..base]), replay(@history[..index]))
     }
 
-    entry = @history[index]
-    if entry.from is some(from) { slots.add(from) }
-    slots.add(entry.container.slot)
+    @history[index].add_touched(edit slots)
   }
 
-  // This step spares the first claim a long search.
-  prove @history[..@history.size] == @history
   slots
+}
+
+fn Entry.add_touched(self, edit slots: SlotSet) {
+  claim every slot: Slot { slots.has(slot) == ((old slots).has(slot) or @touches(slot)) }
+
+  for outcome in @outcomes {
+    if outcome.from is some(from) { slots.add(from) }
+    if outcome.container is some(container) { slots.add(container.slot) }
+  }
 }

@@ -1,7 +1,12 @@
 fn slot(bay: Int, row: Int, tier: Int) -> Slot { Slot.at(bay, row, tier) else panic("not a slot") }
 
 fn amendment(base: Version, id: ContainerId, change: Change) -> Amendment {
-  Amendment { clerk: "ann", number: 1, base, id, change }
+  several(base, [(id, change)])
+}
+
+fn several(base: Version, changes: [(ContainerId, Change)]) -> Amendment {
+  steps = changes.map(((id, change)) => Step { id, change })
+  Amendment { clerk: "ann", number: 1, base, steps }
 }
 
 // Version 2, with fuel in one bay and harmless cargo in the next. Each stack holds 100 kg.
@@ -28,24 +33,56 @@ test "each kind of amendment changes one thing, and raises the version by one" {
 test "each refusal gives its reason, and changes nothing" {
   var manifest = with_two_aboard()
   again = Container { slot: slot(3, 1, 1), weight: 1, hazard: :harmless }
-  expect manifest.amend(amendment(2, "TOYS", :add(again))) fails :already_aboard(_)
-  expect manifest.amend(amendment(2, "RICE", :set_weight(1))) fails :no_such_container
-  expect manifest.amend(amendment(2, "TOYS", :move(slot(1, 1, 1)))) fails :unsafe(:occupied(_, _))
-  expect manifest.amend(amendment(2, "TOYS", :move(slot(1, 1, 2)))) fails :unsafe(
-    :overweight(_, 110, 100)
+  expect manifest.amend(amendment(2, "TOYS", :add(again))) fails :faulty(_, :already_aboard(_))
+  expect manifest.amend(amendment(2, "RICE", :set_weight(1))) fails :faulty(_, :no_such_container)
+  expect manifest.amend(amendment(2, "TOYS", :move(slot(1, 1, 1)))) fails :faulty(
+    _,
+    :unsafe(:occupied(_, _)),
   )
-  expect manifest.amend(amendment(2, "TOYS", :set_weight(101))) fails :unsafe(
-    :overweight(_, 101, 100)
+  expect manifest.amend(amendment(2, "TOYS", :move(slot(1, 1, 2)))) fails :faulty(
+    _,
+    :unsafe(:overweight(_, 110, 100)),
   )
-  expect manifest.amend(amendment(2, "TOYS", :set_hazard(:oxidizer))) fails :unsafe(
-    :segregation(_, :flammable_liquid)
+  expect manifest.amend(amendment(2, "TOYS", :set_weight(101))) fails :faulty(
+    _,
+    :unsafe(:overweight(_, 101, 100)),
   )
+  expect manifest.amend(amendment(2, "TOYS", :set_hazard(:oxidizer))) fails :faulty(
+    _,
+    :unsafe(:segregation(_, :flammable_liquid)),
+  )
+  expect manifest == with_two_aboard()
+}
+
+test "several changes make one version, and only their result has to be safe" {
+  var manifest = with_two_aboard()
+  manifest.amend(several(2, [
+    ("TOYS", :move(slot(1, 1, 1))),
+    ("TOYS", :set_hazard(:oxidizer)),
+    ("FUEL", :move(slot(99, 40, 30))),
+    ("FUEL", :set_weight(1000)),
+    ("FUEL", :move(slot(3, 1, 1))),
+    ("FUEL", :set_weight(100)),
+  ]))
+  expect manifest.version() == 3
+  expect manifest.stowage.containers == Map.of_pairs([
+    ("TOYS", Container { slot: slot(1, 1, 1), weight: 50, hazard: :oxidizer }),
+    ("FUEL", Container { slot: slot(3, 1, 1), weight: 100, hazard: :flammable_liquid }),
+  ])
+  expect refusal_at(manifest, 2) == (3, [slot(1, 1, 1), slot(2, 1, 1), slot(3, 1, 1)])
+}
+
+test "containers are put back in order of first mention, and a refusal keeps no earlier change" {
+  var manifest = with_two_aboard()
+  free = slot(3, 1, 1)
+  clash = several(2, [("TOYS", :set_weight(1)), ("FUEL", :move(free)), ("TOYS", :move(free))])
+  expect manifest.amend(clash) fails :faulty("FUEL", :unsafe(:occupied(_, "TOYS")))
   expect manifest == with_two_aboard()
 }
 
 // The version and the slots that a clerk with this base is told, or none if they're accepted.
 fn refusal_at(manifest: Manifest, base: Version) -> (Version, List<Slot>)? {
-  _ = manifest.check(amendment(base, "FUEL", :set_weight(1))) catch refusal {
+  manifest.check(amendment(base, "FUEL", :set_weight(1))) catch refusal {
     :stale(current, changed) = refusal else panic("it isn't refused as stale")
     var slots = List<Slot>()
     changed.each(touched => slots.push(touched))

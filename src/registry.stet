@@ -17,7 +17,7 @@ pub type Command =
   | create(name: Name, vessel: Vessel, table: segregation.Table)
   | amend(name: Name, amendment: Amendment)
 
-pub Command is Bytes
+pub Command is Bytes { is_saved = true }
 
 pub type Refusal = name_taken | no_such_manifest | amendment(number: Int, reason: manifest.Refusal)
 
@@ -121,7 +121,7 @@ pub fn Registry.precheck(self, command: Command) fails Refusal {
     :create(name, _, _) => if @manifests.has(name) { fail Refusal.name_taken }
     :amend(name, amendment) => {
       amended = @manifests.get(name) else fail Refusal.no_such_manifest
-      _ = amended.check(amendment) catch reason { fail Refusal.amendment(amendment.number, reason) }
+      amended.check(amendment) catch reason { fail Refusal.amendment(amendment.number, reason) }
     }
   }
 }

@@ -23,8 +23,14 @@ pub fn listing(edition: Edition) -> Text {
 // `number` is the amendment's own. A STALE reply can list a megabyte of slots, so the start of a
 // long one is given to `send_ahead` in pieces, and only its end is returned.
 pub fn refused<E>(number: Int, refusal: manifest.Refusal, send_ahead: fn(Str) fails E) -> Text {
-  reason = match refusal {
-    :stale(current, changed) => return stale(number, current, changed, send_ahead)
+  match refusal {
+    :stale(current, changed) => stale(number, current, changed, send_ahead)
+    :faulty(_, fault) => "REFUSED {number} {reason(fault)}"
+  }
+}
+
+fn reason(fault: manifest.Fault) -> Text {
+  match fault {
     :already_aboard(slot) => "already_aboard {slot_text(slot)}"
     :no_such_container => "no_such_container"
     :unsafe(:no_such_slot(slot)) => "no_such_slot {slot_text(slot)}"
@@ -32,8 +38,6 @@ pub fn refused<E>(number: Int, refusal: manifest.Refusal, send_ahead: fn(Str) fa
     :unsafe(:overweight(stack, weight, limit)) => "overweight {stack_text(stack)} {weight} {limit}"
     :unsafe(:segregation(neighbor, hazard)) => "segregation {slot_text(neighbor)} {hazard.code}"
   }
-
-  "REFUSED {number} {reason}"
 }
 
 fn stale<E>(

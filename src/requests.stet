@@ -1,5 +1,5 @@
 // Parses a client's line into a request. README.md describes the protocol.
-import ./manifest { Amendment, Change, Version }
+import ./manifest { Amendment, Change, Step, Version }
 import ./names { ContainerId, Name }
 import ./segregation { Hazard }
 import ./stowage { Container, Weight }
@@ -83,8 +83,9 @@ spec fn says(words: [Str], request: Request) -> Bool {
       and clerk == amendment.clerk
       and says_number(number, amendment.number)
       and says_number(base, amendment.base)
-      and id == amendment.id
-      and says_change(action, words[7..], amendment.change)
+      and amendment.steps is [step]
+      and id == step.id
+      and says_change(action, words[7..], step.change)
     :get(manifest, none) => words is ["GET", name] and name == manifest
     :get(manifest, some(wanted)) =>
       words is ["GET", name, version] and name == manifest and says_number(version, wanted)
@@ -108,8 +109,12 @@ pub fn parse(line: [u8]) -> Request fails BadRequest {
         clerk: parse_name(clerk, :clerk),
         number: parse_number(number, :number),
         base: parse_version(base),
-        id: ContainerId.of(id) else fail BadRequest.invalid(:container),
-        change: parse_change(action, words[7..]),
+        steps: [
+          Step {
+            id: ContainerId.of(id) else fail BadRequest.invalid(:container),
+            change: parse_change(action, words[7..]),
+          },
+        ],
       },
     )
     ["GET", name] => :get(parse_name(name, :manifest), none)

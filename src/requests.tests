@@ -17,8 +17,9 @@ fn spell(slot: Slot) -> Text { "{slot.stack.bay}-{slot.stack.row}-{slot.tier}" }
 type Number = Int where it >= 0
 
 test "every valid AMEND is read back" (name: Name, drawn: Amendment, number: Number) {
-  id = drawn.id
-  change = match drawn.change {
+  step = drawn.steps[0]
+  id = step.id
+  change = match step.change {
     :add(added) => "ADD {id} {spell(added.slot)} {added.weight} {added.hazard.code}"
     :move(slot) => "MOVE {id} {spell(slot)}"
     :set_weight(weight) => "WEIGHT {id} {weight}"
@@ -26,7 +27,7 @@ test "every valid AMEND is read back" (name: Name, drawn: Amendment, number: Num
   }
 
   expect parse("AMEND {name} {drawn.clerk} {number} {drawn.base} {change}")
-    == :amend(name, Amendment { ..drawn, number })
+    == :amend(name, Amendment { ..drawn, number, steps: [step] })
 }
 
 type Zeros = Int where 0 <= it <= 2
