@@ -1,10 +1,11 @@
 // The shape of a vessel: which slots it has, and how much each stack may weigh.
 import bytes { Bytes }
 
-// The largest vessels afloat have about half as many bays, and 25 rows and tiers.
-pub type Bay = Int where 1 <= it <= 99
-pub type Row = Int where 1 <= it <= 40
-pub type Tier = Int where 1 <= it <= 30
+// The largest vessels afloat have about half as many bays, and 25 rows and tiers. Each number is
+// one byte, since every version keeps its slots in memory for good.
+pub type Bay = u8 where 1 <= it <= 99
+pub type Row = u8 where 1 <= it <= 40
+pub type Tier = u8 where 1 <= it <= 30
 
 // In kilograms. A limit of 0 is for a stack that can't be used, as where the hull narrows.
 pub type WeightLimit = Int where 0 <= it <= 1_000_000_000
