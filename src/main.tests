@@ -189,6 +189,26 @@ test "a refusal says which rule the amendment would break" {
   })
 }
 
+test "a refusal of several changes also says which container is at fault" {
+  with_server(() => {
+    expect send("ann", "CREATE aurora 3 3 3 90000 1-1=40000") == "CREATED 0"
+    expect send("ann", "AMEND aurora ann 1 0 ADD FUEL1 1-1-1 30000 3") == "ACCEPTED 1 1"
+    for (change, reason) in [
+      ("ADD RICE1 3-3-2 1 3", "already_aboard 3-3-3 for RICE1"),
+      ("CLASS TOYS1 8", "no_such_container for TOYS1"),
+      ("MOVE RICE1 1-1-4", "no_such_slot 1-1-4 for RICE1"),
+      ("ADD TOYS1 1-1-1 1 none", "occupied 1-1-1 FUEL1 for TOYS1"),
+      ("ADD TOYS1 1-1-2 10001 none", "overweight 1-1 40001 40000 for TOYS1"),
+      ("ADD BLEACH1 2-2-2 1 5.1", "segregation 1-1-1 3 for BLEACH1"),
+    ] {
+      expect send("ann", "AMEND aurora ann 2 1 ADD RICE1 3-3-3 1 none + {change}")
+        == "REFUSED 2 {reason}"
+    }
+
+    expect send("ann", "GET aurora") == "MANIFEST 1 1 ann 1\n1-1-1 FUEL1 30000 3"
+  })
+}
+
 test "bay-plan numbers can't put an oxidizer on top of a flammable liquid" {
   with_server(() => {
     expect send("ann", "CREATE aurora 20 8 6 120000") == "CREATED 0"
@@ -778,11 +798,11 @@ test "manifests that were saved with one change to an amendment open, read the s
     start(settings)
     expect_old_versions("before")
     expect send("before", "AMEND aurora ann 3 2 WEIGHT A 1") == "STALE 3 5 1-1-1 1-1-2 4-1-1"
-    expect send("before", "AMEND aurora ann 3 5 MOVE A 4-2-1") == "ACCEPTED 3 6"
+    expect send("before", "AMEND aurora ann 3 5 MOVE A 1-1-2 + MOVE B 4-1-1") == "ACCEPTED 3 6"
 
     restart_after(each(Stop.all))
     expect_old_versions("after")
-    expect send("after", "GET aurora") == "MANIFEST 6 2 ann 3\n1-1-2 B 41000 5.1\n4-2-1 A 30000 3"
+    expect send("after", "GET aurora") == "MANIFEST 6 2 ann 3\n1-1-2 A 30000 3\n4-1-1 B 41000 5.1"
   })
 }
 

@@ -19,7 +19,10 @@ pub type Command =
 
 pub Command is Bytes { is_saved = true }
 
-pub type Refusal = name_taken | no_such_manifest | amendment(number: Int, reason: manifest.Refusal)
+pub type Refusal =
+  | name_taken
+  | no_such_manifest
+  | amendment(number: Int, step_count: Size, reason: manifest.Refusal)
 
 // A version of a manifest (with none, the current one), or the rules that it's held to.
 pub type Subject = edition(Version?) | rules
@@ -55,11 +58,16 @@ spec fn Registry.explains(self, command: Command, refusal: Refusal) -> Bool {
     :create(_, _, _) => refusal is :name_taken
     :amend(name, amendment) => {
       named = @manifests.get(name) else return refusal is :no_such_manifest
-      refusal is :amendment(number, reason)
+      refusal is :amendment(number, step_count, reason)
         and number == amendment.number
+        and step_count == amendment.steps.size
         and named.reports_staleness(amendment.base, reason)
     }
   }
+}
+
+fn refusal_of(amendment: Amendment, take reason: manifest.Refusal) -> Refusal {
+  :amendment(amendment.number, amendment.steps.size, reason)
 }
 
 // Returns the manifest's new version.
@@ -105,7 +113,7 @@ pub fn Registry.execute(edit self, command: Command) -> Version fails Refusal {
     }
     :amend(name, amendment) => {
       edit amended = @manifests.get(name) else fail Refusal.no_such_manifest
-      amended.amend(amendment) catch reason { fail Refusal.amendment(amendment.number, reason) }
+      amended.amend(amendment) catch reason { fail refusal_of(amendment, reason) }
       amended.version()
     }
   }
@@ -121,7 +129,7 @@ pub fn Registry.precheck(self, command: Command) fails Refusal {
     :create(name, _, _) => if @manifests.has(name) { fail Refusal.name_taken }
     :amend(name, amendment) => {
       amended = @manifests.get(name) else fail Refusal.no_such_manifest
-      amended.check(amendment) catch reason { fail Refusal.amendment(amendment.number, reason) }
+      amended.check(amendment) catch reason { fail refusal_of(amendment, reason) }
     }
   }
 }

@@ -20,12 +20,18 @@ pub fn listing(edition: Edition) -> Text {
   reply
 }
 
-// `number` is the amendment's own. A STALE reply can list a megabyte of slots, so the start of a
-// long one is given to `send_ahead` in pieces, and only its end is returned.
-pub fn refused<E>(number: Int, refusal: manifest.Refusal, send_ahead: fn(Str) fails E) -> Text {
+// `number` and `step_count` are the amendment's own. A STALE reply can list a megabyte of slots, so
+// the start of a long one is given to `send_ahead` in pieces, and only its end is returned.
+pub fn refused<E>(
+  number: Int,
+  step_count: Size,
+  refusal: manifest.Refusal,
+  send_ahead: fn(Str) fails E,
+) -> Text {
   match refusal {
     :stale(current, changed) => stale(number, current, changed, send_ahead)
-    :faulty(_, fault) => "REFUSED {number} {reason(fault)}"
+    :faulty(_, fault) if step_count == 1 => "REFUSED {number} {reason(fault)}"
+    :faulty(id, fault) => "REFUSED {number} {reason(fault)} for {id}"
   }
 }
 

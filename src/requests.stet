@@ -1,5 +1,5 @@
 // Parses a client's line into a request. README.md describes the protocol.
-import ./manifest { Amendment, Change, Step, Version }
+import ./manifest { Amendment, Change, Step, Steps, Version, max_steps }
 import ./names { ContainerId, Name }
 import ./segregation { Hazard }
 import ./stowage { Container, Weight }
@@ -68,6 +68,16 @@ spec fn says_change(action: Str, values: [Str], change: Change) -> Bool {
   }
 }
 
+spec fn says_step(words: [Str], step: Step) -> Bool {
+  words is [action, id, ..] and id == step.id and says_change(action, words[2..], step.change)
+}
+
+// Whether there's a step for each run of words between the `+` words, in the same order.
+spec fn says_steps(words: [Str], steps: [Step]) -> Bool {
+  changes = words.split_where(word => word == "+")
+  steps.size == changes.size and every at, step in steps { says_step(changes[at], step) }
+}
+
 // Whether a request is what these words say, with none of them left out.
 spec fn says(words: [Str], request: Request) -> Bool {
   match request {
@@ -78,14 +88,12 @@ spec fn says(words: [Str], request: Request) -> Bool {
       and says_number(tiers, vessel.tiers)
       and says_number(limit, vessel.usual_limit)
       and says_own_limits(words[6..], vessel.own_limits)
-    :amend(manifest, amendment) => words is ["AMEND", name, clerk, number, base, action, id, ..]
+    :amend(manifest, amendment) => words is ["AMEND", name, clerk, number, base, _, _, ..]
       and name == manifest
       and clerk == amendment.clerk
       and says_number(number, amendment.number)
       and says_number(base, amendment.base)
-      and amendment.steps is [step]
-      and id == step.id
-      and says_change(action, words[7..], step.change)
+      and says_steps(words[5..], amendment.steps)
     :get(manifest, none) => words is ["GET", name] and name == manifest
     :get(manifest, some(wanted)) =>
       words is ["GET", name, version] and name == manifest and says_number(version, wanted)
@@ -103,18 +111,13 @@ pub fn parse(line: [u8]) -> Request fails BadRequest {
   match words {
     ["CREATE", name, bays, rows, tiers, limit, ..] =>
       :create(parse_name(name, :manifest), parse_vessel(bays, rows, tiers, limit, words[6..]))
-    ["AMEND", name, clerk, number, base, action, id, ..] => :amend(
+    ["AMEND", name, clerk, number, base, _, _, ..] => :amend(
       parse_name(name, :manifest),
       Amendment {
         clerk: parse_name(clerk, :clerk),
         number: parse_number(number, :number),
         base: parse_version(base),
-        steps: [
-          Step {
-            id: ContainerId.of(id) else fail BadRequest.invalid(:container),
-            change: parse_change(action, words[7..]),
-          },
-        ],
+        steps: parse_steps(words[5..]),
       },
     )
     ["GET", name] => :get(parse_name(name, :manifest), none)
@@ -154,6 +157,24 @@ fn parse_vessel(bays: Str, rows: Str, tiers: Str, limit: Str, own_limits: [Str])
   }
 
   vessel
+}
+
+fn parse_steps(words: [Str]) -> Steps {
+  claim if succeeds { says_steps(words, result) }
+
+  changes = words.split_where(word => word == "+")
+  if changes.size > max_steps { fail BadRequest.invalid(:arguments) }
+  changes.map(change => parse_step(change))
+}
+
+fn parse_step(words: [Str]) -> Step {
+  claim if succeeds { says_step(words, result) }
+
+  [action, id, ..] = words else fail BadRequest.invalid(:change)
+  Step {
+    id: ContainerId.of(id) else fail BadRequest.invalid(:container),
+    change: parse_change(action, words[2..]),
+  }
 }
 
 fn parse_change(action: Str, values: [Str]) -> Change {

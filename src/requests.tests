@@ -16,18 +16,20 @@ fn spell(slot: Slot) -> Text { "{slot.stack.bay}-{slot.stack.row}-{slot.tier}" }
 
 type Number = Int where it >= 0
 
-test "every valid AMEND is read back" (name: Name, drawn: Amendment, number: Number) {
-  step = drawn.steps[0]
+fn spell_step(step: Step) -> Text {
   id = step.id
-  change = match step.change {
+  match step.change {
     :add(added) => "ADD {id} {spell(added.slot)} {added.weight} {added.hazard.code}"
     :move(slot) => "MOVE {id} {spell(slot)}"
     :set_weight(weight) => "WEIGHT {id} {weight}"
     :set_hazard(hazard) => "CLASS {id} {hazard.code}"
   }
+}
 
-  expect parse("AMEND {name} {drawn.clerk} {number} {drawn.base} {change}")
-    == :amend(name, Amendment { ..drawn, number, steps: [step] })
+test "every valid AMEND is read back" (name: Name, drawn: Amendment, number: Number) {
+  changes = drawn.steps.map(step => spell_step(step)).join(" + ")
+  expect parse("AMEND {name} {drawn.clerk} {number} {drawn.base} {changes}")
+    == :amend(name, Amendment { ..drawn, number })
 }
 
 type Zeros = Int where 0 <= it <= 2
@@ -118,6 +120,32 @@ test "a bad AMEND is told which part is wrong" {
   for weight in ["0", "-5", "2.5", "1000000001"] {
     expect parse("AMEND aurora ann 1 0 WEIGHT A {weight}") fails :invalid(:weight)
   }
+}
+
+test "of several changes, the first that's malformed gets the error that it would get alone" {
+  for (changes, part) in [
+    ("WEIGHT A 1 +", Part.change),
+    ("+ WEIGHT A 1", Part.change),
+    ("+ +", Part.change),
+    ("WEIGHT A 1 + + WEIGHT a 1", Part.change),
+    ("WEIGHT A 1 + MOVE + WEIGHT a 1", Part.change),
+    ("WEIGHT A 1 +WEIGHT B 1", Part.change),
+    ("WEIGHT A 1 + DROP a + MOVE", Part.container),
+    ("WEIGHT A 1 + MOVE C 1-1-02 + WEIGHT D 0", Part.slot),
+    ("WEIGHT D 0 + MOVE C 1-1-02 +", Part.weight),
+    ("+", Part.arguments),
+  ] {
+    expect parse("AMEND aurora ann 1 0 {changes}") fails :invalid(found) and found == part
+  }
+}
+
+test "the number of changes is judged after the base, and before any change" {
+  most = List.filled(1000, "WEIGHT A 1").join(" + ")
+  expect parse("AMEND aurora ann 1 0 {most}") succeeds
+  expect parse("AMEND aurora ann 1 0 {most} + WEIGHT A 1") fails :invalid(:arguments)
+  expect parse("AMEND aurora ann 1 0 WEIGHT A 0 + {most}") fails :invalid(:arguments)
+  expect parse("AMEND aurora ann 1 0 {most} +") fails :invalid(:arguments)
+  expect parse("AMEND aurora ann 1 x {most} + WEIGHT A 1") fails :invalid(:version)
 }
 
 expect parse("GET aurora 1 2") fails :invalid(:arguments)

@@ -11,7 +11,8 @@ import ./replies
 import ./requests { BadRequest, Request }
 import ./segregation
 
-// There's room for a CREATE that gives every stack of the largest vessel a limit of its own.
+// There's room for a CREATE that gives every stack of the largest vessel a limit of its own, and
+// for an AMEND of 1,000 changes with the longest ids.
 const max_line_size = 128 << 10
 
 // About what it takes to list a container that has the longest id. A stack's limit takes less.
@@ -39,8 +40,8 @@ pub fn handle_connection(edit connection: listener.Connection, table: segregatio
         BadRequest(:invalid(part)) => "ERR invalid {part.name}"
         Refusal(:name_taken) => "ERR name_taken"
         Refusal(:no_such_manifest) => "ERR no_such_manifest"
-        Refusal(:amendment(number, reason)) =>
-          replies.refused(number, reason, piece => connection.send(piece))
+        Refusal(:amendment(number, step_count, reason)) =>
+          replies.refused(number, step_count, reason, piece => connection.send(piece))
         listener.EndReason(reason) => fail reason
         error.Error(failure) => {
           Log.line("can't serve a request: {failure}")
