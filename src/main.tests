@@ -398,6 +398,91 @@ test "a shutdown doesn't wait for an idle client" {
   })
 }
 
+// ## Restows
+
+const third_version = "MANIFEST 3 3 bob 2\n1-1-1 C 20000 5.1\n3-2-1 B 41000 none\n4-1-1 A 30000 3"
+const sixth_version = "MANIFEST 6 3 ann 5\n1-1-1 D 9000 none\n2-2-2 C 500 none\n4-1-1 A 30000 3"
+
+fn expect_amend(rest: Str, reply: Str) { expect send("clerks", "AMEND aurora {rest}") == reply }
+
+fn swap_and_reweigh() {
+  expect send("clerks", "CREATE aurora 4 2 2 60000") == "CREATED 0"
+  expect_amend(
+    "ann 1 0 ADD A 1-1-1 30000 3 + ADD B 1-1-2 28000 none + ADD C 4-1-1 20000 5.1",
+    "ACCEPTED 1 1",
+  )
+  expect_amend("ann 2 1 MOVE A 4-1-1", "REFUSED 2 occupied 4-1-1 C")
+  expect_amend("ann 3 1 MOVE A 4-1-1 + MOVE C 1-1-1", "ACCEPTED 3 2")
+  expect send("clerks", "GET aurora")
+    == "MANIFEST 2 3 ann 3\n1-1-1 C 20000 5.1\n1-1-2 B 28000 none\n4-1-1 A 30000 3"
+
+  expect_amend("bob 1 2 WEIGHT B 41000", "REFUSED 1 overweight 1-1 61000 60000")
+  expect_amend("bob 2 2 WEIGHT B 41000 + MOVE B 2-2-1 + MOVE B 3-2-1", "ACCEPTED 2 3")
+  expect_amend("cat 1 2 REMOVE C", "STALE 1 3 1-1-2 3-2-1")
+}
+
+fn try_bad_restows() {
+  for (rest, reply) in [
+    ("cat 2 3 REMOVE C + ADD D 3-1-1 9000 5.1", "2 segregation 4-1-1 3 for D"),
+    ("cat 3 3 ADD D 2-1-1 9000 none + MOVE B 2-1-1", "3 occupied 2-1-1 D for B"),
+    ("cat 4 3 ADD D 3-2-2 20000 none + WEIGHT B 42000", "4 overweight 3-2 62000 60000 for B"),
+    ("cat 5 3 MOVE A 5-1-1 + REMOVE C + WEIGHT C 100", "5 no_such_container for C"),
+    ("cat 6 3 MOVE A 2-2-2 + ADD A 1-2-1 100 none", "6 already_aboard 2-2-2 for A"),
+  ] {
+    expect_amend(rest, "REFUSED {reply}")
+    expect send("clerks", "GET aurora") == third_version
+  }
+}
+
+fn remove_and_add_again() {
+  expect_amend("cat 7 3 ADD D 1-1-1 9000 none + REMOVE C", "ACCEPTED 7 4")
+  expect_amend("cat 8 4 REMOVE B", "ACCEPTED 8 5")
+  expect_amend("cat 9 5 REMOVE B", "REFUSED 9 no_such_container")
+  expect_amend("ann 4 4 REMOVE A", "STALE 4 5 3-2-1")
+
+  expect_amend("ann 5 5 ADD C 2-2-2 500 none + ADD E 1-2-1 500 none + REMOVE E", "ACCEPTED 5 6")
+  expect_amend("bob 3 5 REMOVE A", "STALE 3 6 2-2-2")
+}
+
+fn try_malformed_restows() {
+  for changes in ["REMOVE A +", "REMOVE A + + REMOVE C", "REMOVE A 4-1-1"] {
+    expect_amend("ann 6 0 {changes}", "ERR invalid change")
+  }
+
+  expect_amend("ann 6 0 REMOVE A + MOVE C 1-1-02 + WEIGHT D 0", "ERR invalid slot")
+  expect_amend("ann 6 0 {List.filled(1001, "WEIGHT A 1").join(" + ")}", "ERR invalid arguments")
+  expect send("clerks", "GET aurora") == sixth_version
+}
+
+test "clerks swap, reweigh and remove containers, and every version survives a restart" {
+  scenarios.run(main, settings: flags, files: [("table.txt", "3: 5.1")], () => {
+    swap_and_reweigh()
+    try_bad_restows()
+    remove_and_add_again()
+    try_malformed_restows()
+    for stop in [Stop.crash, Stop.shutdown] {
+      restart_after(stop)
+      expect send(stop.name, "GET aurora") == sixth_version
+      expect send(stop.name, "GET aurora 3") == third_version
+    }
+  })
+}
+
+test "a removal leaves those above it where they are, and earlier versions still show it" {
+  with_server(() => {
+    expect send("clerks", "CREATE aurora 1 1 2 10") == "CREATED 0"
+    expect_amend("ann 1 0 ADD A 1-1-1 6 none + ADD B 1-1-2 4 none", "ACCEPTED 1 1")
+    expect_amend("ann 2 1 REMOVE A", "ACCEPTED 2 2")
+    expect_amend("ann 3 2 ADD A 9-9-9 99 3 + REMOVE A", "ACCEPTED 3 3")
+    expect_amend("bob 1 2 REMOVE B", "STALE 1 3")
+    expect send("bob", "GET aurora 1") == "MANIFEST 1 2 ann 1\n1-1-1 A 6 none\n1-1-2 B 4 none"
+    for version in [2, 3] {
+      expect send("bob", "GET aurora {version}")
+        == "MANIFEST {version} 1 ann {version}\n1-1-2 B 4 none"
+    }
+  })
+}
+
 // ## Against the model
 
 type Offset = Int where -3 <= it <= 1  // from the current version

@@ -11,7 +11,7 @@ import ./vessel { Slot, Vessel }
 
 pub type Version = Int where it >= 0
 
-pub type Change = add(Container) | move(Slot) | set_weight(Weight) | set_hazard(Hazard)
+pub type Change = add(Container) | move(Slot) | set_weight(Weight) | set_hazard(Hazard) | remove
 
 // One of an amendment's changes, with the container that it names.
 pub data Step { id: ContainerId, change: Change }
@@ -45,7 +45,7 @@ pub data Outcome { from: Slot?, container: Container? }
 // An accepted amendment, with an outcome for each step's container, and the number left aboard.
 pub data Entry { amendment: Amendment, outcomes: List<Outcome>, count: Size }
 
-// What a change asks for, given its container as it is now.
+// What a change makes of its container, given how that is now. It's none if it isn't aboard.
 spec fn asked_for(change: Change, now: Container?) -> Container? {
   was = now else return if change is :add(container) { container } else { none }
   match change {
@@ -53,6 +53,7 @@ spec fn asked_for(change: Change, now: Container?) -> Container? {
     :move(slot) => Container { slot, weight: was.weight, hazard: was.hazard }
     :set_weight(weight) => Container { slot: was.slot, weight, hazard: was.hazard }
     :set_hazard(hazard) => Container { slot: was.slot, weight: was.weight, hazard }
+    :remove => none
   }
 }
 
@@ -142,7 +143,10 @@ pub fn Manifest.containers_at(self, version: Version) -> Containers? {
   var containers = Containers()
   for entry in @history[..version] {
     for at, step in entry.amendment.steps {
-      if entry.outcomes[at].container is some(container) { containers[step.id] = container }
+      match entry.outcomes[at].container {
+        some(container) => containers[step.id] = container
+        none => containers.swap_remove(step.id)
+      }
     }
   }
 
@@ -177,6 +181,12 @@ pub fn Manifest.amend(edit self, amendment: Amendment) fails Refusal {
 
   // Earlier versions stay as they were.
   claim @history[..old @version()] == old @history
+
+  // **No container is lost.** One leaves only by a REMOVE that names it.
+  claim every id, _ in (old @stowage).containers {
+    @stowage.containers.has(id)
+      or amendment.steps.any(step => step.id == id and step.change is :remove)
+  }
 
   // It leaves the containers that it doesn't name alone, and the rules too.
   claim every id: ContainerId {
@@ -290,7 +300,7 @@ fn Manifest.plan(self, amendment: Amendment) -> Restow fails Refusal {
   restow
 }
 
-fn apply(change: Change, now: Container?) -> Container fails Fault {
+fn apply(change: Change, now: Container?) -> Container? fails Fault {
   match (change, now) {
     (:add(container), none) => container
     (:add(_), some(aboard)) => fail Fault.already_aboard(aboard.slot)
@@ -298,6 +308,7 @@ fn apply(change: Change, now: Container?) -> Container fails Fault {
     (:move(slot), some(aboard)) => Container { ..aboard, slot }
     (:set_weight(weight), some(aboard)) => Container { ..aboard, weight }
     (:set_hazard(hazard), some(aboard)) => Container { ..aboard, hazard }
+    (:remove, some(_)) => none
   }
 }
 

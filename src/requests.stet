@@ -65,6 +65,7 @@ spec fn says_change(action: Str, values: [Str], change: Change) -> Bool {
     :move(to) => action == "MOVE" and values is [slot] and says_slot(slot, to)
     :set_weight(kilos) => action == "WEIGHT" and values is [weight] and says_number(weight, kilos)
     :set_hazard(hazard) => action == "CLASS" and values is [class] and class == hazard.code
+    :remove => action == "REMOVE" and values is []
   }
 }
 
@@ -189,6 +190,7 @@ fn parse_change(action: Str, values: [Str]) -> Change {
     ("MOVE", [slot]) => :move(parse_slot(slot))
     ("WEIGHT", [weight]) => :set_weight(parse_weight(weight))
     ("CLASS", [class]) => :set_hazard(parse_hazard(class))
+    ("REMOVE", []) => :remove
     else => fail BadRequest.invalid(:change)
   }
 }

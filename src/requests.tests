@@ -23,6 +23,7 @@ fn spell_step(step: Step) -> Text {
     :move(slot) => "MOVE {id} {spell(slot)}"
     :set_weight(weight) => "WEIGHT {id} {weight}"
     :set_hazard(hazard) => "CLASS {id} {hazard.code}"
+    :remove => "REMOVE {id}"
   }
 }
 
@@ -104,12 +105,13 @@ test "a bad CREATE is told which part is wrong" {
 
 test "a bad AMEND is told which part is wrong" {
   expect parse("AMEND aurora ann 1 0 MOVE") fails :invalid(:arguments)
+  expect parse("AMEND aurora ann 1 0 REMOVE") fails :invalid(:arguments)
   expect parse("AMEND aurora zoë 1 0 MOVE A 1-1-1") fails :invalid(:clerk)
   expect parse("AMEND aurora ann -1 0 MOVE A 1-1-1") fails :invalid(:number)
   expect parse("AMEND aurora ann 1 9223372036854775808 MOVE A 1-1-1") fails :invalid(:version)
   expect parse("AMEND aurora ann 1 0 MOVE a 1-1-1") fails :invalid(:container)
   expect parse("AMEND aurora ann 1 0 CLASS A 5") fails :invalid(:class)
-  for change in ["DROP A", "MOVE A", "ADD A 1-1-1 5", "WEIGHT A 5 000"] {
+  for change in ["DROP A", "MOVE A", "ADD A 1-1-1 5", "WEIGHT A 5 000", "REMOVE A 1-1-1"] {
     expect parse("AMEND aurora ann 1 0 {change}") fails :invalid(:change)
   }
 
