@@ -7,7 +7,7 @@ import server/scenarios {
   checkpoint, close, kill, main_host, power_loss, send_sigterm, set_disk_fault, start, start_build,
   wait, write_bytes, write_bytes_until, write_file,
 }
-import ./model { Ask, Edit, Id, aurora }
+import ./model { Ask, Edit, Edits, Id, aurora }
 import ./old_data
 import ./registry { Command, Refusal }
 import ./requests
@@ -487,12 +487,7 @@ test "a removal leaves those above it where they are, and earlier versions still
 
 type Offset = Int where -3 <= it <= 1  // from the current version
 
-type Step =
-  | amend(Id, Edit)
-  | amend_other_version(Offset, Id, Edit)
-  | get(Offset)
-  | rules
-  | restart(Stop)
+type Step = amend(Edits) | amend_other_version(Offset, Edits) | get(Offset) | rules | restart(Stop)
 
 test "the server gives the same replies as a plain model" (steps: List<Step>) {
   with_server(() => {
@@ -500,9 +495,9 @@ test "the server gives the same replies as a plain model" (steps: List<Step>) {
     var plain = model.new(aurora), restarts = 0
     for number, step in steps {
       ask: Ask = match step {
-        :amend(id, change) => :amend(number % 2, number, plain.version(), id, change)
-        :amend_other_version(offset, id, change) =>
-          :amend(number % 2, number, max(plain.version() + offset, 0), id, change)
+        :amend(changes) => :amend(number % 2, number, plain.version(), changes)
+        :amend_other_version(offset, changes) =>
+          :amend(number % 2, number, max(plain.version() + offset, 0), changes)
         :get(offset) => :get(max(plain.version() + offset, 0))
         :rules => :rules
         :restart(stop) => {
@@ -535,9 +530,32 @@ test "the server still matches the model after many amendments" {
 
     restart_after(:shutdown)
     for version in 0..=plain.version() {
-      for ask in [Ask.get(version), Ask.amend(1, 0, version, 0, :move(18))] {
+      for ask in [Ask.get(version), Ask.amend(1, 0, version, [(0, :move(18))])] {
         expect send("reader", ask.line()) == plain.reply(ask)
       }
+    }
+  })
+}
+
+test "the server matches the model on restows, and on every version and base after them" {
+  with_server(() => {
+    expect send("clerk", aurora.create_request()) == "CREATED 0"
+    var plain = model.new(aurora), rng = random.new(each(0..5)), replies = ""
+    for number in 0..400 {
+      ask = plain.random_restow(edit rng, number)
+      reply = send("clerk", ask.line())
+      expect reply == plain.reply(ask)
+      replies.add(reply)
+    }
+
+    for word in ["ACCEPTED", "no_such_slot", "occupied", "overweight", "segregation"] {
+      expect replies.contains(word)
+    }
+
+    restart_after(:crash)
+    for version in 0..plain.version() {
+      expect_models_reply("reader", edit plain, :get(version))
+      expect_models_reply("reader", edit plain, :amend(1, 0, version, [(0, :remove)]))
     }
   })
 }
@@ -607,8 +625,8 @@ test "after a restart, every pair of classes gets the answer that its manifest's
         for above in 0..21 { changes.push((1, :classify(above))) }
       }
 
-      for number, (id, change) in changes {
-        expect_models_reply("clerk", edit plain, :amend(0, number, plain.version(), id, change))
+      for number, change in changes {
+        expect_models_reply("clerk", edit plain, :amend(0, number, plain.version(), [change]))
       }
     }
   })
@@ -748,6 +766,26 @@ test "whatever fails as the server shuts down and starts again, an amendment is 
   })
 }
 
+test "whatever fails during a restow, a reader sees all of it or none" {
+  with_server(() => {
+    expect send("clerks", "CREATE aurora 2 1 2 9") == "CREATED 0"
+    expect_amend(
+      "ann 1 0 ADD A 1-1-1 5 none + ADD B 2-1-1 6 none + ADD C 1-1-2 1 3",
+      "ACCEPTED 1 1",
+    )
+    before = "MANIFEST 1 3 ann 1\n1-1-1 A 5 none\n1-1-2 C 1 3\n2-1-1 B 6 none"
+    after = "MANIFEST 2 2 ann 2\n1-1-1 B 6 none\n2-1-1 A 5 none"
+    requests = ["AMEND aurora ann 2 1 MOVE A 2-1-1 + REMOVE C + MOVE B 1-1-1", "GET aurora"]
+    replies = simulate(() => tasks.map_index(2, i => send("{i}", requests[i])))
+    expect [before, after, "", "ERR unavailable", "ERR unconfirmed"].has(replies[1])
+
+    restart_after(:power_failure)
+    listing = send("auditor", "GET aurora")
+    was_told = replies[0] == "ACCEPTED 2 2" or replies[1] == after
+    expect listing == after or (listing == before and not was_told)
+  })
+}
+
 test "an amendment that can't be saved isn't shown to anyone" {
   with_server(() => {
     expect send("ann", "CREATE aurora 1 1 1 90000") == "CREATED 0"
@@ -863,7 +901,8 @@ test "the server loads another build's amendments if they keep the rules" {
 test "the server won't start if a saved amendment breaks the rules" {
   (saved_in, exit_code) = each((SavedIn.snapshot, 101), (SavedIn.log, 4))
   if saved_in is :snapshot { sim.allow_panics(1) }
-  start_after_saving(each("ADD B 1-1-2 6 3", "ADD B 1-1-2 5 5.1"), saved_in, exit_codes => {
+  changes = each("ADD B 1-1-2 6 3", "ADD B 1-1-2 5 5.1", "ADD B 1-1-2 5 3 + WEIGHT A 6", "REMOVE B")
+  start_after_saving(changes, saved_in, exit_codes => {
     expect exit_codes == [exit_code]
     expect send("bob", "GET aurora") == ""
   })

@@ -91,14 +91,21 @@ pub type Id = Int where 0 <= it <= 4
 pub type Kilos = Int where 1 <= it <= 8
 pub type Position = Int where 0 <= it <= 18  // The last is off the vessel.
 
-pub type Edit = add(Position, Kilos, Class) | move(Position) | weigh(Kilos) | classify(Class)
-pub type Ask = amend(clerk: Int, number: Int, base: Int, id: Id, Edit) | get(version: Int?) | rules
+pub type Edit =
+  | add(Position, Kilos, Class)
+  | move(Position)
+  | weigh(Kilos)
+  | classify(Class)
+  | remove
+
+pub type Edits = List<(Id, Edit)> where 1 <= it.size <= 6
+pub type Ask = amend(clerk: Int, number: Int, base: Int, Edits) | get(version: Int?) | rules
 
 // Leaves most amendments something to change, and something to clash with.
 pub const first_cargo: List<Ask> = [
-  :amend(9, 1, 0, 0, :add(0, 4, fuel)),
-  :amend(9, 2, 1, 1, :add(12, 5, bleach)),
-  :amend(9, 3, 2, 2, :add(7, 6, toys)),
+  :amend(9, 1, 0, [(0, :add(0, 4, fuel))]),
+  :amend(9, 2, 1, [(1, :add(12, 5, bleach))]),
+  :amend(9, 3, 2, [(2, :add(7, 6, toys))]),
 ]
 
 pub data Cargo { id: Text, slot: (Int, Int, Int), kilos: Int, class: Class }
@@ -121,32 +128,57 @@ pub fn Ask.line(self, name: Str = "aurora") -> Text {
     :get(none) => "GET {name}"
     :get(some(version)) => "GET {name} {version}"
     :rules => "RULES {name}"
-    :amend(clerk, number, base, id, change) => {
-      words = match change {
-        :add(position, kilos, class) =>
-          "ADD C{id} {spell(slot_at(position))} {kilos} {classes[class]}"
-        :move(position) => "MOVE C{id} {spell(slot_at(position))}"
-        :weigh(kilos) => "WEIGHT C{id} {kilos}"
-        :classify(class) => "CLASS C{id} {classes[class]}"
-      }
-
+    :amend(clerk, number, base, changes) => {
+      words = changes.map(((id, change)) => spell_change(id, change)).join(" + ")
       "AMEND {name} clerk{clerk} {number} {base} {words}"
     }
   }
 }
 
-pub fn random_amendment(edit rng: random.Rng, clerk: Int, number: Int, base: Int) -> Ask {
+fn spell_change(id: Id, change: Edit) -> Text {
+  match change {
+    :add(position, kilos, class) => "ADD C{id} {spell(slot_at(position))} {kilos} {classes[class]}"
+    :move(position) => "MOVE C{id} {spell(slot_at(position))}"
+    :weigh(kilos) => "WEIGHT C{id} {kilos}"
+    :classify(class) => "CLASS C{id} {classes[class]}"
+    :remove => "REMOVE C{id}"
+  }
+}
+
+// Removals are the rarest, so that the vessel stays crowded.
+fn random_change(edit rng: random.Rng) -> (Id, Edit) {
   position = rng.below(19)
   kilos = 1 + rng.below(8)
   class = rng.below(classes.size)
-  changes: [Edit; 4] = [
+  changes: [Edit; 5] = [
     :add(position, kilos, class),
     :move(position),
     :weigh(kilos),
     :classify(class),
+    :remove,
   ]
-  change = changes[rng.below(4)]
-  :amend(clerk, number, base, rng.below(5), change)
+  change = changes[rng.below(9) / 2]
+  (rng.below(5), change)
+}
+
+// Half of these have one change, and the others two or three.
+pub fn random_amendment(edit rng: random.Rng, clerk: Int, number: Int, base: Int) -> Ask {
+  count = max(rng.below(4), 1)
+  :amend(clerk, number, base, List.filled_by(count, _ => random_change(edit rng)))
+}
+
+// Each of its changes makes sense in its turn, so it's judged by its result.
+pub fn Model.random_restow(self, edit rng: random.Rng, number: Int) -> Ask {
+  count = 2 + rng.below(5)
+  var aboard = Set.of(@versions[@version()].cargo.map(c => c.id)), changes = List<(Id, Edit)>()
+  while changes.size < count {
+    (id, change) = random_change(edit rng)
+    if (change is :add(_, _, _)) == aboard.has("C{id}") { continue }
+    if change is :remove { aboard.swap_remove("C{id}") } else { aboard.add("C{id}") }
+    changes.push((id, change))
+  }
+
+  :amend(0, number, @version(), changes)
 }
 
 // Carries out a request, and returns the reply that the server should give.
@@ -154,10 +186,11 @@ pub fn Model.reply(edit self, ask: Ask) -> Text {
   match ask {
     :get(version) => @listing(version else @version())
     :rules => @plan.rules()
-    :amend(clerk, number, base, id, change) => {
+    :amend(clerk, number, base, changes) => {
       if base != @version() { return "STALE {number} {@version()}{@changed_since(base)}" }
-      if @amend("C{id}", change, " clerk{clerk} {number}") is some(reason) {
-        return "REFUSED {number} {reason}"
+      if @amend(changes, " clerk{clerk} {number}") is some((reason, id)) {
+        culprit = if changes.size > 1 { " for {id}" } else { "" }
+        return "REFUSED {number} {reason}{culprit}"
       }
 
       "ACCEPTED {number} {@version()}"
@@ -195,23 +228,42 @@ fn Model.changed_since(self, base: Int) -> Text {
   slots.sorted().map(slot => " {spell(slot)}").join("")
 }
 
-// Returns the reason for a refusal.
-fn Model.amend(edit self, id: Str, change: Edit, author: Str) -> Text? {
-  cargo = copy @versions[@version()].cargo
-  before = cargo.filter(c => c.id == id)
-  after = match (change, before[..]) {
-    (:add(position, kilos, class), []) => Cargo { id, slot: slot_at(position), kilos, class }
-    (:add(_, _, _), [was, ..]) => return "already_aboard {spell(was.slot)}"
-    (_, []) => return "no_such_container"
-    (:move(position), [was, ..]) => Cargo { ..was, slot: slot_at(position) }
-    (:weigh(kilos), [was, ..]) => Cargo { ..was, kilos }
-    (:classify(class), [was, ..]) => Cargo { ..was, class }
+// Returns the reason for a refusal, and the container at fault.
+fn Model.amend(edit self, changes: [(Id, Edit)], author: Str) -> (Text, Text)? {
+  before = copy @versions[@version()].cargo
+  var after = copy before, named = List<Text>()
+  for (number, change) in changes {
+    id = "C{number}"
+    if make_change(edit after, id, change) is some(reason) { return (reason, id) }
+    named.push_unique(id)
   }
 
-  // The amended container comes last, so that a clash is reported by the other one.
-  next = cargo.filter(c => c.id != id).sorted_by(c => c.slot) + [after]
-  if @plan.danger(next) is some(reason) { return reason }
-  @versions.push(Version { cargo: next, touched: before.map(c => c.slot) + [after.slot], author })
+  var aboard = before.filter(c => not named.has(c.id))
+  for id in named {
+    // The one that's put back comes last, so that a clash is reported by the other one.
+    aboard = aboard.sorted_by(c => c.slot) + after.filter(c => c.id == id)
+    if @plan.danger(aboard) is some(reason) { return (reason, id) }
+  }
+
+  touched = (before + after).filter(c => named.has(c.id)).map(c => c.slot)
+  @versions.push(Version { cargo: after, touched, author })
+  none
+}
+
+// Returns why the change makes no sense, if it doesn't.
+fn make_change(edit cargo: List<Cargo>, id: Str, change: Edit) -> Text? {
+  before = cargo.filter(c => c.id == id)
+  after: List<Cargo> = match (change, before[..]) {
+    (:add(position, kilos, class), []) => [Cargo { id, slot: slot_at(position), kilos, class }]
+    (:add(_, _, _), [was, ..]) => return "already_aboard {spell(was.slot)}"
+    (_, []) => return "no_such_container"
+    (:move(position), [was, ..]) => [Cargo { ..was, slot: slot_at(position) }]
+    (:weigh(kilos), [was, ..]) => [Cargo { ..was, kilos }]
+    (:classify(class), [was, ..]) => [Cargo { ..was, class }]
+    (:remove, _) => []
+  }
+
+  cargo = cargo.filter(c => c.id != id) + after
   none
 }
 
