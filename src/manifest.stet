@@ -138,19 +138,30 @@ pub fn Manifest.containers_at(self, version: Version) -> Containers? {
   }
 
   if version > @version() { return none }
-  if version == @version() { return @stowage.containers }
+  if version == @version() {
+    var current = copy @stowage.containers
+    current.shrink_to_fit()  // A copy has room for as many as were ever aboard.
+    return current
+  }
 
-  var containers = Containers()
-  for entry in @history[..version] {
-    for at, step in entry.amendment.steps {
-      match entry.outcomes[at].container {
-        some(container) => containers[step.id] = container
-        none => containers.swap_remove(step.id)
-      }
-    }
+  // A slot holds what the latest amendment to touch it left there. Going backward, no room is taken
+  // by containers that were removed before this version, which could be a whole vessel's.
+  var containers = Containers(), settled = SlotSet()
+  for entry in reverse @history[..version] {
+    entry.add_unsettled(edit containers, settled)
+    entry.add_touched(edit settled)
   }
 
   containers
+}
+
+// Adds the containers that this amendment left aboard, except those in `settled` slots.
+fn Entry.add_unsettled(self, edit containers: Containers, settled: SlotSet) {
+  for at, outcome in @outcomes {
+    if outcome.container is some(container) and not settled.has(container.slot) {
+      containers[@amendment.steps[at].id] = container
+    }
+  }
 }
 
 // **Acceptance.** The base is current, each change makes sense in its turn, and the result is safe.

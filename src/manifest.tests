@@ -125,3 +125,24 @@ test "each version is counted as it was, whatever was added or altered since" {
 
   expect manifest.count_at(5) is none
 }
+
+test "an earlier version leaves out what was removed before it, and has what was removed since" {
+  var manifest = with_two_aboard(), versions = List<Containers>()
+  rice = Container { slot: slot(1, 1, 1), weight: 1, hazard: :harmless }
+  restows: [List<(ContainerId, Change)>] = [
+    [("RICE", :add(rice)), ("FUEL", :remove)],
+    [("RICE", :move(slot(2, 1, 1))), ("TOYS", :move(slot(1, 1, 1)))],
+    [("TOYS", :remove), ("FUEL", :add(rice))],
+    [("RICE", :remove), ("FUEL", :remove)],
+    [("TOYS", :add(rice))],
+  ]
+  for changes in restows {
+    manifest.amend(several(manifest.version(), changes))
+    versions.push(manifest.stowage.containers)
+  }
+
+  for at, containers in versions {
+    expect manifest.containers_at(at + 3) == containers
+    expect manifest.count_at(at + 3) == containers.size
+  }
+}

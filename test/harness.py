@@ -67,3 +67,16 @@ class Client:
         header = self.ask(f"GET {arguments}").split()
         assert header[:1] == ["MANIFEST"], header
         return int(header[1]), [self.replies.readline().rstrip("\n") for _ in range(int(header[2]))]
+
+
+def fill_memory():
+    """Creates manifests until there's no room. Returns how many were confirmed."""
+    planner = Client()
+    for count in range(5000):
+        reply = planner.ask(f"CREATE spare{count} {LARGEST_VESSEL}")
+        if reply != "CREATED 0":
+            break
+
+    assert reply == "ERR unavailable" and count > 0, (count, reply)
+    planner.expect(f"GET spare{count}", "ERR no_such_manifest")
+    return count

@@ -1,8 +1,9 @@
 #!/usr/bin/env python3
 """Sends the built server the largest amendments, on the largest vessel."""
 import time
+from concurrent.futures import ThreadPoolExecutor
 
-from harness import HEAVIEST, LARGEST_VESSEL, STACKS, TIERS, Client, running_server, timed
+from harness import HEAVIEST, LARGEST_VESSEL, STACKS, TIERS, Client, fill_memory, running_server, timed
 
 MOST_CHANGES = 1000
 SLOTS = [f"{bay}-{row}-{tier}" for bay, row in STACKS for tier in range(1, TIERS + 1)]
@@ -65,6 +66,20 @@ def restow_a_full_vessel():
     expect_soon(longest, f"REFUSED 1 already_aboard 1-1-1 for {last}")
 
 
+def read_small_versions_with_full_memory():
+    """These versions are small, and mustn't need the room that the manifest took before them."""
+    assert amend_in_batches("big", 238, ["ADD A 1-1-1 1 none"]) == 239
+    fill_memory()
+    readers = [Client() for _ in range(100)]
+
+    def read(reader):
+        assert reader.get("big 238") == (238, [])
+        assert reader.get("big") == (239, ["1-1-1 A 1 none"])
+
+    with ThreadPoolExecutor(len(readers)) as pool:
+        list(pool.map(read, readers))
+
+
 def main():
     with running_server():
         with timed("filling and emptying the largest vessel"):
@@ -77,6 +92,9 @@ def main():
             read_full_and_empty()
             server.terminate()
             assert server.wait(30) == 0, "the server didn't stop cleanly"
+
+    with timed("running short of memory"), running_server(STET_MEMORY="96M"):
+        read_small_versions_with_full_memory()
 
 
 main()

@@ -4,7 +4,7 @@ import random
 import socket
 from concurrent.futures import ThreadPoolExecutor
 
-from harness import HEAVIEST, LARGEST_VESSEL, STACKS, TIERS, Client, running_server, timed
+from harness import HEAVIEST, LARGEST_VESSEL, STACKS, TIERS, Client, fill_memory, running_server, timed
 
 
 def race_for_one_stack():
@@ -76,19 +76,6 @@ def read_in_a_crowd(name, lines):
 
     with ThreadPoolExecutor(len(readers)) as pool:
         list(pool.map(read, readers))
-
-
-def fill_memory():
-    """Creates manifests until there's no room. Returns how many were confirmed."""
-    planner = Client()
-    for count in range(5000):
-        reply = planner.ask(f"CREATE spare{count} {LARGEST_VESSEL}")
-        if reply != "CREATED 0":
-            break
-
-    assert reply == "ERR unavailable" and count > 0, (count, reply)
-    planner.expect(f"GET spare{count}", "ERR no_such_manifest")
-    return count
 
 
 def read_with_full_memory(name, lines):
