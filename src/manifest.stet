@@ -5,7 +5,8 @@ import ./names { ContainerId, Name }
 import ./segregation { Hazard }
 import ./slot_set { SlotSet }
 import ./stowage {
-  Container, Containers, Restow, Stowage, Violation, Weight, is_safe, with_container,
+  Container, Containers, Load, Restow, Stowage, Violation, Weight, is_safe, part_is_safe, restowed,
+  with_container,
 }
 import ./vessel { Slot, Vessel }
 
@@ -57,26 +58,49 @@ spec fn asked_for(change: Change, now: Container?) -> Container? {
   }
 }
 
+spec fn is_named(id: ContainerId, steps: [Step]) -> Bool {
+  any step in steps { step.id == id }
+}
+
 // The load after these changes have been made in order, whether or not it's safe.
-spec fn after(
-  load: SpecMap<ContainerId, Container>,
-  steps: [Step],
-) -> SpecMap<ContainerId, Container> {
+spec fn after(load: Load, steps: [Step]) -> Load {
+  claim every id: ContainerId { is_named(id, steps) or result.get(id) == load.get(id) }
+
   last = steps.last() else return load
   so_far = after(load, steps[..steps.size - 1])
   with_container(so_far, last.id, asked_for(last.change, so_far.get(last.id)))
 }
 
 // Whether each change adds a container that isn't aboard by then, or alters one that is.
-spec fn make_sense(load: SpecMap<ContainerId, Container>, steps: [Step]) -> Bool {
+spec fn make_sense(load: Load, steps: [Step]) -> Bool {
   every at, step in steps {
     (step.change is :add(_)) != after(load, steps[..at]).has(step.id)
   }
 }
 
+// Changes that make sense take a container off only if one of them removes it.
+proof fn only_remove_takes_off(load: Load, steps: [Step], id: ContainerId) {
+  require make_sense(load, steps) and load.has(id)
+  claim after(load, steps).has(id) or any step in steps { step.id == id and step.change is :remove }
+
+  if steps.size > 0 { only_remove_takes_off(load, steps[..steps.size - 1], id) }
+}
+
+proof fn same_size(a: Load, b: Load) {
+  require a == b
+  claim a.size() == b.size()
+  decreases a.size() + b.size()
+
+  if a.entry_list().first() is some(entry) {
+    same_size(a.without(entry.key), b.without(entry.key))
+  } else if b.entry_list().first() is some(entry) {
+    prove b.has(entry.key)
+  }
+}
+
 // The containers in the version that these entries lead to.
-spec fn replay(history: [Entry]) -> SpecMap<ContainerId, Container> {
-  last = history.last() else return SpecMap<ContainerId, Container>()
+spec fn replay(history: [Entry]) -> Load {
+  last = history.last() else return Load()
   after(replay(history[..history.size - 1]), last.amendment.steps)
 }
 
@@ -89,7 +113,7 @@ proof fn replay_one_more(history: [Entry], index: Int) {
 }
 
 // Whether this is a true record of what its amendment did to that load.
-spec fn Entry.is_true_of(self, before: SpecMap<ContainerId, Container>) -> Bool {
+spec fn Entry.is_true_of(self, before: Load) -> Bool {
   steps = @amendment.steps
   make_sense(before, steps)
     and @count == after(before, steps).size()
@@ -132,9 +156,25 @@ pub fn Manifest.count_at(self, version: Version) -> Size? {
 // Returns none for a version that doesn't exist yet.
 pub fn Manifest.containers_at(self, version: Version) -> Containers? {
   claim (result is none) == (version > @version())
+  claim if result is some(containers) { SpecMap.of(containers) == replay(@history[..version]) }
+
   claim if result is some(containers) {
-    SpecMap.of(containers) == replay(@history[..version])
-      and is_safe(@stowage.vessel, @stowage.table, SpecMap.of(containers))
+    is_safe(@stowage.vessel, @stowage.table, SpecMap.of(containers))
+  } by {
+    if result is some(containers) {
+      part_is_safe(
+        @stowage.vessel,
+        @stowage.table,
+        SpecMap.of(containers),
+        replay(@history[..version]),
+      )
+    }
+  }
+
+  claim if result is some(containers) { containers.size == @count_at(version) } by {
+    if result is some(containers) {
+      same_size(SpecMap.of(containers), replay(@history[..version]))
+    }
   }
 
   if version > @version() { return none }
@@ -147,17 +187,52 @@ pub fn Manifest.containers_at(self, version: Version) -> Containers? {
   // A slot holds what the latest amendment to touch it left there. Going backward, no room is taken
   // by containers that were removed before this version, which could be a whole vessel's.
   var containers = Containers(), settled = SlotSet()
-  for entry in reverse @history[..version] {
-    entry.add_unsettled(edit containers, settled)
+  for index in reverse 0..version {
+    invariant every id: ContainerId {
+      replay(@history[..version]).get(id)
+        == (unsettled(replay(@history[..index]).get(id), settled) else containers.get(id))
+    }
+
+    entry = @history[index]
+    proof replay_one_more(@history, index)
+    proof touches_just_the_named(@stowage, entry, replay(@history[..index]))
+    entry.add_unsettled(edit containers, settled, proof_only(replay(@history[..index + 1])))
     entry.add_touched(edit settled)
   }
 
   containers
 }
 
+spec fn unsettled(container: Container?, settled: SlotSet) -> Container? {
+  if container is some(aboard) and not settled.has(aboard.slot) { aboard } else { none }
+}
+
 // Adds the containers that this amendment left aboard, except those in `settled` slots.
-fn Entry.add_unsettled(self, edit containers: Containers, settled: SlotSet) {
+fn Entry.add_unsettled(self, edit containers: Containers, settled: SlotSet, left: ProofOnly<Load>) {
+  spec steps = @amendment.steps
+  proved require @outcomes.size == steps.size
+    and every at, step in steps { @outcomes[at].container == left.get(step.id) }
+  claim every id: ContainerId {
+    containers.get(id)
+      == if is_named(id, steps) {
+        unsettled(left.get(id), settled) else (old containers).get(id)
+      } else {
+        (old containers).get(id)
+      }
+  }
+
+  claim never panics
+
   for at, outcome in @outcomes {
+    invariant every id: ContainerId {
+      containers.get(id)
+        == if is_named(id, steps[..at]) {
+          unsettled(left.get(id), settled) else (old containers).get(id)
+        } else {
+          (old containers).get(id)
+        }
+    }
+
     if outcome.container is some(container) and not settled.has(container.slot) {
       containers[@amendment.steps[at].id] = container
     }
@@ -196,25 +271,31 @@ pub fn Manifest.amend(edit self, amendment: Amendment) fails Refusal {
   // **No container is lost.** One leaves only by a REMOVE that names it.
   claim every id, _ in (old @stowage).containers {
     @stowage.containers.has(id)
-      or amendment.steps.any(step => step.id == id and step.change is :remove)
+      or any step in amendment.steps { step.id == id and step.change is :remove }
+  } by {
+    only_remove_takes_off(replay(old @history), amendment.steps, id)
   }
 
   // It leaves the containers that it doesn't name alone, and the rules too.
   claim every id: ContainerId {
-    amendment.steps.any(step => step.id == id)
+    is_named(id, amendment.steps)
       or @stowage.containers.get(id) == (old @stowage).containers.get(id)
   }
 
   claim identical(@stowage.vessel, old @stowage.vessel)
   claim identical(@stowage.table, old @stowage.table)
 
+  spec wanted = after(replay(@history), amendment.steps)
   restow = @plan(amendment)
   outcomes = amendment.steps.map(step => {
     Outcome { from: @stowage.containers.get(step.id)?.slot, container: restow[step.id] }
   })
 
   @stowage.restow(restow) catch misfit { fail Refusal.faulty(misfit.id, :unsafe(misfit.violation)) }
-  @history.push(Entry { amendment, outcomes, count: @stowage.containers.size })
+  proof same_size(SpecMap.of(@stowage.containers), wanted)
+  entry = Entry { amendment, outcomes, count: @stowage.containers.size }
+  prove entry.is_true_of(replay(@history))
+  @history.push(entry)
 }
 
 // Whether this is `later` as it was at that version.
@@ -241,11 +322,7 @@ pub proof fn next_is_the_same(earlier: Manifest, next: Manifest, later: Manifest
 }
 
 // Whether `slots` has the old and the new slot of each container that differs between two versions.
-spec fn covers_changes(
-  slots: SlotSet,
-  then: SpecMap<ContainerId, Container>,
-  now: SpecMap<ContainerId, Container>,
-) -> Bool {
+spec fn covers_changes(slots: SlotSet, then: Load, now: Load) -> Bool {
   every id: ContainerId {
     then.get(id) == now.get(id)
       or (has_slot_of(slots, then.get(id)) and has_slot_of(slots, now.get(id)))
@@ -259,6 +336,23 @@ spec fn has_slot_of(slots: SlotSet, container: Container?) -> Bool {
 // Whether a container that the amendment names had this slot before it, or has it after it.
 spec fn Entry.touches(self, slot: Slot) -> Bool {
   any outcome in @outcomes { outcome.from == slot or outcome.container?.slot == slot }
+}
+
+// An amendment touches the old and new slots of the containers that it names, and no other's.
+proof fn touches_just_the_named(stowage: Stowage, entry: Entry, before: Load) {
+  spec now = after(before, entry.amendment.steps)
+
+  require entry.is_true_of(before)
+  require is_safe(stowage.vessel, stowage.table, before)
+    and is_safe(stowage.vessel, stowage.table, now)
+
+  claim every id, container in before {
+    entry.touches(container.slot) == is_named(id, entry.amendment.steps)
+  }
+
+  claim every id, container in now {
+    entry.touches(container.slot) == is_named(id, entry.amendment.steps)
+  }
 }
 
 spec fn was_touched(history: [Entry], base: Version, slot: Slot) -> Bool {
@@ -298,16 +392,39 @@ pub fn Manifest.check(self, amendment: Amendment) fails Refusal {
 
 // Makes the changes on paper, and returns how each container ends up, in order of first mention.
 fn Manifest.plan(self, amendment: Amendment) -> Restow fails Refusal {
+  spec before = replay(@history)
+  spec steps = amendment.steps
+  claim succeeds == (amendment.base == @history.size and make_sense(before, steps))
+  claim if fails refusal { @reports_staleness(amendment.base, refusal) }
+  claim if succeeds {
+    restowed(SpecMap.of(@stowage.containers), result) == after(before, steps)
+      and @stowage.allows(result) == is_safe(@stowage.vessel, @stowage.table, after(before, steps))
+      and every step in steps { result.has(step.id) }
+  }
+
+  claim never panics
+
   if amendment.base != @version() {
     fail Refusal.stale(@version(), @slots_changed_since(amendment.base))
   }
 
   var restow = Restow()
-  for step in amendment.steps {
+  for at, step in amendment.steps {
+    invariant make_sense(before, steps[..at])
+    invariant every id: ContainerId {
+      after(before, steps[..at]).get(id) == if restow.has(id) { restow[id] } else { before.get(id) }
+    }
+
+    invariant every done in steps[..at] { restow.has(done.id) }
+
     edit now = restow.get_or_insert(step.id, @stowage.containers.get(step.id))
     now = apply(step.change, now) catch fault { fail Refusal.faulty(step.id, fault) }
   }
 
+  spec planned = restowed(SpecMap.of(@stowage.containers), restow)
+  prove steps[..steps.size] == steps
+  proof part_is_safe(@stowage.vessel, @stowage.table, planned, after(before, steps))
+  proof part_is_safe(@stowage.vessel, @stowage.table, after(before, steps), planned)
   restow
 }
 
@@ -343,6 +460,8 @@ fn Manifest.slots_changed_since(self, base: Version) -> SlotSet {
       covers_changes(slots, replay(@history[..base]), replay(@history[..index]))
     }
 
+    proof replay_one_more(@history, index)
+    proof touches_just_the_named(@stowage, @history[index], replay(@history[..index]))
     @history[index].add_touched(edit slots)
   }
 
