@@ -91,11 +91,7 @@ proof fn same_size(a: Load, b: Load) {
   claim a.size() == b.size()
   decreases a.size() + b.size()
 
-  if a.entry_list().first() is some(entry) {
-    same_size(a.without(entry.key), b.without(entry.key))
-  } else if b.entry_list().first() is some(entry) {
-    prove b.has(entry.key)
-  }
+  if a.entry_list().first() is some(entry) { same_size(a.without(entry.key), b.without(entry.key)) }
 }
 
 // The containers in the version that these entries lead to.
@@ -224,15 +220,6 @@ fn Entry.add_unsettled(self, edit containers: Containers, settled: SlotSet, left
   claim never panics
 
   for at, outcome in @outcomes {
-    invariant every id: ContainerId {
-      containers.get(id)
-        == if is_named(id, steps[..at]) {
-          unsettled(left.get(id), settled) else (old containers).get(id)
-        } else {
-          (old containers).get(id)
-        }
-    }
-
     if outcome.container is some(container) and not settled.has(container.slot) {
       containers[@amendment.steps[at].id] = container
     }

@@ -79,6 +79,7 @@ pub spec fn restowed(load: Load, restow: Restow) -> Load {
   with_ends(load, restow, SpecMap.of(restow).keys())
 }
 
+// The load after the part of a restow that's about these containers.
 spec fn with_ends(load: Load, restow: Restow, ids: [ContainerId]) -> Load {
   claim every id: ContainerId {
     result.get(id) == if ids.has(id) and restow.has(id) { restow[id] } else { load.get(id) }
@@ -87,38 +88,6 @@ spec fn with_ends(load: Load, restow: Restow, ids: [ContainerId]) -> Load {
   last = ids.last() else return load
   so_far = with_ends(load, restow, ids[..ids.size - 1])
   if restow.has(last) { with_container(so_far, last, restow[last]) } else { so_far }
-}
-
-pub spec fn is_part_of(some_of: Load, whole: Load) -> Bool {
-  every id: ContainerId { not some_of.has(id) or some_of.get(id) == whole.get(id) }
-}
-
-proof fn weight_without(load: Load, id: ContainerId, stack: Stack) {
-  claim stack_weight(load.without(id), stack)
-    == stack_weight(load, stack)
-      - if load.get(id) is some(was) and was.slot.stack == stack { was.weight } else { 0 }
-}
-
-proof fn part_is_lighter(some_of: Load, whole: Load, stack: Stack) {
-  require is_part_of(some_of, whole)
-  claim 0 <= stack_weight(some_of, stack) <= stack_weight(whole, stack)
-  decreases some_of.size()
-
-  if some_of.entry_list().first() is some(entry) {
-    part_is_lighter(some_of.without(entry.key), whole.without(entry.key), stack)
-    weight_without(some_of, entry.key, stack)
-    weight_without(whole, entry.key, stack)
-  }
-}
-
-// Taking containers off never makes a load unsafe. So they can be put back in any order.
-pub proof fn part_is_safe(vessel: Vessel, table: segregation.Table, some_of: Load, whole: Load) {
-  require is_part_of(some_of, whole)
-  claim if is_safe(vessel, table, whole) { is_safe(vessel, table, some_of) }
-
-  prove every stack: Stack { stack_weight(some_of, stack) <= stack_weight(whole, stack) } by {
-    part_is_lighter(some_of, whole, stack)
-  }
 }
 
 // Whether one more container fits among those of `load`.
@@ -134,19 +103,6 @@ spec fn has_room_for(
     and stack_weight(load, stack) + container.weight <= vessel.limit(stack)
 }
 
-// There's room for a container exactly when the whole load would be safe with it.
-proof fn room_means_safe(
-  vessel: Vessel,
-  table: segregation.Table,
-  load: Load,
-  id: ContainerId,
-  container: Container,
-) {
-  require is_safe(vessel, table, load) and not load.has(id)
-  claim has_room_for(vessel, table, load, container)
-    == is_safe(vessel, table, load.with_entry(id, container))
-}
-
 // Whether the whole load would be safe after a restow.
 pub spec fn Stowage.allows(self, restow: Restow) -> Bool {
   is_safe(@vessel, @table, restowed(SpecMap.of(@containers), restow))
@@ -160,6 +116,7 @@ type Trial {
   load: ProofOnly<Load>,  // what would be aboard by now
 }
 
+// Whether the trial's changes give each stack's weight in its load.
 spec fn Stowage.weighs(self, trial: Trial) -> Bool {
   every stack: Stack {
     (@stack_weights.get(stack) else 0) + (trial.weight_changes.get(stack) else 0)
@@ -198,6 +155,8 @@ pub fn Stowage.check(self, restow: Restow) fails Misfit {
     proof room_means_safe(@vessel, @table, trial.load, id, container)
     proof part_is_safe(@vessel, @table, trial.load.with_entry(id, container), whole)
     @check_fit(container, restow, trial) catch violation { fail Misfit { id, violation } }
+
+    // No stack's weight is negative, so the sums below can't overflow.
     proof part_is_lighter(trial.load, trial.load, container.slot.stack)
     proof part_is_lighter(SpecMap.of(@containers), SpecMap.of(@containers), container.slot.stack)
     trial.put_back[container.slot] = (id, container.hazard)
@@ -308,8 +267,6 @@ pub fn Stowage.restow(edit self, restow: Restow) fails Misfit {
         == if restow.has(other) and not _rest.has(other) { none } else { before.get(other) }
     }
 
-    invariant identical(@vessel, old @vessel) and identical(@table, old @table)
-
     @lift(id)
   }
 
@@ -317,8 +274,6 @@ pub fn Stowage.restow(edit self, restow: Restow) fails Misfit {
     invariant every other: ContainerId {
       @containers.get(other) == if _rest.has(other) { none } else { whole.get(other) }
     }
-
-    invariant identical(@vessel, old @vessel) and identical(@table, old @table)
 
     container = end else continue
     proof part_is_safe(@vessel, @table, SpecMap.of(@containers).with_entry(id, container), whole)
@@ -349,4 +304,50 @@ fn Stowage.put(edit self, id: ContainerId, container: Container) {
   @containers[id] = container
   @occupants[container.slot] = id
   @stack_weights.get_or_insert(container.slot.stack, 0) += container.weight
+}
+
+// ## Lemmas
+
+// Whether `whole` has each of these containers, just as it is.
+pub spec fn is_part_of(some_of: Load, whole: Load) -> Bool {
+  every id: ContainerId { not some_of.has(id) or some_of.get(id) == whole.get(id) }
+}
+
+proof fn weight_without(load: Load, id: ContainerId, stack: Stack) {
+  claim stack_weight(load.without(id), stack)
+    == stack_weight(load, stack)
+      - if load.get(id) is some(was) and was.slot.stack == stack { was.weight } else { 0 }
+}
+
+proof fn part_is_lighter(some_of: Load, whole: Load, stack: Stack) {
+  require is_part_of(some_of, whole)
+  claim 0 <= stack_weight(some_of, stack) <= stack_weight(whole, stack)
+  decreases some_of.size()
+
+  if some_of.entry_list().first() is some(entry) {
+    part_is_lighter(some_of.without(entry.key), whole.without(entry.key), stack)
+  }
+}
+
+// Taking containers off never makes a load unsafe. So they can be put back in any order.
+pub proof fn part_is_safe(vessel: Vessel, table: segregation.Table, some_of: Load, whole: Load) {
+  require is_part_of(some_of, whole)
+  claim if is_safe(vessel, table, whole) { is_safe(vessel, table, some_of) }
+
+  prove every stack: Stack { stack_weight(some_of, stack) <= stack_weight(whole, stack) } by {
+    part_is_lighter(some_of, whole, stack)
+  }
+}
+
+// There's room for a container exactly when the whole load would be safe with it.
+proof fn room_means_safe(
+  vessel: Vessel,
+  table: segregation.Table,
+  load: Load,
+  id: ContainerId,
+  container: Container,
+) {
+  require is_safe(vessel, table, load) and not load.has(id)
+  claim has_room_for(vessel, table, load, container)
+    == is_safe(vessel, table, load.with_entry(id, container))
 }
