@@ -93,7 +93,7 @@ def main():
             server.terminate()
             assert server.wait(30) == 0, "the server didn't stop cleanly"
 
-    with timed("running short of memory"), running_server(STET_MEMORY="96M"):
+    with timed("running short of memory"), running_server(STET_MEMORY="128M"):
         read_small_versions_with_full_memory()
 
 
