@@ -910,9 +910,7 @@ test "the server won't start if a saved amendment breaks the rules" {
 
 // ## Data from an earlier build
 
-test "manifests that were saved with one change to an amendment open, read the same and go on" {
-  (saved, settings): (List<List<u8>>, List<Text>) =
-    each((old_data.after_shutdown(), []), (old_data.after_crash(), ["DATA_NEW_RULES=1"]))
+fn start_on_old_data(saved: [List<u8>], settings: List<Text>, scenario: fn()) {
   files: [(Str, [u8])] = [
     ("table.txt", "7: 8"),
     ("data/state_machine.0", saved[0]),
@@ -920,6 +918,14 @@ test "manifests that were saved with one change to an amendment open, read the s
   ]
   scenarios.run(main, autostart: false, settings: flags, files: files, () => {
     start(settings)
+    scenario()
+  })
+}
+
+test "manifests that were saved with one change to an amendment open, read the same and go on" {
+  (saved, settings): (List<List<u8>>, List<Text>) =
+    each((old_data.after_shutdown(), []), (old_data.after_crash(), ["DATA_NEW_RULES=1"]))
+  start_on_old_data(saved, settings, () => {
     expect_old_versions("before")
     expect send("before", "AMEND aurora ann 3 2 WEIGHT A 1") == "STALE 3 5 1-1-1 1-1-2 4-1-1"
     expect send("before", "AMEND aurora ann 3 5 MOVE A 1-1-2 + MOVE B 4-1-1") == "ACCEPTED 3 6"
@@ -942,4 +948,23 @@ fn expect_old_versions(reader: Str) {
   ] {
     expect send(reader, "GET aurora {version}") == "MANIFEST {version} {listing}"
   }
+}
+
+test "manifests that were saved before limits could change open, read the same and go on" {
+  (saved, settings): (List<List<u8>>, List<Text>) = each(
+    (old_data.restowed_after_shutdown(), []),
+    (old_data.restowed_after_crash(), ["DATA_NEW_RULES=1"]),
+  )
+  start_on_old_data(saved, settings, () => {
+    expect_restowed_versions("before")
+    expect send("before", "RULES aurora") == "RULES 4 2 2 60000 1 1\n1-2=5\n3 5.1"
+
+    restart_after(each(Stop.all))
+    expect_restowed_versions("after")
+  })
+}
+
+fn expect_restowed_versions(reader: Str) {
+  expect send(reader, "GET aurora 1") == "MANIFEST 1 2 ann 1\n1-1-1 A 30000 3\n1-1-2 B 28000 none"
+  expect send(reader, "GET aurora") == "MANIFEST 2 1 bob 7\n1-1-1 B 28000 none"
 }

@@ -40,3 +40,27 @@ const log = """
   YXVyb3Jhhc8w2F12ayBzBKlDYm9iQUIIwVPiGSigAwoKNDA5MzEwMjMxOSAzOTIgQ8ImLkZhdXJvcmGFzzDYXXZrIHMEqUNj
   YXRBQgHBEk3A1q4ECg==
   """
+
+// These were written by the last build that had no LIMIT. It had the same table, and accepted:
+//
+//     CREATE aurora 4 2 2 60000 1-2=5
+//     AMEND aurora ann 1 0 ADD A 1-1-1 30000 3 + ADD B 1-1-2 28000 none
+//     AMEND aurora bob 7 1 REMOVE A + MOVE B 1-1-1
+pub fn restowed_after_shutdown() -> List<List<u8>> { [decode(unused), decode(restowed_snapshot)] }
+pub fn restowed_after_crash() -> List<List<u8>> { [decode(restowed_log), decode(unused)] }
+
+const restowed_snapshot = """
+  CgoKCgoKCgoKCgoKCgoKCgoKCgoKCgoKCgoKCgoKCgoKCgoKCgoKCgoKCgoKCjMyMzA0MzMwMTYgIzIgMjk1CgoxMTg4ODc2
+  MDMxIDAgUsPmf0ZhdXJvcmGFWUpXTK5hO26vmRlg6gQCYoJYA3VZAQIFAoH8vmFiwAX+wNauwiYuRmF1cm9yYYUAAM8wdmsB
+  nQSpAkNhbm4BogLYXSBzQUHBTSmD5Dd+vBnOgq4BWOmCWAN1WQEBAcAF/hkwdUFCwU0pg+Q3frwZzoKuAVjpglgDdVkBAQLA
+  G0cZYG0AwiYuRmF1cm9yYYUAAM8wdmsBnQSpAkNib2IHogLYXSBzQUHAb85BQsFfGIKuAVjpglgDdVkBAQEBCgoyMTg0MjEz
+  NDk2IDEgCg==
+  """
+
+const restowed_log = """
+  CjIxODQyMTM0OTYgMSAKCjM0NjU1MjY1NDkgMTUgUgoKMjI0MTk4NDAzIDMyIFRidWlsZIpLyBvw5UsiCgoxNTI0NTcyNTUw
+  IDMyIEPD5n9GYXVyb3JhhVlKV0yuYTtur5kZYOoEAmKCWAN1WQECBQKB/L5hYsAF/sDWrgoKMjQwOTUyMDY2IDEyNSBDwiYu
+  RmF1cm9yYYUAAM8wdmsBnQSpAkNhbm4BogLYXSBzQUHBTSmD5Dd+vBnOgq4BWOmCWAN1WQEBAcAF/hkwdUFCwU0pg+Q3frwZ
+  zoKuAVjpglgDdVkBAQLAG0cZYG0ACgo4MjYzODk4MDggMjM4IEPCJi5GYXVyb3JhhQAAzzB2awGdBKkCQ2JvYgeiAthdIHNB
+  QcBvzkFCwV8Ygq4BWOmCWAN1WQEBAQEK
+  """
