@@ -1,5 +1,5 @@
 // Where each container is, and the rules that make that safe. Other modules can change a Stowage
-// only through `restow`, which checks them.
+// only through `restow` and `set_limit`, which check them.
 import ./names { ContainerId }
 import ./segregation { Hazard }
 import ./vessel { Slot, Stack, Vessel, WeightLimit, are_neighbors }
@@ -22,6 +22,9 @@ pub type Violation =
 
 // The first container that can't be put back, and why.
 pub data Misfit { id: ContainerId, violation: Violation }
+
+// Why a stack can't be given a limit.
+pub type LimitFault = no_such_stack | overweight(stack: Stack, weight: Int, limit: WeightLimit)
 
 pub spec fn stack_weight(containers: Load, stack: Stack) -> Int {
   containers.entry_list()
@@ -304,6 +307,44 @@ fn Stowage.put(edit self, id: ContainerId, container: Container) {
   @containers[id] = container
   @occupants[container.slot] = id
   @stack_weights.get_or_insert(container.slot.stack, 0) += container.weight
+}
+
+// ## Changing a limit
+
+// Whether the vessel has this stack, and what's in it would be within this limit.
+pub spec fn Stowage.allows_limit(self, stack: Stack, kilos: Int) -> Bool {
+  @vessel.has_stack(stack) and stack_weight(SpecMap.of(@containers), stack) <= kilos
+}
+
+// Whether a fault is true of this stack and this limit.
+pub spec fn Stowage.explains(self, stack: Stack, kilos: Int, fault: LimitFault) -> Bool {
+  :overweight(named, weight, limit) = fault else return not @vessel.has_stack(stack)
+  @vessel.has_stack(stack)
+    and named == stack
+    and limit == kilos
+    and weight == stack_weight(SpecMap.of(@containers), stack)
+}
+
+// Fails as `set_limit` would.
+pub fn Stowage.check_limit(self, stack: Stack, kilos: WeightLimit) fails LimitFault {
+  claim succeeds == @allows_limit(stack, kilos)
+  claim if fails fault { @explains(stack, kilos, fault) }
+  claim never panics
+
+  if not @vessel.has_stack(stack) { fail LimitFault.no_such_stack }
+  weight = @stack_weights.get(stack) else 0
+  if weight > kilos { fail LimitFault.overweight(stack, weight, kilos) }
+}
+
+pub fn Stowage.set_limit(edit self, stack: Stack, kilos: WeightLimit) fails LimitFault {
+  claim succeeds == (old self).allows_limit(stack, kilos)
+  claim if fails fault { identical(self, old self) and @explains(stack, kilos, fault) }
+  claim if succeeds { @vessel.has_new_limit(old @vessel, stack, kilos) }
+  claim identical(@containers, old @containers) and identical(@table, old @table)
+  claim never panics
+
+  @check_limit(stack, kilos)
+  @vessel.own_limits[stack] = kilos
 }
 
 // ## Lemmas

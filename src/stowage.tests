@@ -107,3 +107,24 @@ test "of two that don't fit together, the later is at fault, and nothing is chan
     panic("it was accepted")
   }
 }
+
+test "a stack's limit can be raised, and lowered as far as what it holds" {
+  var hold = empty_hold()
+  hold.set_limit(first_stack, 70)
+  hold.stow("A", container(slot(1, 1, 1), 60))
+  before = copy hold
+  expect hold.set_limit(first_stack, 59) fails :overweight(_, 60, 59)
+  expect hold == before
+
+  hold.set_limit(first_stack, 60)
+  expect hold.stow("B", container(slot(1, 1, 2))) fails :overweight(_, 61, 60)
+  hold.stow("A", container(slot(1, 2, 1), 100))
+  hold.set_limit(first_stack, 0)
+}
+
+test "a stack that the vessel doesn't have can't be given a limit" {
+  var hold = empty_hold()
+  stack = each(Stack { bay: 6, row: 5 }, Stack { bay: 5, row: 6 })
+  expect hold.set_limit(stack, 1) fails :no_such_stack
+  expect hold == empty_hold()
+}

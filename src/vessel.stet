@@ -37,6 +37,21 @@ pub fn Vessel.limit(self, stack: Stack) -> WeightLimit {
   @own_limits.get(stack) else @usual_limit
 }
 
+// Whether both have the same size and the same usual limit.
+pub spec fn Vessel.is_built_like(self, other: Vessel) -> Bool {
+  @bays == other.bays
+    and @rows == other.rows
+    and @tiers == other.tiers
+    and @usual_limit == other.usual_limit
+}
+
+// Whether this is `before`, except that this one stack has this limit.
+pub spec fn Vessel.has_new_limit(self, before: Vessel, stack: Stack, kilos: Int) -> Bool {
+  @is_built_like(before) and every other: Stack {
+    @limit(other) == if other == stack { kilos } else { before.limit(other) }
+  }
+}
+
 // Two slots are neighbors if they touch, even at an edge or a corner.
 pub spec fn are_neighbors(a: Slot, b: Slot) -> Bool {
   a != b
