@@ -1,14 +1,14 @@
 // One manifest: its current stowage, and the amendments that led there. Version 0 is empty, and
-// version n is what the first n accepted amendments made.
+// version n is what the first n accepted amendments made. A stack's limit may change between them.
 import bytes { Bytes }
 import ./names { ContainerId, Name }
 import ./segregation { Hazard }
 import ./slot_set { SlotSet }
 import ./stowage {
-  Container, Containers, Load, Restow, Stowage, Violation, Weight, is_safe, part_is_safe, restowed,
-  with_container,
+  Container, Containers, LimitFault, Load, Restow, Stowage, Violation, Weight, is_safe,
+  is_well_placed, part_is_safe, restowed, stack_weight, with_container,
 }
-import ./vessel { Slot, Vessel }
+import ./vessel { Slot, Stack, Vessel, WeightLimit }
 
 pub type Version = Int where it >= 0
 
@@ -45,6 +45,9 @@ pub data Outcome { from: Slot?, container: Container? }
 
 // An accepted amendment, with an outcome for each step's container, and the number left aboard.
 pub data Entry { amendment: Amendment, outcomes: List<Outcome>, count: Size }
+
+// A limit that a stack was given while this version was current.
+pub data LimitChange { version: Version, stack: Stack, kilos: WeightLimit }
 
 // What a change makes of its container, given how that is now. It's none if it isn't aboard.
 spec fn asked_for(change: Change, now: Container?) -> Container? {
@@ -120,25 +123,63 @@ spec fn Entry.is_true_of(self, before: Load) -> Bool {
     }
 }
 
-pub type Manifest { pub readonly stowage: Stowage, pub readonly history: List<Entry> = [] }
+// The limit that a stack had when this version was made.
+spec fn limit_for(first: Vessel, changes: [LimitChange], version: Int, stack: Stack) -> Int {
+  last = changes.last() else return first.limit(stack)
+  if last.stack == stack and last.version < version { return last.kilos }
+  limit_for(first, changes[..changes.size - 1], version, stack)
+}
+
+pub type Manifest {
+  pub readonly stowage: Stowage,
+  pub readonly history: List<Entry> = [],
+  // An earlier version may be too heavy for today's limits, so the earlier limits are kept too.
+  pub readonly limit_changes: List<LimitChange> = [],
+  original: Box<Vessel>? = none,  // It's only copied from the stowage when a limit first changes.
+}
   // **One line of versions.** Each accepted amendment was based on the version that it replaced.
   claim every version, entry in @history { entry.amendment.base == version }
 
-  // The history is a true record, and every version in it was safe.
+  // The history is a true record, and every version in it was safe when it was made.
   claim SpecMap.of(@stowage.containers) == replay(@history)
   claim every version, entry in @history { entry.is_true_of(replay(@history[..version])) }
-  claim every version in 0..=@history.size {
-    is_safe(@stowage.vessel, @stowage.table, replay(@history[..version]))
+  claim every version in 0..=@history.size { @was_safe(replay(@history[..version]), version) }
+
+  // The changes of limit are a true record too, and none left its stack overweight.
+  claim @stowage.vessel.is_built_like(@first_vessel())
+  claim every stack: Stack {
+    @stowage.vessel.limit(stack)
+      == limit_for(@first_vessel(), @limit_changes, @history.size + 1, stack)
   }
+
+  claim every at, change in @limit_changes {
+    change.version <= @history.size
+      and every earlier in 0..at { @limit_changes[earlier].version <= change.version }
+      and @stowage.vessel.has_stack(change.stack)
+      and stack_weight(replay(@history[..change.version]), change.stack) <= change.kilos
+  }
+
+// Whether a load is safe under the limits that applied when this version was made.
+spec fn Manifest.was_safe(self, load: Load, version: Int) -> Bool {
+  is_well_placed(@first_vessel(), @stowage.table, load) and every stack: Stack {
+    stack_weight(load, stack) <= limit_for(@first_vessel(), @limit_changes, version, stack)
+  }
+}
 
 pub fn Manifest.new(take vessel: Vessel, take table: segregation.Table) -> Manifest {
   claim result.version() == 0 and result.stowage.containers.is_empty()
   claim identical(result.stowage.vessel, vessel) and identical(result.stowage.table, table)
+  claim identical(result.first_vessel(), vessel) and result.limit_changes.is_empty()
 
   Manifest { stowage: Stowage(vessel, table) }
 }
 
 pub fn Manifest.version(self) -> Version { @history.size }
+
+// The vessel with the limits that it was created with.
+pub fn Manifest.first_vessel(self) -> read Vessel {
+  if @original is some(kept) { kept.value } else { @stowage.vessel }
+}
 
 // Counts a version's containers without building it. Returns none if it doesn't exist yet.
 pub fn Manifest.count_at(self, version: Version) -> Size? {
@@ -154,18 +195,7 @@ pub fn Manifest.containers_at(self, version: Version) -> Containers? {
   claim (result is none) == (version > @version())
   claim if result is some(containers) { SpecMap.of(containers) == replay(@history[..version]) }
 
-  claim if result is some(containers) {
-    is_safe(@stowage.vessel, @stowage.table, SpecMap.of(containers))
-  } by {
-    if result is some(containers) {
-      part_is_safe(
-        @stowage.vessel,
-        @stowage.table,
-        SpecMap.of(containers),
-        replay(@history[..version]),
-      )
-    }
-  }
+  claim if result is some(containers) { @was_safe(SpecMap.of(containers), version) }
 
   claim if result is some(containers) { containers.size == @count_at(version) } by {
     if result is some(containers) {
@@ -241,6 +271,8 @@ pub spec fn Manifest.follows(self, before: Manifest, amendment: Amendment) -> Bo
     and SpecMap.of(@stowage.containers) == after(replay(before.history), amendment.steps)
     and identical(@stowage.vessel, before.stowage.vessel)
     and identical(@stowage.table, before.stowage.table)
+    and identical(@first_vessel(), before.first_vessel())
+    and @limit_changes == before.limit_changes
 }
 
 pub fn Manifest.amend(edit self, amendment: Amendment) fails Refusal {
@@ -283,6 +315,34 @@ pub fn Manifest.amend(edit self, amendment: Amendment) fails Refusal {
   entry = Entry { amendment, outcomes, count: @stowage.containers.size }
   prove entry.is_true_of(replay(@history))
   @history.push(entry)
+}
+
+// Whether this is `before` with that stack's limit changed, and the same containers and versions.
+pub spec fn Manifest.is_limited(self, before: Manifest, stack: Stack, kilos: WeightLimit) -> Bool {
+  count = before.limit_changes.size
+  @stowage.vessel.has_new_limit(before.stowage.vessel, stack, kilos)
+    and identical(@stowage.containers, before.stowage.containers)
+    and identical(@stowage.table, before.stowage.table)
+    and @history == before.history
+    and identical(@first_vessel(), before.first_vessel())
+    and @limit_changes.size == count + 1
+    and @limit_changes[..count] == before.limit_changes
+    and @limit_changes[count] == LimitChange { version: before.version(), stack, kilos }
+}
+
+pub fn Manifest.set_limit(edit self, stack: Stack, kilos: WeightLimit) fails LimitFault {
+  claim succeeds == (old @stowage).allows_limit(stack, kilos)
+  claim if succeeds { @is_limited(old self, stack, kilos) }
+  claim if fails fault {
+    identical(self, old self) and @stowage.explains(stack, kilos, fault)
+  }
+
+  claim never panics
+
+  @stowage.check_limit(stack, kilos)  // A refusal mustn't leave a copy of the vessel behind.
+  if @original is none { @original = Box.of(@stowage.vessel) }
+  @stowage.set_limit(stack, kilos)
+  @limit_changes.push(LimitChange { version: @history.size, stack, kilos })
 }
 
 // Whether this is `later` as it was at that version.
@@ -330,8 +390,8 @@ proof fn touches_just_the_named(stowage: Stowage, entry: Entry, before: Load) {
   spec now = after(before, entry.amendment.steps)
 
   require entry.is_true_of(before)
-  require is_safe(stowage.vessel, stowage.table, before)
-    and is_safe(stowage.vessel, stowage.table, now)
+  require is_well_placed(stowage.vessel, stowage.table, before)
+    and is_well_placed(stowage.vessel, stowage.table, now)
 
   claim every id, container in before {
     entry.touches(container.slot) == is_named(id, entry.amendment.steps)

@@ -146,3 +146,26 @@ test "an earlier version leaves out what was removed before it, and has what was
     expect manifest.count_at(at + 3) == containers.size
   }
 }
+
+test "a new limit applies to later amendments, and leaves the versions and the first vessel alone" {
+  var manifest = with_two_aboard()
+  stack = slot(1, 1, 1).stack
+  manifest.amend(amendment(2, "FUEL", :set_weight(10)))
+  manifest.set_limit(stack, 200)
+  manifest.set_limit(stack, 20)
+  expect manifest.amend(amendment(3, "FUEL", :set_weight(21))) fails :faulty(
+    _,
+    :unsafe(:overweight(_, 21, 20)),
+  )
+  expect manifest.version() == 3
+  expect manifest.containers_at(2) == with_two_aboard().stowage.containers
+  expect manifest.first_vessel() == with_two_aboard().stowage.vessel
+  expect manifest.limit_changes.map(change => (change.version, change.kilos)) == [(3, 200), (3, 20)]
+}
+
+test "a limit that's refused changes nothing" {
+  var manifest = with_two_aboard()
+  expect manifest.set_limit(slot(1, 1, 1).stack, 59) fails :overweight(_, 60, 59)
+  expect manifest.set_limit(slot(4, 1, 1).stack, 100) fails :no_such_stack
+  expect manifest == with_two_aboard()
+}

@@ -37,13 +37,17 @@ pub spec fn clash(table: segregation.Table, a: Container, b: Container) -> Bool 
   a.slot == b.slot or (are_neighbors(a.slot, b.slot) and table.forbids(a.hazard, b.hazard))
 }
 
-// **Safety.** Each container has one of the vessel's slots to itself, no neighbors are forbidden
-// together, and each stack is within its limit.
-pub spec fn is_safe(vessel: Vessel, table: segregation.Table, containers: Load) -> Bool {
+// Each container has one of the vessel's slots to itself, and no neighbors are forbidden together.
+pub spec fn is_well_placed(vessel: Vessel, table: segregation.Table, containers: Load) -> Bool {
   every _, container in containers { vessel.has_slot(container.slot) }
     and every id, a in containers {
       every other_id, b in containers { id == other_id or not clash(table, a, b) }
     }
+}
+
+// **Safety.** The containers are well placed, and each stack is within its limit.
+pub spec fn is_safe(vessel: Vessel, table: segregation.Table, containers: Load) -> Bool {
+  is_well_placed(vessel, table, containers)
     and every stack: Stack { stack_weight(containers, stack) <= vessel.limit(stack) }
 }
 
