@@ -6,8 +6,8 @@ import ./manifest { Amendment, Manifest, Version }
 import ./names { Name }
 import ./rules { Rules }
 import ./segregation
-import ./stowage { Containers }
-import ./vessel { Vessel }
+import ./stowage { Containers, LimitFault }
+import ./vessel { Stack, Vessel, WeightLimit }
 
 pub type Registry { pub readonly manifests: Map<Name, Manifest> = Map() }
 
@@ -16,6 +16,7 @@ pub type Registry { pub readonly manifests: Map<Name, Manifest> = Map() }
 pub type Command =
   | create(name: Name, vessel: Vessel, table: segregation.Table)
   | amend(name: Name, amendment: Amendment)
+  | limit(name: Name, stack: Stack, kilos: WeightLimit)
 
 pub Command is Bytes { is_saved = true }
 
@@ -23,6 +24,7 @@ pub type Refusal =
   | name_taken
   | no_such_manifest
   | amendment(number: Int, step_count: Size, reason: manifest.Refusal)
+  | limit(LimitFault)
 
 // A version of a manifest (with none, the current one), or the rules that it's held to.
 pub type Subject = edition(Version?) | rules
@@ -44,11 +46,13 @@ pub shared port Engine = state_machine.Machine<Registry, Command, Query, Version
 
 pub fn new() -> Registry { Registry {} }
 
-// A new manifest needs a free name, and an amendment needs its manifest to accept it.
+// A new manifest needs a free name, and an amendment or a limit needs its manifest to accept it.
 spec fn Registry.accepts(self, command: Command) -> Bool {
   match command {
     :create(name, _, _) => not @manifests.has(name)
     :amend(name, amendment) => @manifests.get(name) is some(named) and named.accepts(amendment)
+    :limit(name, stack, kilos) =>
+      @manifests.get(name) is some(named) and named.stowage.allows_limit(stack, kilos)
   }
 }
 
@@ -63,6 +67,10 @@ spec fn Registry.explains(self, command: Command, refusal: Refusal) -> Bool {
         and step_count == amendment.steps.size
         and named.reports_staleness(amendment.base, reason)
     }
+    :limit(name, stack, kilos) => {
+      named = @manifests.get(name) else return refusal is :no_such_manifest
+      refusal is :limit(fault) and named.stowage.explains(stack, kilos, fault)
+    }
   }
 }
 
@@ -70,10 +78,10 @@ fn refusal_of(amendment: Amendment, take reason: manifest.Refusal) -> Refusal {
   :amendment(amendment.number, amendment.steps.size, reason)
 }
 
-// Returns the manifest's new version.
+// Returns the version that the manifest then has.
 pub fn Registry.execute(edit self, command: Command) -> Version fails Refusal {
   spec target = match command {
-    :create(name, _, _) | :amend(name, _) => name
+    :create(name, _, _) | :amend(name, _) | :limit(name, _, _) => name
   }
 
   claim succeeds == (old self).accepts(command)
@@ -87,7 +95,10 @@ pub fn Registry.execute(edit self, command: Command) -> Version fails Refusal {
       :create(_, vessel, table) => made.stowage.containers.is_empty()
         and identical(made.stowage.vessel, vessel)
         and identical(made.stowage.table, table)
+        and identical(made.first_vessel(), vessel)
+        and made.limit_changes.is_empty()
       :amend(_, amendment) => made.follows((old @manifests)[target], amendment)
+      :limit(_, stack, kilos) => made.is_limited((old @manifests)[target], stack, kilos)
     }
   }
 
@@ -96,12 +107,13 @@ pub fn Registry.execute(edit self, command: Command) -> Version fails Refusal {
     (succeeds and name == target) or identical(@manifests.get(name), (old @manifests).get(name))
   }
 
-  // A manifest is never replaced, and the version that's reported is the one after the base.
+  // A manifest is never replaced, an amendment makes the version after its base, and a limit none.
   claim if succeeds {
     @manifests[target].version() == result and match command {
       :create(_, _, _) => result == 0 and not (old @manifests).has(target)
       :amend(_, amendment) =>
         result == amendment.base + 1 and amendment.base == (old @manifests)[target].version()
+      :limit(_, _, _) => result == (old @manifests)[target].version()
     }
   }
 
@@ -115,6 +127,11 @@ pub fn Registry.execute(edit self, command: Command) -> Version fails Refusal {
       edit amended = @manifests.get(name) else fail Refusal.no_such_manifest
       amended.amend(amendment) catch reason { fail refusal_of(amendment, reason) }
       amended.version()
+    }
+    :limit(name, stack, kilos) => {
+      edit limited = @manifests.get(name) else fail Refusal.no_such_manifest
+      limited.set_limit(stack, kilos) catch fault { fail Refusal.limit(fault) }
+      limited.version()
     }
   }
 }
@@ -130,6 +147,10 @@ pub fn Registry.precheck(self, command: Command) fails Refusal {
     :amend(name, amendment) => {
       amended = @manifests.get(name) else fail Refusal.no_such_manifest
       amended.check(amendment) catch reason { fail refusal_of(amendment, reason) }
+    }
+    :limit(name, stack, kilos) => {
+      limited = @manifests.get(name) else fail Refusal.no_such_manifest
+      limited.stowage.check_limit(stack, kilos) catch fault { fail Refusal.limit(fault) }
     }
   }
 }
@@ -190,13 +211,23 @@ fn find_edition(wanted: Manifest, version: Version, room: Size) -> Lookup {
 }
 
 // A snapshot is the commands that were accepted, so what's loaded passes the same checks again.
+// They keep their order, since each amendment has to meet the limits that it met the first time.
 pub Registry is state_machine.InRows {
   Row = Command
 
   fn each_row(self, save: fn(take Command)) {
     for name, saved in @manifests {
-      save(:create(name, saved.stowage.vessel, saved.stowage.table))
-      for entry in saved.history { save(:amend(name, entry.amendment)) }
+      save(:create(name, saved.first_vessel(), saved.stowage.table))
+      var version = 0, count = 0
+      while version < saved.history.size or count < saved.limit_changes.size {
+        if saved.limit_changes.get(count) is some(change) and change.version == version {
+          save(:limit(name, change.stack, change.kilos))
+          count += 1
+        } else {
+          save(:amend(name, saved.history[version].amendment))
+          version += 1
+        }
+      }
     }
   }
 

@@ -4,6 +4,7 @@ import random
 import sim
 import tasks
 import ./model { Cargo, aurora }
+import ./reloading
 import ./requests
 
 shared port Desk = SharedRegistry { submit, current }
@@ -62,4 +63,17 @@ test "weights and segregation hold at every step of a race" with Desk = SharedRe
   })
 
   expect Desk.current().1 > model.first_cargo.size
+}
+
+test "a snapshot loads though a version is too heavy for both the first limit and the last" {
+  var desk = SharedRegistry {}
+  stack = Stack { bay: 1, row: 1 }
+  desk.submit("CREATE aurora 1 1 1 10")
+  _ = desk.registry.execute(:limit("aurora", stack, 50))
+  desk.submit("AMEND aurora ann 1 0 ADD A 1-1-1 50 none")
+  desk.submit("AMEND aurora ann 2 1 WEIGHT A 5")
+  for kilos in [7, 5] { _ = desk.registry.execute(:limit("aurora", stack, kilos)) }
+
+  expect desk.accepted == 2
+  expect reloading.save_and_load(desk.registry) == desk.registry
 }

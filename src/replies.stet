@@ -3,6 +3,7 @@ import ./manifest
 import ./registry { Edition }
 import ./rules { Rules }
 import ./slot_set { SlotSet }
+import ./stowage { LimitFault }
 import ./vessel { Slot, Stack }
 
 const piece_size = 8 << 10
@@ -59,6 +60,13 @@ fn stale<E>(
   })
 
   piece
+}
+
+pub fn limit_refused(fault: LimitFault) -> Text {
+  match fault {
+    :no_such_stack => "ERR no_such_stack"
+    :overweight(stack, weight, limit) => "ERR overweight {stack_text(stack)} {weight} {limit}"
+  }
 }
 
 // As with STALE, the start of a long reply is given to `send_ahead`, and only its end is returned.

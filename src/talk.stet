@@ -42,6 +42,7 @@ pub fn handle_connection(edit connection: listener.Connection, table: segregatio
         Refusal(:no_such_manifest) => "ERR no_such_manifest"
         Refusal(:amendment(number, step_count, reason)) =>
           replies.refused(number, step_count, reason, piece => connection.send(piece))
+        Refusal(:limit(fault)) => replies.limit_refused(fault)
         listener.EndReason(reason) => fail reason
         error.Error(failure) => {
           Log.line("can't serve a request: {failure}")
