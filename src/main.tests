@@ -483,6 +483,75 @@ test "a removal leaves those above it where they are, and earlier versions still
   })
 }
 
+// ## Changing a limit
+
+const changed_rules = "RULES 4 2 3 60000 3 1\n1-1=70000\n2-1=45000\n3-2=0\n3 5.1"
+
+fn expect_limit(rest: Str, reply: Str) { expect send("clerks", "LIMIT {rest}") == reply }
+
+fn raise_and_lower_limits() {
+  expect send("clerks", "CREATE aurora 4 2 3 60000 4-2=0") == "CREATED 0"
+  expect send("clerks", "CREATE borealis 4 2 3 60000") == "CREATED 0"
+  expect_amend("ann 1 0 ADD A 1-1-1 30000 none + ADD B 2-1-1 20000 none", "ACCEPTED 1 1")
+  expect_amend("ann 2 1 ADD C 1-1-2 35000 none", "REFUSED 2 overweight 1-1 65000 60000")
+
+  expect_limit("aurora 1-1 70000", "LIMITED 1-1 70000")
+  expect_amend("ann 2 1 ADD C 1-1-2 35000 none", "ACCEPTED 2 2")
+  expect_limit("aurora 1-1 070000", "LIMITED 1-1 70000")
+
+  expect_limit("aurora 2-1 45000", "LIMITED 2-1 45000")
+  expect_amend("bob 1 2 ADD D 2-1-2 25001 none", "REFUSED 1 overweight 2-1 45001 45000")
+  expect_amend("bob 2 2 ADD D 2-1-2 25000 none", "ACCEPTED 2 3")
+
+  expect_limit("aurora 4-2 60000", "LIMITED 4-2 60000")
+  expect_limit("aurora 3-2 0", "LIMITED 3-2 0")
+  expect_amend("bob 3 3 MOVE D 3-2-1", "REFUSED 3 overweight 3-2 25000 0")
+  expect send("clerks", "RULES aurora") == changed_rules
+  expect send("clerks", "RULES borealis") == "RULES 4 2 3 60000 0 1\n3 5.1"
+}
+
+fn try_bad_limits() {
+  expect_limit("aurora 1-1=5", "ERR invalid arguments")
+  expect_limit("aurora 01-1 x", "ERR invalid stack")
+  expect_limit("aurora 100-1 5", "ERR invalid stack")
+  expect_limit("nowhere 5-1 1000000001", "ERR invalid limit")
+  expect_limit("nowhere 5-1 5", "ERR no_such_manifest")
+  expect_limit("aurora 5-1 5", "ERR no_such_stack")
+}
+
+test "an officer raises and lowers limits, and they survive a restart" {
+  scenarios.run(main, settings: flags, files: [("table.txt", "3: 5.1")], () => {
+    raise_and_lower_limits()
+    try_bad_limits()
+    for stop in [Stop.crash, Stop.shutdown] {
+      restart_after(stop)
+      expect send(stop.name, "RULES aurora") == changed_rules
+      expect send(stop.name, "GET aurora").lines() == [
+        "MANIFEST 3 4 bob 2",
+        "1-1-1 A 30000 none",
+        "1-1-2 C 35000 none",
+        "2-1-1 B 20000 none",
+        "2-1-2 D 25000 none",
+      ]
+    }
+  })
+}
+
+test "a limit can't go below what the stack holds now, but can go below what it once held" {
+  scenarios.run(main, settings: flags, files: [("table.txt", "3: 5.1")], () => {
+    expect send("clerks", "CREATE aurora 1 1 2 100") == "CREATED 0"
+    expect_amend("ann 1 0 ADD A 1-1-1 60 none + ADD B 1-1-2 30 none", "ACCEPTED 1 1")
+    expect_limit("aurora 1-1 89", "ERR overweight 1-1 90 89")
+    expect send("clerks", "RULES aurora") == "RULES 1 1 2 100 0 1\n3 5.1"
+
+    expect_amend("ann 2 1 REMOVE A", "ACCEPTED 2 2")
+    expect_limit("aurora 1-1 30", "LIMITED 1-1 30")
+    restart_after(each(Stop.all))
+    expect send("after", "GET aurora 1") == "MANIFEST 1 2 ann 1\n1-1-1 A 60 none\n1-1-2 B 30 none"
+    expect send("after", "AMEND aurora ann 3 2 WEIGHT B 31") == "REFUSED 3 overweight 1-1 31 30"
+  })
+}
+
 // ## Against the model
 
 type Offset = Int where -3 <= it <= 1  // from the current version
@@ -849,6 +918,7 @@ fn save_unchecked(lines: [Str], saved_in: SavedIn) {
   commands: List<Command> = lines.map(line => match requests.parse(line) {
     :create(name, vessel) => :create(name, vessel, table)
     :amend(name, amendment) => :amend(name, amendment)
+    :limit(name, stack, kilos) => :limit(name, stack, kilos)
     :get(_, _) | :rules(_) => panic("not a command")
   })
 
@@ -958,9 +1028,11 @@ test "manifests that were saved before limits could change open, read the same a
   start_on_old_data(saved, settings, () => {
     expect_restowed_versions("before")
     expect send("before", "RULES aurora") == "RULES 4 2 2 60000 1 1\n1-2=5\n3 5.1"
+    expect send("before", "LIMIT aurora 1-1 28000") == "LIMITED 1-1 28000"
 
     restart_after(each(Stop.all))
     expect_restowed_versions("after")
+    expect send("after", "RULES aurora") == "RULES 4 2 2 60000 2 1\n1-1=28000\n1-2=5\n3 5.1"
   })
 }
 

@@ -22,6 +22,9 @@ fn SharedRegistry.submit(edit self, line: Str) {
       _ = @registry.execute(:amend(name, amendment)) catch _ { return }
       @accepted += 1
     }
+    :limit(name, stack, kilos) => _ = @registry.execute(:limit(name, stack, kilos)) catch _ {
+      return
+    }
     :get(_, _) | :rules(_) => panic("not a command")
   }
 }

@@ -4,7 +4,7 @@ import ./registry { Edition }
 import ./rules { Rules }
 import ./slot_set { SlotSet }
 import ./stowage { LimitFault }
-import ./vessel { Slot, Stack }
+import ./vessel { Slot, Stack, WeightLimit }
 
 const piece_size = 8 << 10
 
@@ -61,6 +61,8 @@ fn stale<E>(
 
   piece
 }
+
+pub fn limited(stack: Stack, kilos: WeightLimit) -> Text { "LIMITED {stack_text(stack)} {kilos}" }
 
 pub fn limit_refused(fault: LimitFault) -> Text {
   match fault {

@@ -10,6 +10,7 @@ pub type Request =
   | amend(name: Name, amendment: Amendment)
   | get(name: Name, version: Version?)
   | rules(name: Name)
+  | limit(name: Name, stack: Stack, kilos: WeightLimit)
 
 // The part of a request that's malformed or out of range. `arguments` means too many or too few.
 pub type Part =
@@ -99,6 +100,10 @@ spec fn says(words: [Str], request: Request) -> Bool {
     :get(manifest, some(wanted)) =>
       words is ["GET", name, version] and name == manifest and says_number(version, wanted)
     :rules(manifest) => words is ["RULES", name] and name == manifest
+    :limit(manifest, at, kilos) => words is ["LIMIT", name, stack, limit]
+      and name == manifest
+      and says_stack(stack, at)
+      and says_number(limit, kilos)
   }
 }
 
@@ -124,7 +129,9 @@ pub fn parse(line: [u8]) -> Request fails BadRequest {
     ["GET", name] => :get(parse_name(name, :manifest), none)
     ["GET", name, version] => :get(parse_name(name, :manifest), parse_version(version))
     ["RULES", name] => :rules(parse_name(name, :manifest))
-    ["CREATE" | "AMEND" | "GET" | "RULES", ..] => fail BadRequest.invalid(:arguments)
+    ["LIMIT", name, stack, limit] =>
+      :limit(parse_name(name, :manifest), parse_stack(stack, :stack), parse_limit(limit))
+    ["CREATE" | "AMEND" | "GET" | "RULES" | "LIMIT", ..] => fail BadRequest.invalid(:arguments)
     else => fail BadRequest.unknown_command
   }
 }

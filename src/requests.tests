@@ -81,6 +81,11 @@ test "every valid GET is read back" (name: Name, version: Version) {
 
 test "every valid RULES is read back" (name: Name) { expect parse("RULES {name}") == :rules(name) }
 
+test "every valid LIMIT is read back" (name: Name, stack: Stack, kilos: WeightLimit, zeros: Zeros) {
+  expect parse("LIMIT {name} {stack.bay}-{stack.row} {padded(kilos, zeros)}")
+    == :limit(name, stack, kilos)
+}
+
 test "a name may have each kind of character that README.md allows" {
   expect parse("GET azAZ09-_.") == :get("azAZ09-_.", none)
   expect parse("AMEND aurora azAZ09-_. 1 0 WEIGHT AZ09 1") succeeds
@@ -100,6 +105,21 @@ test "a bad CREATE is told which part is wrong" {
 
   for stacks in ["3-1=5", "1-4=5", "0-1=5", "1=5", "1-1-1=5", "1-1=5 1-1=6", "1-1=5 01-1=6"] {
     expect parse("CREATE aurora 2 3 4 9 {stacks}") fails :invalid(:stack)
+  }
+}
+
+test "a bad LIMIT is told the first part that's wrong" {
+  for rest in ["", "aurora", "a/b 1-1", "aurora 1-1=5", "aurora 1-1 5 5"] {
+    expect parse("LIMIT {rest}") fails :invalid(:arguments)
+  }
+
+  expect parse("LIMIT a/b 0-0 x") fails :invalid(:manifest)
+  for stack in ["1", "1-", "1-1-1", "1-1=5", "0-1", "01-1", "1-01", "100-1", "1-41"] {
+    expect parse("LIMIT aurora {stack} x") fails :invalid(:stack)
+  }
+
+  for limit in ["-1", "+1", "2.5", "1000000001", "99999999999999999999"] {
+    expect parse("LIMIT aurora 1-1 {limit}") fails :invalid(:limit)
   }
 }
 

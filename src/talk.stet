@@ -72,6 +72,10 @@ fn respond(
       version = state_machine.execute(Engine, :amend(name, amendment))
       "ACCEPTED {amendment.number} {version}"
     }
+    :limit(name, stack, kilos) => {
+      _ = state_machine.execute(Engine, :limit(name, stack, kilos))
+      replies.limited(stack, kilos)
+    }
     :get(name, version) => fetch(edit connection, name, :edition(version))
     :rules(name) => fetch(edit connection, name, :rules)
   }
