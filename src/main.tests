@@ -7,7 +7,7 @@ import server/scenarios {
   checkpoint, close, kill, main_host, power_loss, send_sigterm, set_disk_fault, start, start_build,
   wait, write_bytes, write_bytes_until, write_file,
 }
-import ./model { Ask, Edit, Edits, Id, aurora }
+import ./model { Ask, Edit, Edits, Id, Limit, Position, aurora }
 import ./old_data
 import ./registry { Command, Refusal }
 import ./requests
@@ -556,7 +556,13 @@ test "a limit can't go below what the stack holds now, but can go below what it 
 
 type Offset = Int where -3 <= it <= 1  // from the current version
 
-type Step = amend(Edits) | amend_other_version(Offset, Edits) | get(Offset) | rules | restart(Stop)
+type Step =
+  | amend(Edits)
+  | amend_other_version(Offset, Edits)
+  | get(Offset)
+  | rules
+  | limit(Position, Limit)
+  | restart(Stop)
 
 test "the server gives the same replies as a plain model" (steps: List<Step>) {
   with_server(() => {
@@ -569,6 +575,7 @@ test "the server gives the same replies as a plain model" (steps: List<Step>) {
           :amend(number % 2, number, max(plain.version() + offset, 0), changes)
         :get(offset) => :get(max(plain.version() + offset, 0))
         :rules => :rules
+        :limit(position, kilos) => :limit(position, kilos)
         :restart(stop) => {
           restart_after(stop)
           restarts += 1
@@ -626,6 +633,41 @@ test "the server matches the model on restows, and on every version and base aft
       expect_models_reply("reader", edit plain, :get(version))
       expect_models_reply("reader", edit plain, :amend(1, 0, version, [(0, :remove)]))
     }
+  })
+}
+
+test "two manifests match the model as their limits change between restows and restarts" {
+  with_server(() => {
+    var rng = random.new(each(0..5)), replies = ""
+    var fleet = [model.new(aurora), model.new(model.Plan { ..aurora, name: "borealis" })]
+    for plain in fleet {
+      expect send("planner", plain.plan.create_request()) == "CREATED 0"
+    }
+
+    for run, stop in [Stop.shutdown, Stop.crash, Stop.shutdown, Stop.power_failure] {
+      for number in 0..100 {
+        edit plain = fleet[rng.below(2)]
+        ask = if rng.below(3) == 0 {
+          model.random_limit(edit rng)
+        } else {
+          plain.random_restow(edit rng, number)
+        }
+
+        reply = send("clerk{run}", ask.line(plain.plan.name))
+        expect reply == plain.reply(ask)
+        replies.add(reply)
+      }
+
+      restart_after(stop)
+      for edit plain in fleet {
+        expect_models_reply("reader{run}", edit plain, :rules)
+        for version in 0..=plain.version() + 1 {
+          expect_models_reply("reader{run}", edit plain, :get(version))
+        }
+      }
+    }
+
+    for word in ["ACCEPTED", "LIMITED", "ERR overweight"] { expect replies.contains(word) }
   })
 }
 
@@ -807,6 +849,40 @@ test "whatever fails during a race, nothing that a clerk was told is undone" {
   })
 }
 
+// Two officers change the limit of the stack that a clerk is loading, and read it back.
+fn race_officers() -> List<List<Call<Ask, Text>>> {
+  parts: [List<Ask>] = [
+    [:amend(0, 1, 3, [(0, :weigh(6))]), :amend(0, 2, 4, [(0, :weigh(8))])],
+    [:limit(0, 5), :rules],
+    [:limit(0, 8), :rules],
+  ]
+  tasks.map_index(3, i => List.filled_by(2, at => record("racer-{i}-{at}", parts[i][at])))
+}
+
+test "limits and amendments that race get the replies that some one-at-a-time order would give" {
+  with_server(() => {
+    first = load_some_cargo()
+    raced = simulate(only: [], () => race_officers())
+    calls = concurrency_check.merge(raced + [read_every_version(), [record("auditor", :rules)]])
+    expect calls.all(call => call.result is not none)
+    expect concurrency_check.find_violation(first, calls, (plain, call) => {
+      call.result == plain.reply(call.request)
+    }) is none
+  })
+}
+
+test "whatever fails while limits change, nothing that an officer or a clerk was told is undone" {
+  with_server(() => {
+    first = load_some_cargo()
+    raced = simulate(() => race_officers())
+    restart_after(:power_failure)
+    calls = concurrency_check.merge(raced + [read_every_version(), [record("auditor", :rules)]])
+    expect concurrency_check.find_violation(first, calls, (plain, call) => {
+      call.result == "ERR unavailable" or call.result == plain.reply(call.request)
+    }) is none
+  })
+}
+
 test "of several clerks who amend the same version at once, exactly one succeeds" {
   with_server(() => {
     expect send("planner", "CREATE aurora 1 1 3 90000") == "CREATED 0"
@@ -868,6 +944,19 @@ test "an amendment that can't be saved isn't shown to anyone" {
   })
 }
 
+test "a limit that can't be saved doesn't apply, and the connection stays open" {
+  with_server(() => {
+    expect send("clerks", "CREATE aurora 1 1 1 9") == "CREATED 0"
+    set_disk_fault(:full)
+    expect_limit("aurora 1-1 10", "ERR unavailable")
+
+    set_disk_fault(:ok)
+    wait(5s)
+    expect_amend("ann 1 0 ADD A 1-1-1 10 none", "REFUSED 1 overweight 1-1 10 9")
+    expect_limit("aurora 1-1 10", "LIMITED 1-1 10")
+  })
+}
+
 test "a reply isn't held back while the next request waits" {
   (request, reply) = each(
     ("AMEND aurora ann 1 0 ADD A 1-1-1 5 none", "ACCEPTED 1 1"),
@@ -913,7 +1002,7 @@ shared port UncheckedEngine = state_machine.Machine<Unchecked, Command, Int, Int
 type SavedIn = snapshot | log
 
 // Leaves a data folder in which every one of these requests was accepted.
-fn save_unchecked(lines: [Str], saved_in: SavedIn) {
+fn save_unchecked(lines: [Text], saved_in: SavedIn) {
   table = segregation.parse("3: 5.1")
   commands: List<Command> = lines.map(line => match requests.parse(line) {
     :create(name, vessel) => :create(name, vessel, table)
@@ -950,10 +1039,15 @@ fn main_that_may_panic() -> u8 {
 
 // Saves a manifest whose second amendment makes this change, and starts the real server on it.
 fn start_after_saving(change: Str, saved_in: SavedIn, scenario: fn(List<Int>)) {
+  start_after_requests(["AMEND aurora ann 2 1 {change}"], saved_in, scenario)
+}
+
+// The same, with these requests after the first amendment.
+fn start_after_requests(later: List<Text>, saved_in: SavedIn, scenario: fn(List<Int>)) {
   files: [(Str, [u8])] = [("table.txt", "7: 8")]
   scenarios.run(main_that_may_panic, autostart: false, settings: flags, files: files, () => {
-    first = "AMEND aurora ann 1 0 ADD A 1-1-1 5 3"
-    save_unchecked(["CREATE aurora 1 1 2 10", first, "AMEND aurora ann 2 1 {change}"], saved_in)
+    first: List<Text> = ["CREATE aurora 1 1 2 10", "AMEND aurora ann 1 0 ADD A 1-1-1 5 3"]
+    save_unchecked(first + later, saved_in)
     since = checkpoint()
     start_build(1, each([], ["DATA_NEW_RULES=1"]))
     wait(1s)
@@ -973,6 +1067,19 @@ test "the server won't start if a saved amendment breaks the rules" {
   if saved_in is :snapshot { sim.allow_panics(1) }
   changes = each("ADD B 1-1-2 6 3", "ADD B 1-1-2 5 5.1", "ADD B 1-1-2 5 3 + WEIGHT A 6", "REMOVE B")
   start_after_saving(changes, saved_in, exit_codes => {
+    expect exit_codes == [exit_code]
+    expect send("bob", "GET aurora") == ""
+  })
+}
+
+test "the server won't start if a saved stack was ever heavier than its limit at the time" {
+  (saved_in, exit_code) = each((SavedIn.snapshot, 101), (SavedIn.log, 4))
+  if saved_in is :snapshot { sim.allow_panics(1) }
+  later: List<Text> = each(
+    ["LIMIT aurora 1-1 4", "LIMIT aurora 1-1 10"],
+    ["LIMIT aurora 1-1 5", "AMEND aurora ann 2 1 WEIGHT A 6", "LIMIT aurora 1-1 10"],
+  )
+  start_after_requests(later, saved_in, exit_codes => {
     expect exit_codes == [exit_code]
     expect send("bob", "GET aurora") == ""
   })

@@ -14,7 +14,7 @@ const toys = 0
 const fuel = 10
 const bleach = 14
 
-// What a manifest is created with.
+// What a manifest is created with. A model's own copy has the limits that apply now.
 pub data Plan {
   name: Text,
   size: (Int, Int, Int),
@@ -99,7 +99,13 @@ pub type Edit =
   | remove
 
 pub type Edits = List<(Id, Edit)> where 1 <= it.size <= 6
-pub type Ask = amend(clerk: Int, number: Int, base: Int, Edits) | get(version: Int?) | rules
+pub type Limit = Int where 0 <= it <= 16
+
+pub type Ask =
+  | amend(clerk: Int, number: Int, base: Int, Edits)
+  | get(version: Int?)
+  | rules
+  | limit(Position, Limit)  // for the stack that has this position
 
 // Leaves most amendments something to change, and something to clash with.
 pub const first_cargo: List<Ask> = [
@@ -128,6 +134,7 @@ pub fn Ask.line(self, name: Str = "aurora") -> Text {
     :get(none) => "GET {name}"
     :get(some(version)) => "GET {name} {version}"
     :rules => "RULES {name}"
+    :limit(position, kilos) => "LIMIT {name} {slot_at(position).0}-{slot_at(position).1} {kilos}"
     :amend(clerk, number, base, changes) => {
       words = changes.map(((id, change)) => spell_change(id, change)).join(" + ")
       "AMEND {name} clerk{clerk} {number} {base} {words}"
@@ -167,6 +174,8 @@ pub fn random_amendment(edit rng: random.Rng, clerk: Int, number: Int, base: Int
   :amend(clerk, number, base, List.filled_by(count, _ => random_change(edit rng)))
 }
 
+pub fn random_limit(edit rng: random.Rng) -> Ask { :limit(rng.below(19), rng.below(17)) }
+
 // Each of its changes makes sense in its turn, so it's judged by its result.
 pub fn Model.random_restow(self, edit rng: random.Rng, number: Int) -> Ask {
   count = 2 + rng.below(5)
@@ -186,6 +195,7 @@ pub fn Model.reply(edit self, ask: Ask) -> Text {
   match ask {
     :get(version) => @listing(version else @version())
     :rules => @plan.rules()
+    :limit(position, kilos) => @set_limit(slot_at(position).0, slot_at(position).1, kilos)
     :amend(clerk, number, base, changes) => {
       if base != @version() { return "STALE {number} {@version()}{@changed_since(base)}" }
       if @amend(changes, " clerk{clerk} {number}") is some((reason, id)) {
@@ -196,6 +206,16 @@ pub fn Model.reply(edit self, ask: Ask) -> Text {
       "ACCEPTED {number} {@version()}"
     }
   }
+}
+
+fn Model.set_limit(edit self, bay: Int, row: Int, kilos: Int) -> Text {
+  if bay > @plan.size.0 or row > @plan.size.1 { return "ERR no_such_stack" }
+  others = @plan.own_limits.filter(((stack, _)) => stack != (bay, row))
+  plan = Plan { ..@plan, own_limits: others + [((bay, row), kilos)] }
+  if plan.danger(@versions[@version()].cargo) is some(reason) { return "ERR {reason}" }
+
+  @plan = plan
+  "LIMITED {bay}-{row} {kilos}"
 }
 
 fn Model.listing(self, number: Int) -> Text {

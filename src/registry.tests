@@ -7,7 +7,7 @@ import ./model { Cargo, aurora }
 import ./reloading
 import ./requests
 
-shared port Desk = SharedRegistry { submit, current }
+shared port Desk = SharedRegistry { submit, current, limits }
 
 type SharedRegistry { registry: Registry = new(), accepted: Int = 0 }
 
@@ -36,6 +36,13 @@ fn SharedRegistry.current(self) -> (Edition, Int) {
   (edition, @accepted)
 }
 
+// The limits that differ from the usual one, as RULES would show them.
+fn SharedRegistry.limits(self) -> List<((Int, Int), Int)> {
+  query = Query { name: "aurora", subject: :rules, room: 6 }
+  :rules(shown) = @registry.look_up(query) else panic("no manifest")
+  shown.own_limits.map(own => ((Int(own.bay), Int(own.row)), Int(own.kilos)))
+}
+
 fn is_safe_and_counted() -> Bool {
   (edition, accepted) = Desk.current()
   cargo = edition.containers.map((id, container) => Cargo {
@@ -45,7 +52,8 @@ fn is_safe_and_counted() -> Bool {
     class: model.classes.find(container.hazard.code) else panic("not a class"),
   })
 
-  aurora.danger(cargo) is none and edition.version == accepted
+  plan = model.Plan { ..aurora, own_limits: Desk.limits() }
+  plan.danger(cargo) is none and edition.version == accepted
 }
 
 fn work_as_clerk(clerk: Int) {
@@ -66,6 +74,29 @@ test "weights and segregation hold at every step of a race" with Desk = SharedRe
   })
 
   expect Desk.current().1 > model.first_cargo.size
+  expect Desk.limits() == aurora.own_limits
+}
+
+fn work_as_officer() {
+  var rng = random.new(Sim.below(1000))
+  for _ in 0..40 {
+    _ = tasks.sleep(1ms * rng.below(3))
+    Desk.submit(model.random_limit(edit rng).line())
+  }
+}
+
+test "no stack is over its limit at any step of a race with an officer"
+    with Desk = SharedRegistry {} {
+  Desk.submit(aurora.create_request())
+  for ask in model.first_cargo { Desk.submit(ask.line()) }
+
+  always(is_safe_and_counted, () => {
+    simulate(only: [], () => {
+      _ = tasks.map_index(3, i => if i == 0 { work_as_officer() } else { work_as_clerk(i) })
+    })
+  })
+
+  expect Desk.limits() != aurora.own_limits
 }
 
 test "a snapshot loads though a version is too heavy for both the first limit and the last" {
