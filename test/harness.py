@@ -13,6 +13,7 @@ PORT = int(os.environ["PORT"])
 TABLE = Path(__file__).resolve().parent.parent / "segregation.sample.txt"
 BAYS, ROWS, TIERS = 99, 40, 30
 HEAVIEST = 1_000_000_000
+MOST_CHANGES = 1000
 STACKS = [(bay, row) for bay in range(1, BAYS + 1) for row in range(1, ROWS + 1)]
 LARGEST_VESSEL = f"{BAYS} {ROWS} {TIERS} 0 " + " ".join(f"{b}-{r}={HEAVIEST}" for b, r in STACKS)
 
@@ -67,6 +68,17 @@ class Client:
         header = self.ask(f"GET {arguments}").split()
         assert header[:1] == ["MANIFEST"], header
         return int(header[1]), [self.replies.readline().rstrip("\n") for _ in range(int(header[2]))]
+
+
+def amend_in_batches(name, base, changes):
+    """Each amendment's number is the version that it makes. Returns the last."""
+    clerk = Client()
+    for first in range(0, len(changes), MOST_CHANGES):
+        batch = " + ".join(changes[first:first + MOST_CHANGES])
+        clerk.expect(f"AMEND {name} ann {base + 1} {base} {batch}", f"ACCEPTED {base + 1} {base + 1}")
+        base += 1
+
+    return base
 
 
 def fill_memory():

@@ -3,22 +3,13 @@
 import time
 from concurrent.futures import ThreadPoolExecutor
 
-from harness import HEAVIEST, LARGEST_VESSEL, STACKS, TIERS, Client, fill_memory, running_server, timed
+from harness import (
+    HEAVIEST, LARGEST_VESSEL, MOST_CHANGES, STACKS, TIERS, Client, amend_in_batches, fill_memory,
+    running_server, timed,
+)
 
-MOST_CHANGES = 1000
 SLOTS = [f"{bay}-{row}-{tier}" for bay, row in STACKS for tier in range(1, TIERS + 1)]
 LINES = [f"{slot} C{n} 1 none" for n, slot in enumerate(SLOTS)]
-
-
-def amend_in_batches(name, base, changes):
-    """Each amendment's number is the version that it makes. Returns the last."""
-    clerk = Client()
-    for first in range(0, len(changes), MOST_CHANGES):
-        batch = " + ".join(changes[first:first + MOST_CHANGES])
-        clerk.expect(f"AMEND {name} ann {base + 1} {base} {batch}", f"ACCEPTED {base + 1} {base + 1}")
-        base += 1
-
-    return base
 
 
 def fill_and_empty():
