@@ -6,7 +6,7 @@ import ./segregation { Hazard }
 import ./slot_set { SlotSet }
 import ./stowage {
   Container, Containers, LimitFault, Load, Restow, Stowage, Violation, Weight, is_safe,
-  is_well_placed, part_is_safe, restowed, stack_weight, with_container,
+  is_well_placed, part_is_lighter, part_is_safe, restowed, stack_weight, with_container,
 }
 import ./vessel { Slot, Stack, Vessel, WeightLimit }
 
@@ -130,6 +130,34 @@ spec fn limit_for(first: Vessel, changes: [LimitChange], version: Int, stack: St
   limit_for(first, changes[..changes.size - 1], version, stack)
 }
 
+// Changes that came after a version was made have no bearing on it.
+proof fn later_limits_dont_apply(
+  first: Vessel,
+  changes: [LimitChange],
+  count: Int,
+  version: Int,
+  stack: Stack,
+) {
+  require 0 <= count <= changes.size
+  require every at in count..changes.size { changes[at].version >= version }
+  claim limit_for(first, changes, version, stack)
+    == limit_for(first, changes[..count], version, stack)
+
+  if count < changes.size {
+    later_limits_dont_apply(first, changes[..changes.size - 1], count, version, stack)
+  }
+}
+
+// A limit lasts until it's changed.
+proof fn limit_lasts(first: Vessel, changes: [LimitChange], version: Int, stack: Stack) {
+  require every change in changes { change.version < version }
+  claim limit_for(first, changes, version + 1, stack) == limit_for(first, changes, version, stack)
+
+  if changes.size > 0 {
+    limit_lasts(first, changes[..changes.size - 1], version, stack)
+  }
+}
+
 pub type Manifest {
   pub readonly stowage: Stowage,
   pub readonly history: List<Entry> = [],
@@ -166,6 +194,17 @@ spec fn Manifest.was_safe(self, load: Load, version: Int) -> Bool {
   }
 }
 
+proof fn same_load_was_safe(manifest: Manifest, load: Load, version: Int) {
+  require 0 <= version <= manifest.history.size and load == replay(manifest.history[..version])
+  claim manifest.was_safe(load, version)
+
+  spec recorded = replay(manifest.history[..version])
+  prove manifest.was_safe(recorded, version)
+  prove every stack: Stack { stack_weight(load, stack) <= stack_weight(recorded, stack) } by {
+    part_is_lighter(load, recorded, stack)
+  }
+}
+
 pub fn Manifest.new(take vessel: Vessel, take table: segregation.Table) -> Manifest {
   claim result.version() == 0 and result.stowage.containers.is_empty()
   claim identical(result.stowage.vessel, vessel) and identical(result.stowage.table, table)
@@ -195,7 +234,9 @@ pub fn Manifest.containers_at(self, version: Version) -> Containers? {
   claim (result is none) == (version > @version())
   claim if result is some(containers) { SpecMap.of(containers) == replay(@history[..version]) }
 
-  claim if result is some(containers) { @was_safe(SpecMap.of(containers), version) }
+  claim if result is some(containers) { @was_safe(SpecMap.of(containers), version) } by {
+    if result is some(containers) { same_load_was_safe(self, SpecMap.of(containers), version) }
+  }
 
   claim if result is some(containers) { containers.size == @count_at(version) } by {
     if result is some(containers) {
@@ -221,7 +262,7 @@ pub fn Manifest.containers_at(self, version: Version) -> Containers? {
 
     entry = @history[index]
     proof replay_one_more(@history, index)
-    proof touches_just_the_named(@stowage, entry, replay(@history[..index]))
+    proof touches_just_the_named(self, index)
     entry.add_unsettled(edit containers, settled, proof_only(replay(@history[..index + 1])))
     entry.add_touched(edit settled)
   }
@@ -304,6 +345,13 @@ pub fn Manifest.amend(edit self, amendment: Amendment) fails Refusal {
   claim identical(@stowage.vessel, old @stowage.vessel)
   claim identical(@stowage.table, old @stowage.table)
 
+  prove every stack: Stack {
+    limit_for(@first_vessel(), @limit_changes, @history.size + 2, stack)
+      == @stowage.vessel.limit(stack)
+  } by {
+    limit_lasts(@first_vessel(), @limit_changes, @history.size + 1, stack)
+  }
+
   spec wanted = after(replay(@history), amendment.steps)
   restow = @plan(amendment)
   outcomes = amendment.steps.map(step => {
@@ -339,33 +387,95 @@ pub fn Manifest.set_limit(edit self, stack: Stack, kilos: WeightLimit) fails Lim
 
   claim never panics
 
+  proof part_is_lighter(replay(@history[..@history.size]), SpecMap.of(@stowage.containers), stack)
   @stowage.check_limit(stack, kilos)  // A refusal mustn't leave a copy of the vessel behind.
   if @original is none { @original = Box.of(@stowage.vessel) }
   @stowage.set_limit(stack, kilos)
   @limit_changes.push(LimitChange { version: @history.size, stack, kilos })
 }
 
-// Whether this is `later` as it was at that version.
-pub spec fn Manifest.is_as_of(self, later: Manifest, version: Int) -> Bool {
+// Whether this is `later` as it was at that version, after that many changes of limit.
+pub spec fn Manifest.is_as_of(self, later: Manifest, version: Int, count: Int) -> Bool {
   0 <= version <= later.history.size
+    and 0 <= count <= later.limit_changes.size
+    and (count == later.limit_changes.size or later.limit_changes[count].version >= version)
     and @history == later.history[..version]
-    and identical(@stowage.vessel, later.stowage.vessel)
+    and @limit_changes == later.limit_changes[..count]
+    and identical(@first_vessel(), later.first_vessel())
     and identical(@stowage.table, later.stowage.table)
 }
 
-// An amendment in the history is accepted again by the version that it was based on.
-pub proof fn next_is_accepted(earlier: Manifest, later: Manifest, version: Int) {
-  require earlier.is_as_of(later, version) and version < later.history.size
+// Whether a change of limit came next, and not an amendment.
+pub spec fn Manifest.was_limited_at(self, version: Int, count: Int) -> Bool {
+  0 <= count < @limit_changes.size and @limit_changes[count].version == version
+}
+
+// An amendment in the history is accepted again by the version and the limits that it first met.
+pub proof fn next_is_accepted(earlier: Manifest, later: Manifest, version: Int, count: Int) {
+  require earlier.is_as_of(later, version, count) and version < later.history.size
+  require not later.was_limited_at(version, count)
   claim earlier.accepts(later.history[version].amendment)
 
   replay_one_more(later.history, version)
+  prove later.was_safe(replay(later.history[..version + 1]), version + 1)
+  prove every stack: Stack {
+    limit_for(later.first_vessel(), later.limit_changes, version + 1, stack)
+      == earlier.stowage.vessel.limit(stack)
+  } by {
+    later_limits_dont_apply(later.first_vessel(), later.limit_changes, count, version + 1, stack)
+  }
 }
 
 // It then makes the version that it made the first time.
-pub proof fn next_is_the_same(earlier: Manifest, next: Manifest, later: Manifest, version: Int) {
-  require earlier.is_as_of(later, version) and version < later.history.size
+pub proof fn next_is_the_same(
+  earlier: Manifest,
+  next: Manifest,
+  later: Manifest,
+  version: Int,
+  count: Int,
+) {
+  require earlier.is_as_of(later, version, count) and version < later.history.size
+  require not later.was_limited_at(version, count)
   require next.follows(earlier, later.history[version].amendment)
-  claim next.is_as_of(later, version + 1)
+  claim next.is_as_of(later, version + 1, count)
+}
+
+// A change of limit is allowed again by the version that it first met.
+pub proof fn limit_is_allowed(earlier: Manifest, later: Manifest, version: Int, count: Int) {
+  require earlier.is_as_of(later, version, count) and later.was_limited_at(version, count)
+  claim earlier.stowage.allows_limit(
+    later.limit_changes[count].stack,
+    later.limit_changes[count].kilos,
+  )
+
+  spec then = replay(later.history[..version])
+  part_is_lighter(SpecMap.of(earlier.stowage.containers), then, later.limit_changes[count].stack)
+}
+
+// It then leaves the manifest as it did the first time.
+pub proof fn limit_is_the_same(
+  earlier: Manifest,
+  next: Manifest,
+  later: Manifest,
+  version: Int,
+  count: Int,
+) {
+  require earlier.is_as_of(later, version, count) and later.was_limited_at(version, count)
+  require next.is_limited(
+    earlier,
+    later.limit_changes[count].stack,
+    later.limit_changes[count].kilos,
+  )
+  claim next.is_as_of(later, version, count + 1)
+}
+
+// With all of its history, it has the same size and the same limits as well.
+pub proof fn ends_with_same_limits(loaded: Manifest, whole: Manifest) {
+  require loaded.is_as_of(whole, whole.history.size, whole.limit_changes.size)
+  claim loaded.stowage.vessel.is_built_like(whole.stowage.vessel)
+  claim every stack: Stack {
+    loaded.stowage.vessel.limit(stack) == whole.stowage.vessel.limit(stack)
+  }
 }
 
 // Whether `slots` has the old and the new slot of each container that differs between two versions.
@@ -386,12 +496,12 @@ spec fn Entry.touches(self, slot: Slot) -> Bool {
 }
 
 // An amendment touches the old and new slots of the containers that it names, and no other's.
-proof fn touches_just_the_named(stowage: Stowage, entry: Entry, before: Load) {
+proof fn touches_just_the_named(manifest: Manifest, index: Int) {
+  spec entry = manifest.history[index]
+  spec before = replay(manifest.history[..index])
   spec now = after(before, entry.amendment.steps)
 
-  require entry.is_true_of(before)
-  require is_well_placed(stowage.vessel, stowage.table, before)
-    and is_well_placed(stowage.vessel, stowage.table, now)
+  require 0 <= index < manifest.history.size
 
   claim every id, container in before {
     entry.touches(container.slot) == is_named(id, entry.amendment.steps)
@@ -400,6 +510,11 @@ proof fn touches_just_the_named(stowage: Stowage, entry: Entry, before: Load) {
   claim every id, container in now {
     entry.touches(container.slot) == is_named(id, entry.amendment.steps)
   }
+
+  replay_one_more(manifest.history, index)
+  prove entry.is_true_of(before)
+  prove manifest.was_safe(before, index)
+  prove manifest.was_safe(now, index + 1)
 }
 
 spec fn was_touched(history: [Entry], base: Version, slot: Slot) -> Bool {
@@ -508,7 +623,7 @@ fn Manifest.slots_changed_since(self, base: Version) -> SlotSet {
     }
 
     proof replay_one_more(@history, index)
-    proof touches_just_the_named(@stowage, @history[index], replay(@history[..index]))
+    proof touches_just_the_named(self, index)
     @history[index].add_touched(edit slots)
   }
 

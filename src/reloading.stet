@@ -2,15 +2,21 @@
 import ./manifest { Manifest }
 import ./names { Name }
 import ./registry { Registry }
+import ./vessel { Stack }
 
-// Whether both have the same manifests, each with the same vessel, table and versions.
+// Whether both have the same manifests, each with the same vessel, table, versions and limits.
 spec fn have_same_manifests(a: Registry, b: Registry) -> Bool {
   every name: Name { holds_copy(a, name, b.manifests.get(name)) }
 }
 
 spec fn holds_copy(loaded: Registry, name: Name, original: Manifest?) -> Bool {
   whole = original else return not loaded.manifests.has(name)
-  loaded.manifests.get(name) is some(found) and found.is_as_of(whole, whole.history.size)
+  loaded.manifests.get(name) is some(found)
+    and found.is_as_of(whole, whole.history.size, whole.limit_changes.size)
+    and found.stowage.vessel.is_built_like(whole.stowage.vessel)
+    and every stack: Stack {
+      found.stowage.vessel.limit(stack) == whole.stowage.vessel.limit(stack)
+    }
 }
 
 // What the state machine does at a shutdown and the next start, leaving out the disk.
@@ -36,18 +42,32 @@ fn rebuild(saved: Registry) -> Registry {
     }
 
     spec before = loaded
-    loaded.restore(:create(name, original.stowage.vessel, original.stowage.table))
-    for version, entry in original.history {
-      invariant loaded.manifests.get(name) is some(found) and found.is_as_of(original, version)
+    loaded.restore(:create(name, original.first_vessel(), original.stowage.table))
+    var version = 0, count = 0
+    while version < original.history.size or count < original.limit_changes.size {
+      invariant loaded.manifests.get(name) is some(found)
+        and found.is_as_of(original, version, count)
       invariant every other: Name {
         other == name or identical(loaded.manifests.get(other), before.manifests.get(other))
       }
 
+      decreases original.history.size - version + original.limit_changes.size - count
+
       spec earlier = loaded.manifests[name]
-      proof manifest.next_is_accepted(earlier, original, version)
-      loaded.restore(:amend(name, entry.amendment))
-      proof manifest.next_is_the_same(earlier, loaded.manifests[name], original, version)
+      if original.limit_changes.get(count) is some(change) and change.version == version {
+        proof manifest.limit_is_allowed(earlier, original, version, count)
+        loaded.restore(:limit(name, change.stack, change.kilos))
+        proof manifest.limit_is_the_same(earlier, loaded.manifests[name], original, version, count)
+        count += 1
+      } else {
+        proof manifest.next_is_accepted(earlier, original, version, count)
+        loaded.restore(:amend(name, original.history[version].amendment))
+        proof manifest.next_is_the_same(earlier, loaded.manifests[name], original, version, count)
+        version += 1
+      }
     }
+
+    proof manifest.ends_with_same_limits(loaded.manifests[name], original)
   }
 
   loaded

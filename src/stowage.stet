@@ -364,7 +364,7 @@ proof fn weight_without(load: Load, id: ContainerId, stack: Stack) {
       - if load.get(id) is some(was) and was.slot.stack == stack { was.weight } else { 0 }
 }
 
-proof fn part_is_lighter(some_of: Load, whole: Load, stack: Stack) {
+pub proof fn part_is_lighter(some_of: Load, whole: Load, stack: Stack) {
   require is_part_of(some_of, whole)
   claim 0 <= stack_weight(some_of, stack) <= stack_weight(whole, stack)
   decreases some_of.size()
