@@ -416,7 +416,6 @@ pub proof fn next_is_accepted(earlier: Manifest, later: Manifest, version: Int, 
   require not later.was_limited_at(version, count)
   claim earlier.accepts(later.history[version].amendment)
 
-  replay_one_more(later.history, version)
   prove later.was_safe(replay(later.history[..version + 1]), version + 1)
   prove every stack: Stack {
     limit_for(later.first_vessel(), later.limit_changes, version + 1, stack)

@@ -156,7 +156,7 @@ pub fn Stowage.check(self, restow: Restow) fails Misfit {
 
     invariant @weighs(trial)
     invariant @places(restow, trial)
-    invariant is_safe(@vessel, @table, trial.load)
+    invariant is_safe(@vessel, @table, trial.load)  // So only the next container can be at fault.
 
     container = end else continue
     proof room_means_safe(@vessel, @table, trial.load, id, container)
