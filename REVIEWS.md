@@ -20,3 +20,22 @@ Each of these was seen, and could hurt a user. README.md or NOTES.md already nam
 8. **With memory full, a crowd is reset with no reply.** At 256 MB that was 2,400 of 2,500 small GETs at once. At 128 MB it was 16 of 300 amendments of 1,000 changes.
 9. **A reader who pauses can be cut off well before memory is full.** With 154 of 256 MB in use, a client with a small receive buffer sent `GET` for 12,000 containers and waited 5 s before reading. Its connection was reset. That's the server library's way of shedding slow readers. Should `GET` arrive whole, as `RULES` and `STALE` do?
 10. **A table that's cut short can look whole.** The sample, cut after `3: 4.2`, starts the server with 97 of its 133 pairs and no warning. A manifest that's created then keeps that table for good. Only `RULES` shows it.
+
+## 2027-01-07, a second review, at af803e0
+**No bug found.** The code is the same as above, so this review looked elsewhere. All of this was tried on the built server:
+- 420 runs with a real read, write, sync or resize of the data set to fail or to kill the server, from its start to its shutdown, while three clerks sent amendments and limits. It always started again. Nothing confirmed was lost, and nothing that got `ERR unavailable` was applied.
+- Clients that send 50,000 amendments or 3 million bad lines without waiting, close their sending side, send a byte at a time, straddle the 30 seconds, or take 95 s to read a listing. Also manifests with names like `HTTP` and `..`.
+- 18,000 refusals and reads, and 3,000 connections that were reset partway, which leaked no memory or files. Clients beyond the limit on open files got `ERR busy`, and saving went on.
+- 15 handovers between two processes under load (`STET_TAKE_OVER`), 20 shutdowns with amendments queued, and signals while loading. Of 60 copies of the data that were made while it was being written, 59 had all that was confirmed before the copy, and one was refused as damaged.
+- A table that arrives slowly through a pipe, through a link or from inside the data folder, and one data folder inside another.
+- Memory filled at 24 to 150 MB while others read, and full data from the build before restows opened under the same limit. With 10 million changes, no amendment took over 0.3 s, and a restart took 13 s.
+
+### For the owner to decide
+Each of these was seen, and could hurt a user. README.md already names the last two.
+
+11. **With too little memory for its data, the server says `listening` and answers nobody.** Data that took 100 MB was opened with `STET_MEMORY=104M`, and with `64M`. `GET ship 0` got no reply, not even `ERR busy`, in 40 s and in 5 minutes. The log says why, and nothing was lost. It answered at `112M`. That's the server library's way of starting, but a check that only connects would call it healthy. Should it refuse to start?
+12. **A ship's manifest becomes unreadable before memory is full.** At 256 MB, a ship of 24,000 containers couldn't be fetched once there were 27,300 other small manifests: `GET` got `ERR busy` after 30 s. Its amendments were still accepted, and changes weren't refused until there were 31,130. So for a while, clerks can change what nobody can read.
+13. **After a backup is restored, version numbers are used again.** Ann makes version 2, and the operator restores a copy from version 1. Bob's `AMEND v bob 1 1 CLASS A 3` makes a different version 2. Ann's `AMEND v ann 3 2 REMOVE A` is then accepted, though she gave the version that she last read, and never saw Bob's. README.md says nothing about backups. Should it tell clerks to fetch again after a restore?
+14. **A long `STALE` that's cut off can look whole.** The server was killed while it sent 24,000 slots. The client got 15,661 words of them, and then an ordinary close. `STALE` has no count, so only the missing line break shows it, and README.md doesn't say to check for that.
+15. **Bay-plan numbers that an earlier build accepted still get past segregation.** Class 3 at 01-01-02 and class 5.1 at 01-01-04, saved at c7c1788, open with no warning. They're listed as 1-1-2 and 1-1-4, so the zeros that would give them away are gone.
+16. **A mistyped `--data` starts an empty server,** with a warning only in its log. `CREATE` then accepts the name of a ship that's in the real folder, so its manifest is split in two. `DATA_THERE=1` prevents that, but not once the wrong folder has been used.
