@@ -355,6 +355,26 @@ test "the server won't start without the rules that follow a comment and a lone 
   })
 }
 
+const sample: [u8] = embed "../segregation.sample.txt"
+
+fn expect_table_refused(file: [u8], complaint: Str) {
+  scenarios.run(main, autostart: false, settings: flags, files: [("table.txt", file)], () => {
+    since = checkpoint()
+    start([])
+    wait(1s)
+    expect since.exit_codes() == [2]
+    expect since.was_logged(complaint)
+  })
+}
+
+const cut_short = "the segregation table may be cut short, and must end with END"
+
+test "the server won't start on the sample table if it's cut off in the middle of a rule" {
+  (kept, _) = sample.cut_bytes(" 4.3 5.1 5.2 6.2 7\n")
+  expect kept.ends_with("\n3: 4.2")
+  expect_table_refused(kept, cut_short)
+}
+
 test "a connection is closed after 30 minutes of silence, and not before" {
   with_server(() => {
     expect send("ann", "CREATE aurora 1 1 1 9") == "CREATED 0"
