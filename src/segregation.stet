@@ -95,6 +95,14 @@ pub fn parse(text: Str) -> Table fails BadTable {
   // The table has every pair that the file lists, and no others.
   claim if succeeds { has_just_the_pairs(result.pairs, text.lines()) }
 
+  // **It hasn't lost its end.** The last line that says anything says END.
+  claim if succeeds {
+    any at, line in text.lines() {
+      rule_on(line).trim() == "END"
+        and text.lines()[at + 1..].all(later => rule_on(later).is_blank())
+    }
+  }
+
   // It's read exactly when no line has a mistake, and some line has a rule.
   claim succeeds
     == (text.lines().all(line => rule_on(line).is_blank() or is_rule(rule_on(line)))

@@ -60,3 +60,17 @@ test "a table is refused or has every pair that an editor shows, however its lin
 
   expect segregation.pairs == shown
 }
+
+test "wherever a table is cut, it's refused or has lost no pair" (
+  pairs: List<(Hazard, Hazard)>,
+  has_cr_lf: Bool,
+) {
+  line_break = if has_cr_lf { "\r\n" } else { "\n" }
+  rules = pairs.first_items(8).map(((a, b)) => "{a.code}: {b.code} 9 # END")
+  text = (["# Up to END"] + rules + ["END", "# Checked"]).join(line_break)
+  whole = Set.of(pairs.first_items(8).flat_map(((a, b)) => [(a, b), (a, Hazard.miscellaneous)]))
+  for size in 0..=text.size {
+    segregation = parse(text[..size]) catch _ { continue }
+    expect segregation.pairs == whole
+  }
+}
