@@ -17,6 +17,7 @@
 11. An amendment is accepted exactly when its base is current, each change makes sense in its turn, and the result is safe. Rules 2, 3 and 6 are about versions, and not about the steps on the way to one.
 12. After `LIMITED`, that's the stack's limit until it's changed again, also after a restart or a crash.
 13. A `LIMIT` changes no container, no other stack's limit and no other manifest. It makes no version and makes nobody's base stale, and one that's refused changes nothing.
+14. No manifest is created under a table that has lost its end.
 
 ## Decided by the owner
 - The operator supplies the segregation table as a file, and each manifest keeps the copy that it was created under.
@@ -40,4 +41,5 @@
 - A line that's cut off before its line break is ignored.
 - A connection is closed after 30 minutes of silence, or if a request takes over 30 seconds to arrive.
 - The table's lines end with LF or CR LF. Any other line break, such as a lone CR, counts as a mistake, even in a comment.
+- A table with no `END` is reported as cut short, whatever other mistakes it has. An odd line break is named too, since it can hide the `END`.
 - The server won't start if its segregation table has a mistake or no pairs, or if a saved amendment or `LIMIT` breaks this build's rules. So a stricter rule needs a plan for the manifests that already exist.

@@ -5,6 +5,7 @@
 # themselves, and for particular substances.
 #
 # A line forbids the class before the colon next to each of those after it. List a pair just once.
+# The table ends with the line END, so that a copy that's cut short is noticed.
 1.1: 2.1 2.2 2.3 3 4.1 4.2 4.3 5.1 5.2 6.1 6.2 7 8
 1.2: 2.1 2.2 2.3 3 4.1 4.2 4.3 5.1 5.2 6.1 6.2 7 8
 1.3: 2.1 2.2 2.3 3 4.1 4.2 4.3 5.1 5.2 6.1 6.2 7 8
@@ -23,3 +24,4 @@
 6.1: 6.2
 6.2: 7 8
 7: 8
+END

@@ -21,12 +21,20 @@ data Options is cli.Cli {
 
 fn read_table(file: cli.File) -> segregation.Table {
   segregation.parse(io.read(file.path()).utf8_lossy()) catch segregation.BadTable(problem) {
-    fail config.exit_error(2, match problem {
-      :bad_line(number) => "line {number} of the segregation table isn't CLASS: CLASS ..."
-      :odd_line_break(number) =>
-        "line {number} of the segregation table has a line break that isn't LF or CR LF"
-      :empty => "the segregation table has no pairs"
-    })
+    fail config.exit_error(2, complaint(problem))
+  }
+}
+
+fn complaint(problem: segregation.BadTable) -> LogLine {
+  match problem {
+    :no_end(none) => "the segregation table may be cut short, and must end with END"
+    :no_end(some(number)) =>
+      "{complaint(:no_end(none))}. Also, {complaint(:odd_line_break(number))}"
+    :bad_line(number) => "line {number} of the segregation table isn't CLASS: CLASS ..."
+    :odd_line_break(number) =>
+      "line {number} of the segregation table has a line break that isn't LF or CR LF"
+    :after_end(number) => "line {number} of the segregation table comes after END"
+    :empty => "the segregation table has no pairs"
   }
 }
 

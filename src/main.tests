@@ -256,7 +256,7 @@ test "a bay-plan position with no leading zero is read as counted" {
 test "a manifest keeps its table when the operator's file changes" {
   with_server(() => {
     expect send("before", "CREATE earlier 2 2 2 9") == "CREATED 0"
-    write_file("table.txt", "3: 8\n")
+    write_file("table.txt", "3: 8\nEND\n")
     restart_after(each(:shutdown, :crash))
     expect send("after", "CREATE later 2 2 2 9") == "CREATED 0"
     for name in ["earlier", "later"] {
@@ -271,7 +271,7 @@ test "a manifest keeps its table when the operator's file changes" {
 
 test "RULES shows the limits and the table that each manifest was created with" {
   with_server(() => {
-    write_file("table.txt", "5.1: 8 3\n3: 5.1 2.1\n1.1: 1.1\n")
+    write_file("table.txt", "5.1: 8 3\n3: 5.1 2.1\n1.1: 1.1\nEND\n")
     restart_after(:shutdown)
     expect send("before", "CREATE aurora 20 8 6 120000 10-1=0 2-1=90000 1-3=120000 1-1=60000")
       == "CREATED 0"
@@ -281,7 +281,7 @@ test "RULES shows the limits and the table that each manifest was created with" 
     auroras = "RULES 20 8 6 120000 3 4\n1-1=60000\n2-1=90000\n10-1=0\n1.1 1.1\n2.1 3\n3 5.1\n5.1 8"
     expect send("before", "RULES aurora") == auroras
 
-    write_file("table.txt", "8: 4.3 none\n")
+    write_file("table.txt", "8: 4.3 none\nEND\n")
     restart_after(each(Stop.all))
     expect send("after", "CREATE borealis 04 04 04 050000") == "CREATED 0"
     expect send("after", "RULES borealis") == "RULES 4 4 4 50000 0 2\nnone 8\n4.3 8"
@@ -302,7 +302,7 @@ test "a bad RULES is told what's wrong, and leaves the connection open" {
 
 test "the largest vessel's rules arrive whole, and before the next reply" {
   with_server(() => {
-    write_file("table.txt", "8: 4.3 none\n")
+    write_file("table.txt", "8: 4.3 none\nEND\n")
     restart_after(:shutdown)
     limits = List.filled_by(3960, n => "{n / 40 + 1}-{n % 40 + 1}=1000000000")
     expect send("ann", "CREATE big 99 40 30 1 {limits.reversed().join(" ")}") == "CREATED 0"
@@ -329,8 +329,8 @@ test "a bad argument leaves the connection open, but a line that isn't a command
 
 test "the server won't start with a mistake or no pairs in its segregation table" {
   (file, complaint) = each(
-    ("3: 5.1\n8: 4.4\n", "line 2 of the segregation table"),
-    ("# 3: 5.1\n", "the segregation table has no pairs"),
+    ("3: 5.1\n8: 4.4\nEND\n", "line 2 of the segregation table"),
+    ("# 3: 5.1\nEND\n", "the segregation table has no pairs"),
   )
   with_server(() => {
     send_sigterm()
@@ -346,7 +346,7 @@ test "the server won't start with a mistake or no pairs in its segregation table
 test "the server won't start without the rules that follow a comment and a lone CR" {
   with_server(() => {
     send_sigterm()
-    write_file("table.txt", "3: 5.1 # fuel\r8: 4.3\r")
+    write_file("table.txt", "3: 5.1 # fuel\r8: 4.3\r{each("END\r", "\nEND\n")}")
     since = checkpoint()
     start([])
     wait(1s)
@@ -373,6 +373,28 @@ test "the server won't start on the sample table if it's cut off in the middle o
   (kept, _) = sample.cut_bytes(" 4.3 5.1 5.2 6.2 7\n")
   expect kept.ends_with("\n3: 4.2")
   expect_table_refused(kept, cut_short)
+}
+
+test "the server won't start unless END comes last in its table, after a pair" {
+  (file, complaint) = each(
+    ("3: 5.1", cut_short),
+    ("3: 5.1\r", cut_short),
+    ("3: 5.1\nEN", cut_short),
+    ("3: 5.1\n# END", cut_short),
+    ("END", "the segregation table has no pairs"),
+    ("3: 5.1\nEND\n4.1: 8", "line 3 of the segregation table comes after END"),
+    ("3: 5.1\nEND\nEND", "line 3 of the segregation table comes after END"),
+  )
+  expect_table_refused(file, complaint)
+}
+
+test "END may have spaces and a comment, and blank lines and comments may follow" {
+  file =
+    each("3: 5.1\nEND", "3: 5.1\r\nEND", "3: 5.1\r\nEND\r\n", "3: 5.1\n  END # checked\n\n# a note")
+  scenarios.run(main, settings: flags, files: [("table.txt", file)], () => {
+    expect send("ann", "CREATE v 4 2 3 60000") == "CREATED 0"
+    expect send("ann", "RULES v") == "RULES 4 2 3 60000 0 1\n3 5.1"
+  })
 }
 
 test "a connection is closed after 30 minutes of silence, and not before" {
@@ -475,7 +497,7 @@ fn try_malformed_restows() {
 }
 
 test "clerks swap, reweigh and remove containers, and every version survives a restart" {
-  scenarios.run(main, settings: flags, files: [("table.txt", "3: 5.1")], () => {
+  scenarios.run(main, settings: flags, files: [("table.txt", "3: 5.1\nEND")], () => {
     swap_and_reweigh()
     try_bad_restows()
     remove_and_add_again()
@@ -540,7 +562,7 @@ fn try_bad_limits() {
 }
 
 test "an officer raises and lowers limits, and they survive a restart" {
-  scenarios.run(main, settings: flags, files: [("table.txt", "3: 5.1")], () => {
+  scenarios.run(main, settings: flags, files: [("table.txt", "3: 5.1\nEND")], () => {
     raise_and_lower_limits()
     try_bad_limits()
     for stop in [Stop.crash, Stop.shutdown] {
@@ -558,7 +580,7 @@ test "an officer raises and lowers limits, and they survive a restart" {
 }
 
 test "a limit can't go below what the stack holds now, but can go below what it once held" {
-  scenarios.run(main, settings: flags, files: [("table.txt", "3: 5.1")], () => {
+  scenarios.run(main, settings: flags, files: [("table.txt", "3: 5.1\nEND")], () => {
     expect send("clerks", "CREATE aurora 1 1 2 100") == "CREATED 0"
     expect_amend("ann 1 0 ADD A 1-1-1 60 none + ADD B 1-1-2 30 none", "ACCEPTED 1 1")
     expect_limit("aurora 1-1 89", "ERR overweight 1-1 90 89")
@@ -744,7 +766,7 @@ test "after a restart, every pair of classes gets the answer that its manifest's
       fleet.push(model.new(plan))
     }
 
-    write_file("table.txt", "3: 5.1")
+    write_file("table.txt", "3: 5.1\nEND")
     restart_after(each(Stop.all))
     for edit plain in fleet {
       expect_models_reply("clerk", edit plain, :rules)
@@ -1023,7 +1045,7 @@ type SavedIn = snapshot | log
 
 // Leaves a data folder in which every one of these requests was accepted.
 fn save_unchecked(lines: [Text], saved_in: SavedIn) {
-  table = segregation.parse("3: 5.1")
+  table = segregation.parse("3: 5.1\nEND")
   commands: List<Command> = lines.map(line => match requests.parse(line) {
     :create(name, vessel) => :create(name, vessel, table)
     :amend(name, amendment) => :amend(name, amendment)
@@ -1064,7 +1086,7 @@ fn start_after_saving(change: Str, saved_in: SavedIn, scenario: fn(List<Int>)) {
 
 // The same, with these requests after the first amendment.
 fn start_after_requests(later: List<Text>, saved_in: SavedIn, scenario: fn(List<Int>)) {
-  files: [(Str, [u8])] = [("table.txt", "7: 8")]
+  files: [(Str, [u8])] = [("table.txt", "7: 8\nEND")]
   scenarios.run(main_that_may_panic, autostart: false, settings: flags, files: files, () => {
     first: List<Text> = ["CREATE aurora 1 1 2 10", "AMEND aurora ann 1 0 ADD A 1-1-1 5 3"]
     save_unchecked(first + later, saved_in)
@@ -1109,7 +1131,7 @@ test "the server won't start if a saved stack was ever heavier than its limit at
 
 fn start_on_old_data(saved: [List<u8>], settings: List<Text>, scenario: fn()) {
   files: [(Str, [u8])] = [
-    ("table.txt", "7: 8"),
+    ("table.txt", "7: 8\nEND"),
     ("data/state_machine.0", saved[0]),
     ("data/state_machine.1", saved[1]),
   ]

@@ -11,7 +11,7 @@ fn several(base: Version, changes: [(ContainerId, Change)]) -> Amendment {
 
 // Version 2, with fuel in one bay and harmless cargo in the next. Each stack holds 100 kg.
 fn with_two_aboard() -> Manifest {
-  table = segregation.parse("3: 5.1") catch _ { panic("not a table") }
+  table = segregation.parse("3: 5.1\nEND") catch _ { panic("not a table") }
   var manifest = Manifest(Vessel { bays: 3, rows: 1, tiers: 2, usual_limit: 100 }, table)
   fuel = Container { slot: slot(1, 1, 1), weight: 60, hazard: :flammable_liquid }
   toys = Container { slot: slot(2, 1, 1), weight: 50, hazard: :harmless }

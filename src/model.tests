@@ -84,7 +84,7 @@ pub fn table_file(pairs: [(Class, Class)]) -> Text {
     file.add(" {classes[b]}")
   }
 
-  file
+  "{file}\nEND"
 }
 
 pub type Id = Int where 0 <= it <= 4

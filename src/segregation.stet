@@ -48,7 +48,12 @@ pub proof fn order_is_ignored(segregation: Table, a: Hazard, b: Hazard) {
   claim segregation.forbids(a, b) == segregation.forbids(b, a)
 }
 
-pub type BadTable = bad_line(number: Int) | odd_line_break(number: Int) | empty
+pub type BadTable =
+  | no_end(odd_line: Int?)  // An odd line break can hide an END, so the first is reported too.
+  | bad_line(number: Int)
+  | odd_line_break(number: Int)
+  | after_end(number: Int)
+  | empty
 
 // Whether a rule has `a` before its colon, and `b` among the words after it.
 spec fn lists(rule: [u8], a: Hazard, b: Hazard) -> Bool {
@@ -89,12 +94,11 @@ fn has_odd_break(line: Str) -> Bool {
   ["\r", "\u{b}", "\u{c}", "\u{85}", "\u{2028}", "\u{2029}"].any(odd => line.contains(odd))
 }
 
-// Reads lines such as "3: 2.1 5.1", which forbids class 3 next to 2.1 or 5.1. A `#` starts a
-// comment. A table with no pairs is refused, since it's likelier to be the wrong file than meant.
-pub fn parse(text: Str) -> Table fails BadTable {
-  // The table has every pair that the file lists, and no others.
-  claim if succeeds { has_just_the_pairs(result.pairs, text.lines()) }
+fn is_end(line: Str) -> Bool { rule_on(line).trim() == "END" }
 
+// Reads lines such as "3: 2.1 5.1", which forbids class 3 next to 2.1 or 5.1, and then "END". A `#`
+// starts a comment. A table with no pairs is refused, as it's likelier to be the wrong file.
+pub fn parse(text: Str) -> Table fails BadTable {
   // **It hasn't lost its end.** The last line that says anything says END.
   claim if succeeds {
     any at, line in text.lines() {
@@ -103,21 +107,55 @@ pub fn parse(text: Str) -> Table fails BadTable {
     }
   }
 
-  // It's read exactly when no line has a mistake, and some line has a rule.
+  // The table has every pair that the file lists, and no others.
+  claim if succeeds {
+    text.lines().find_where(line => is_end(line)) is some(at)
+      and has_just_the_pairs(result.pairs, text.lines()[..at])
+  }
+
+  // It's read exactly when it has an END, no line has a mistake, and some line has a rule.
   claim succeeds
-    == (text.lines().all(line => rule_on(line).is_blank() or is_rule(rule_on(line)))
+    == (text.lines().find_where(line => is_end(line)) is some(at)
+      and text.lines()[..at].all(line => rule_on(line).is_blank() or is_rule(rule_on(line)))
+      and text.lines()[at + 1..].all(line => rule_on(line).is_blank())
       and text.lines().all(line => not has_odd_break(line))
-      and text.lines().any(line => not rule_on(line).is_blank()))
+      and text.lines()[..at].any(line => not rule_on(line).is_blank()))
+
+  // This comes first, since a cut may have left a last line that looks like a mistake.
+  lines = text.lines()
+  end = lines.find_where(line => is_end(line))
+    else fail BadTable.no_end(lines.find_where(line => has_odd_break(line)).map(index => index + 1))
+
+  pairs = parse_rules(lines[..end])
+  for index in end..lines.size {
+    if has_odd_break(lines[index]) { fail BadTable.odd_line_break(index + 1) }
+    if index > end and not rule_on(lines[index]).is_blank() { fail BadTable.after_end(index + 1) }
+  }
+
+  if pairs.is_empty() { fail BadTable.empty }
+  Table { pairs }
+}
+
+// Reads the lines that come before END.
+fn parse_rules(lines: [Str]) -> Set<(Hazard, Hazard)> fails BadTable {
+  claim if succeeds { has_just_the_pairs(result, lines) }
+  claim if succeeds {
+    result.is_empty() == lines.all(line => rule_on(line).is_blank())
+  }
+
+  claim succeeds
+    == (lines.all(line => rule_on(line).is_blank() or is_rule(rule_on(line)))
+      and lines.all(line => not has_odd_break(line)))
 
   var pairs = Set<(Hazard, Hazard)>()
-  for index, line in text.lines() {
-    invariant has_just_the_pairs(pairs, text.lines()[..index])
+  for index, line in lines {
+    invariant has_just_the_pairs(pairs, lines[..index])
 
     // No line so far has a mistake.
-    invariant text.lines()[..index].all(done => rule_on(done).is_blank() or is_rule(rule_on(done)))
+    invariant lines[..index].all(done => rule_on(done).is_blank() or is_rule(rule_on(done)))
 
     // Every rule adds a pair.
-    invariant pairs.is_empty() == text.lines()[..index].all(done => rule_on(done).is_blank())
+    invariant pairs.is_empty() == lines[..index].all(done => rule_on(done).is_blank())
 
     if has_odd_break(line) { fail BadTable.odd_line_break(index + 1) }
     rule = rule_on(line)
@@ -127,8 +165,7 @@ pub fn parse(text: Str) -> Table fails BadTable {
     prove pairs.has(listed[0])
   }
 
-  if pairs.is_empty() { fail BadTable.empty }
-  Table { pairs }
+  pairs
 }
 
 fn parse_rule(rule: Str) -> List<(Hazard, Hazard)>? {

@@ -17,7 +17,7 @@ const first_stack = Stack { bay: 1, row: 1 }
 // Five slots each way. The first stack holds 50 kg, and the others 100.
 fn empty_hold() -> Stowage {
   own_limits = Map<Stack, WeightLimit>.of_pairs([(first_stack, 50)])
-  table = segregation.parse("3: 5.1\n7: 7") catch _ { panic("not a table") }
+  table = segregation.parse("3: 5.1\n7: 7\nEND") catch _ { panic("not a table") }
   Stowage(Vessel { bays: 5, rows: 5, tiers: 5, usual_limit: 100, own_limits }, table)
 }
 
