@@ -594,6 +594,32 @@ test "a limit can't go below what the stack holds now, but can go below what it 
   })
 }
 
+fn repeat_a_limit() {
+  expect send("clerks", "CREATE v 4 2 3 60000") == "CREATED 0"
+  expect_limit("v 2-1 70000 60000", "LIMITED 2-1 70000")
+  expect_limit("v 2-1 70000 60000", "ERR limit_changed 2-1 70000")
+  expect_limit("v 2-1 10000 070000", "LIMITED 2-1 10000")
+  expect_limit("v 2-1 70000 60000", "ERR limit_changed 2-1 10000")
+  expect send("clerks", "AMEND v ann 1 0 ADD A 2-1-1 60000 none")
+    == "REFUSED 1 overweight 2-1 60000 10000"
+}
+
+test "a repeated LIMIT that names the limit it replaces doesn't undo a later one" {
+  scenarios.run(main, settings: flags, files: [("table.txt", "3: 5.1\nEND")], () => {
+    repeat_a_limit()
+    expect send("clerks", "AMEND v ann 2 0 ADD A 1-1-1 30000 none") == "ACCEPTED 2 1"
+    expect_limit("v 1-1 20000 50000", "ERR limit_changed 1-1 60000")
+    expect_limit("v 1-1 20000 60000", "ERR overweight 1-1 30000 20000")
+    expect_limit("v 1-1 30000", "LIMITED 1-1 30000")
+    expect_limit("v 5-1 5 5", "ERR no_such_stack")
+    expect_limit("nowhere 1-1 5 1000000001", "ERR invalid limit")
+    expect_limit("v 1-1 5 5 5", "ERR invalid arguments")
+
+    restart_after(each(Stop.all))
+    expect send("after", "RULES v") == "RULES 4 2 3 60000 2 1\n1-1=30000\n2-1=10000\n3 5.1"
+  })
+}
+
 // ## Against the model
 
 type Offset = Int where -3 <= it <= 1  // from the current version
