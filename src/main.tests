@@ -629,7 +629,7 @@ type Step =
   | amend_other_version(Offset, Edits)
   | get(Offset)
   | rules
-  | limit(Position, Limit)
+  | limit(Position, Limit, was: Limit?)
   | restart(Stop)
 
 test "the server gives the same replies as a plain model" (steps: List<Step>) {
@@ -643,7 +643,7 @@ test "the server gives the same replies as a plain model" (steps: List<Step>) {
           :amend(number % 2, number, max(plain.version() + offset, 0), changes)
         :get(offset) => :get(max(plain.version() + offset, 0))
         :rules => :rules
-        :limit(position, kilos) => :limit(position, kilos)
+        :limit(position, kilos, was) => :limit(position, kilos, was)
         :restart(stop) => {
           restart_after(stop)
           restarts += 1
@@ -716,7 +716,7 @@ test "two manifests match the model as their limits change between restows and r
       for number in 0..100 {
         edit plain = fleet[rng.below(2)]
         ask = if rng.below(3) == 0 {
-          model.random_limit(edit rng)
+          plain.plan.random_limit(edit rng)
         } else {
           plain.random_restow(edit rng, number)
         }
@@ -735,7 +735,9 @@ test "two manifests match the model as their limits change between restows and r
       }
     }
 
-    for word in ["ACCEPTED", "LIMITED", "ERR overweight"] { expect replies.contains(word) }
+    for word in ["ACCEPTED", "LIMITED", "ERR limit_changed", "ERR overweight"] {
+      expect replies.contains(word)
+    }
   })
 }
 
@@ -917,12 +919,13 @@ test "whatever fails during a race, nothing that a clerk was told is undone" {
   })
 }
 
-// Two officers change the limit of the stack that a clerk is loading, and read it back.
-fn race_officers() -> List<List<Call<Ask, Text>>> {
+// Two officers change the limit of the stack that a clerk is loading, and read it back. With
+// `was`, both name that as the limit that they replace.
+fn race_officers(was: Limit?) -> List<List<Call<Ask, Text>>> {
   parts: [List<Ask>] = [
     [:amend(0, 1, 3, [(0, :weigh(6))]), :amend(0, 2, 4, [(0, :weigh(8))])],
-    [:limit(0, 5), :rules],
-    [:limit(0, 8), :rules],
+    [:limit(0, 5, was), :rules],
+    [:limit(0, 8, was), :rules],
   ]
   tasks.map_index(3, i => List.filled_by(2, at => record("racer-{i}-{at}", parts[i][at])))
 }
@@ -930,7 +933,8 @@ fn race_officers() -> List<List<Call<Ask, Text>>> {
 test "limits and amendments that race get the replies that some one-at-a-time order would give" {
   with_server(() => {
     first = load_some_cargo()
-    raced = simulate(only: [], () => race_officers())
+    was: Limit? = each(none, 6)
+    raced = simulate(only: [], () => race_officers(was))
     calls = concurrency_check.merge(raced + [read_every_version(), [record("auditor", :rules)]])
     expect calls.all(call => call.result is not none)
     expect concurrency_check.find_violation(first, calls, (plain, call) => {
@@ -942,12 +946,26 @@ test "limits and amendments that race get the replies that some one-at-a-time or
 test "whatever fails while limits change, nothing that an officer or a clerk was told is undone" {
   with_server(() => {
     first = load_some_cargo()
-    raced = simulate(() => race_officers())
+    was: Limit? = each(none, 6)
+    raced = simulate(() => race_officers(was))
     restart_after(:power_failure)
     calls = concurrency_check.merge(raced + [read_every_version(), [record("auditor", :rules)]])
     expect concurrency_check.find_violation(first, calls, (plain, call) => {
       call.result == "ERR unavailable" or call.result == plain.reply(call.request)
     }) is none
+  })
+}
+
+test "of several officers who replace the same limit at once, exactly one succeeds" {
+  with_server(() => {
+    expect send("planner", "CREATE aurora 1 1 3 90000") == "CREATED 0"
+    replies = simulate(only: [], () => {
+      tasks.map_index(3, i => send("{i}", "LIMIT aurora 1-1 {i} 90000"))
+    })
+
+    winner = replies.find_where(reply => reply.starts_with("LIMITED")) else panic("nobody won")
+    expect replies.count(reply => reply == "ERR limit_changed 1-1 {winner}") == 2
+    expect send("planner", "RULES aurora").lines()[1] == "1-1={winner}"
   })
 }
 

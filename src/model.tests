@@ -105,7 +105,7 @@ pub type Ask =
   | amend(clerk: Int, number: Int, base: Int, Edits)
   | get(version: Int?)
   | rules
-  | limit(Position, Limit)  // for the stack that has this position
+  | limit(Position, Limit, was: Limit?)  // for the stack that has this position
 
 // Leaves most amendments something to change, and something to clash with.
 pub const first_cargo: List<Ask> = [
@@ -134,7 +134,10 @@ pub fn Ask.line(self, name: Str = "aurora") -> Text {
     :get(none) => "GET {name}"
     :get(some(version)) => "GET {name} {version}"
     :rules => "RULES {name}"
-    :limit(position, kilos) => "LIMIT {name} {slot_at(position).0}-{slot_at(position).1} {kilos}"
+    :limit(position, kilos, was) => {
+      replaced = was.map(limit => " {limit}") else ""
+      "LIMIT {name} {slot_at(position).0}-{slot_at(position).1} {kilos}{replaced}"
+    }
     :amend(clerk, number, base, changes) => {
       words = changes.map(((id, change)) => spell_change(id, change)).join(" + ")
       "AMEND {name} clerk{clerk} {number} {base} {words}"
@@ -174,7 +177,13 @@ pub fn random_amendment(edit rng: random.Rng, clerk: Int, number: Int, base: Int
   :amend(clerk, number, base, List.filled_by(count, _ => random_change(edit rng)))
 }
 
-pub fn random_limit(edit rng: random.Rng) -> Ask { :limit(rng.below(19), rng.below(17)) }
+// Half of these name the limit that they replace, and half of those are right if `plan` is current.
+pub fn Plan.random_limit(self, edit rng: random.Rng) -> Ask {
+  position = rng.below(19)
+  current = @limit(slot_at(position).0, slot_at(position).1)
+  named: [Limit?; 4] = [none, none, current, rng.below(17)]
+  :limit(position, rng.below(17), named[rng.below(4)])
+}
 
 // Each of its changes makes sense in its turn, so it's judged by its result.
 pub fn Model.random_restow(self, edit rng: random.Rng, number: Int) -> Ask {
@@ -195,7 +204,7 @@ pub fn Model.reply(edit self, ask: Ask) -> Text {
   match ask {
     :get(version) => @listing(version else @version())
     :rules => @plan.rules()
-    :limit(position, kilos) => @set_limit(slot_at(position).0, slot_at(position).1, kilos)
+    :limit(position, kilos, was) => @set_limit(slot_at(position).0, slot_at(position).1, kilos, was)
     :amend(clerk, number, base, changes) => {
       if base != @version() { return "STALE {number} {@version()}{@changed_since(base)}" }
       if @amend(changes, " clerk{clerk} {number}") is some((reason, id)) {
@@ -208,8 +217,11 @@ pub fn Model.reply(edit self, ask: Ask) -> Text {
   }
 }
 
-fn Model.set_limit(edit self, bay: Int, row: Int, kilos: Int) -> Text {
+fn Model.set_limit(edit self, bay: Int, row: Int, kilos: Int, was: Limit?) -> Text {
   if bay > @plan.size.0 or row > @plan.size.1 { return "ERR no_such_stack" }
+  current = @plan.limit(bay, row)
+  if was is some(named) and named != current { return "ERR limit_changed {bay}-{row} {current}" }
+
   others = @plan.own_limits.filter(((stack, _)) => stack != (bay, row))
   plan = Plan { ..@plan, own_limits: others + [((bay, row), kilos)] }
   if plan.danger(@versions[@version()].cargo) is some(reason) { return "ERR {reason}" }

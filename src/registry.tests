@@ -81,7 +81,7 @@ fn work_as_officer() {
   var rng = random.new(Sim.below(1000))
   for _ in 0..40 {
     _ = tasks.sleep(1ms * rng.below(3))
-    Desk.submit(model.random_limit(edit rng).line())
+    Desk.submit(aurora.random_limit(edit rng).line())
   }
 }
 
