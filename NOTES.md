@@ -1,8 +1,5 @@
 # Notes
 
-## Open question
-**What should a `LIMIT` do if the stack already weighs more than the new limit,** as it may when a lashing point is damaged? The ticket doesn't say, and carrying it out would break rule 2 and SPEC.md's "each stack's total weight is within its limit". So it gets `ERR overweight stack total limit`, and changes nothing. The officer has to have the stack lightened by an amendment, and then send it again. Until then the old limit applies, so clerks can still add to that stack. Should the server instead record the limit, and let an overweight stack only get lighter? That would need rule 2 to change.
-
 ## Rules that must always hold
 1. An amendment is accepted only if its base is the current version, and then the version goes up by exactly one. So a clerk who gives the version that they last read as the base never amends one that they haven't seen.
 2. No stack is ever heavier than its limit. That's the limit at the time, so an earlier version may show a stack that's heavier than a limit which was set later.
@@ -18,12 +15,14 @@
 12. After `LIMITED`, that's the stack's limit until it's changed again, also after a restart or a crash.
 13. A `LIMIT` changes no container, no other stack's limit and no other manifest. It makes no version and makes nobody's base stale, and one that's refused changes nothing.
 14. No manifest is created under a table that has lost its end.
+15. A `LIMIT` that names the limit it replaces never replaces a different one, however officers race.
 
 ## Decided by the owner
 - The operator supplies the segregation table as a file, and each manifest keeps the copy that it was created under.
 - Neighbors include diagonals: any two slots that touch, even at an edge or a corner. So a slot has up to 26.
 - Slots are counted 1, 2, 3, and the server doesn't translate a bay plan's numbers.
 - A vessel's size is given at `CREATE`, and never changes. A stack's limit may be changed by `LIMIT`.
+- A `LIMIT` below the stack's weight is refused, as rule 2 needs.
 - An amendment's number is only the clerk's label. It's repeated in the reply and kept with the version, and needn't be in order or unused.
 - A base is a plain version number. Clerks send the version that they last read, so a guessed base is the client's mistake.
 - There's no sign-in, quota or retiring of manifests, since the server is for a trusted network.

@@ -1093,7 +1093,7 @@ fn save_unchecked(lines: [Text], saved_in: SavedIn) {
   commands: List<Command> = lines.map(line => match requests.parse(line) {
     :create(name, vessel) => :create(name, vessel, table)
     :amend(name, amendment) => :amend(name, amendment)
-    :limit(name, stack, kilos) => :limit(name, stack, kilos)
+    :limit(name, stack, kilos, was) => Command.for_limit(name, stack, kilos, was)
     :get(_, _) | :rules(_) => panic("not a command")
   })
 
@@ -1164,6 +1164,7 @@ test "the server won't start if a saved stack was ever heavier than its limit at
   later: List<Text> = each(
     ["LIMIT aurora 1-1 4", "LIMIT aurora 1-1 10"],
     ["LIMIT aurora 1-1 5", "AMEND aurora ann 2 1 WEIGHT A 6", "LIMIT aurora 1-1 10"],
+    ["LIMIT aurora 1-1 4 10", "LIMIT aurora 1-1 10 4"],
   )
   start_after_requests(later, saved_in, exit_codes => {
     expect exit_codes == [exit_code]

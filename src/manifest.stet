@@ -378,19 +378,20 @@ pub spec fn Manifest.is_limited(self, before: Manifest, stack: Stack, kilos: Wei
     and @limit_changes[count] == LimitChange { version: before.version(), stack, kilos }
 }
 
-pub fn Manifest.set_limit(edit self, stack: Stack, kilos: WeightLimit) fails LimitFault {
-  claim succeeds == (old @stowage).allows_limit(stack, kilos)
+pub fn Manifest.set_limit(edit self, stack: Stack, kilos: WeightLimit, was: WeightLimit? = none)
+    fails LimitFault {
+  claim succeeds == (old @stowage).allows_limit(stack, kilos, was)
   claim if succeeds { @is_limited(old self, stack, kilos) }
   claim if fails fault {
-    identical(self, old self) and @stowage.explains(stack, kilos, fault)
+    identical(self, old self) and @stowage.explains(stack, kilos, was, fault)
   }
 
   claim never panics
 
   proof part_is_lighter(replay(@history[..@history.size]), SpecMap.of(@stowage.containers), stack)
-  @stowage.check_limit(stack, kilos)  // A refusal mustn't leave a copy of the vessel behind.
+  @stowage.check_limit(stack, kilos, was)  // A refusal mustn't leave a copy of the vessel behind.
   if @original is none { @original = Box.of(@stowage.vessel) }
-  @stowage.set_limit(stack, kilos)
+  @stowage.set_limit(stack, kilos, was)
   @limit_changes.push(LimitChange { version: @history.size, stack, kilos })
 }
 
@@ -445,6 +446,7 @@ pub proof fn limit_is_allowed(earlier: Manifest, later: Manifest, version: Int, 
   claim earlier.stowage.allows_limit(
     later.limit_changes[count].stack,
     later.limit_changes[count].kilos,
+    none,
   )
 
   spec then = replay(later.history[..version])

@@ -17,8 +17,26 @@ pub type Command =
   | create(name: Name, vessel: Vessel, table: segregation.Table)
   | amend(name: Name, amendment: Amendment)
   | limit(name: Name, stack: Stack, kilos: WeightLimit)
+  | replace_limit(name: Name, stack: Stack, kilos: WeightLimit, was: WeightLimit)
 
 pub Command is Bytes { is_saved = true }
+
+pub fn Command.for_limit(
+  name: Name,
+  stack: Stack,
+  kilos: WeightLimit,
+  was: WeightLimit?,
+) -> Command {
+  claim result.replaced_limit() == was
+
+  replaced = was else return :limit(name, stack, kilos)
+  :replace_limit(name, stack, kilos, replaced)
+}
+
+// The limit that a command names as the one that it replaces, if it names one.
+fn Command.replaced_limit(self) -> WeightLimit? {
+  if self is :replace_limit(_, _, _, was) { was } else { none }
+}
 
 pub type Refusal =
   | name_taken
@@ -51,8 +69,9 @@ spec fn Registry.accepts(self, command: Command) -> Bool {
   match command {
     :create(name, _, _) => not @manifests.has(name)
     :amend(name, amendment) => @manifests.get(name) is some(named) and named.accepts(amendment)
-    :limit(name, stack, kilos) =>
-      @manifests.get(name) is some(named) and named.stowage.allows_limit(stack, kilos)
+    :limit(name, stack, kilos) | :replace_limit(name, stack, kilos, _) => @manifests.get(name)
+        is some(named)
+      and named.stowage.allows_limit(stack, kilos, command.replaced_limit())
   }
 }
 
@@ -67,9 +86,10 @@ spec fn Registry.explains(self, command: Command, refusal: Refusal) -> Bool {
         and step_count == amendment.steps.size
         and named.reports_staleness(amendment.base, reason)
     }
-    :limit(name, stack, kilos) => {
+    :limit(name, stack, kilos) | :replace_limit(name, stack, kilos, _) => {
       named = @manifests.get(name) else return refusal is :no_such_manifest
-      refusal is :limit(fault) and named.stowage.explains(stack, kilos, fault)
+      refusal is :limit(fault)
+        and named.stowage.explains(stack, kilos, command.replaced_limit(), fault)
     }
   }
 }
@@ -81,7 +101,8 @@ fn refusal_of(amendment: Amendment, take reason: manifest.Refusal) -> Refusal {
 // Returns the version that the manifest then has.
 pub fn Registry.execute(edit self, command: Command) -> Version fails Refusal {
   spec target = match command {
-    :create(name, _, _) | :amend(name, _) | :limit(name, _, _) => name
+    :create(name, _, _) | :amend(name, _) | :limit(name, _, _) | :replace_limit(name, _, _, _) =>
+      name
   }
 
   claim succeeds == (old self).accepts(command)
@@ -98,7 +119,8 @@ pub fn Registry.execute(edit self, command: Command) -> Version fails Refusal {
         and identical(made.first_vessel(), vessel)
         and made.limit_changes.is_empty()
       :amend(_, amendment) => made.follows((old @manifests)[target], amendment)
-      :limit(_, stack, kilos) => made.is_limited((old @manifests)[target], stack, kilos)
+      :limit(_, stack, kilos) | :replace_limit(_, stack, kilos, _) =>
+        made.is_limited((old @manifests)[target], stack, kilos)
     }
   }
 
@@ -107,13 +129,18 @@ pub fn Registry.execute(edit self, command: Command) -> Version fails Refusal {
     (succeeds and name == target) or identical(@manifests.get(name), (old @manifests).get(name))
   }
 
+  // **No limit is undone unseen.** One that names the limit it replaces never replaces another.
+  claim if succeeds and command is :replace_limit(_, stack, _, was) {
+    (old @manifests)[target].stowage.vessel.limit(stack) == was
+  }
+
   // A manifest is never replaced, an amendment makes the version after its base, and a limit none.
   claim if succeeds {
     @manifests[target].version() == result and match command {
       :create(_, _, _) => result == 0 and not (old @manifests).has(target)
       :amend(_, amendment) =>
         result == amendment.base + 1 and amendment.base == (old @manifests)[target].version()
-      :limit(_, _, _) => result == (old @manifests)[target].version()
+      :limit(_, _, _) | :replace_limit(_, _, _, _) => result == (old @manifests)[target].version()
     }
   }
 
@@ -128,9 +155,12 @@ pub fn Registry.execute(edit self, command: Command) -> Version fails Refusal {
       amended.amend(amendment) catch reason { fail refusal_of(amendment, reason) }
       amended.version()
     }
-    :limit(name, stack, kilos) => {
+    :limit(name, stack, kilos) | :replace_limit(name, stack, kilos, _) => {
       edit limited = @manifests.get(name) else fail Refusal.no_such_manifest
-      limited.set_limit(stack, kilos) catch fault { fail Refusal.limit(fault) }
+      limited.set_limit(stack, kilos, command.replaced_limit()) catch fault {
+        fail Refusal.limit(fault)
+      }
+
       limited.version()
     }
   }
@@ -148,9 +178,11 @@ pub fn Registry.precheck(self, command: Command) fails Refusal {
       amended = @manifests.get(name) else fail Refusal.no_such_manifest
       amended.check(amendment) catch reason { fail refusal_of(amendment, reason) }
     }
-    :limit(name, stack, kilos) => {
+    :limit(name, stack, kilos) | :replace_limit(name, stack, kilos, _) => {
       limited = @manifests.get(name) else fail Refusal.no_such_manifest
-      limited.stowage.check_limit(stack, kilos) catch fault { fail Refusal.limit(fault) }
+      limited.stowage.check_limit(stack, kilos, command.replaced_limit()) catch fault {
+        fail Refusal.limit(fault)
+      }
     }
   }
 }

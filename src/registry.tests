@@ -22,8 +22,8 @@ fn SharedRegistry.submit(edit self, line: Str) {
       _ = @registry.execute(:amend(name, amendment)) catch _ { return }
       @accepted += 1
     }
-    :limit(name, stack, kilos) => _ = @registry.execute(:limit(name, stack, kilos)) catch _ {
-      return
+    :limit(name, stack, kilos, was) => {
+      _ = @registry.execute(Command.for_limit(name, stack, kilos, was)) catch _ { return }
     }
     :get(_, _) | :rules(_) => panic("not a command")
   }

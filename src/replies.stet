@@ -67,6 +67,7 @@ pub fn limited(stack: Stack, kilos: WeightLimit) -> Text { "LIMITED {stack_text(
 pub fn limit_refused(fault: LimitFault) -> Text {
   match fault {
     :no_such_stack => "ERR no_such_stack"
+    :limit_changed(stack, current) => "ERR limit_changed {stack_text(stack)} {current}"
     :overweight(stack, weight, limit) => "ERR overweight {stack_text(stack)} {weight} {limit}"
   }
 }

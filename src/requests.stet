@@ -10,7 +10,7 @@ pub type Request =
   | amend(name: Name, amendment: Amendment)
   | get(name: Name, version: Version?)
   | rules(name: Name)
-  | limit(name: Name, stack: Stack, kilos: WeightLimit)
+  | limit(name: Name, stack: Stack, kilos: WeightLimit, was: WeightLimit?)
 
 // The part of a request that's malformed or out of range. `arguments` means too many or too few.
 pub type Part =
@@ -100,10 +100,14 @@ spec fn says(words: [Str], request: Request) -> Bool {
     :get(manifest, some(wanted)) =>
       words is ["GET", name, version] and name == manifest and says_number(version, wanted)
     :rules(manifest) => words is ["RULES", name] and name == manifest
-    :limit(manifest, at, kilos) => words is ["LIMIT", name, stack, limit]
+    :limit(manifest, at, kilos, was) => words is ["LIMIT", name, stack, limit, ..]
       and name == manifest
       and says_stack(stack, at)
       and says_number(limit, kilos)
+      and match was {
+        none => words.size == 4
+        some(replaced) => words.size == 5 and says_number(words[4], replaced)
+      }
   }
 }
 
@@ -130,7 +134,13 @@ pub fn parse(line: [u8]) -> Request fails BadRequest {
     ["GET", name, version] => :get(parse_name(name, :manifest), parse_version(version))
     ["RULES", name] => :rules(parse_name(name, :manifest))
     ["LIMIT", name, stack, limit] =>
-      :limit(parse_name(name, :manifest), parse_stack(stack, :stack), parse_limit(limit))
+      :limit(parse_name(name, :manifest), parse_stack(stack, :stack), parse_limit(limit), none)
+    ["LIMIT", name, stack, limit, was] => :limit(
+      parse_name(name, :manifest),
+      parse_stack(stack, :stack),
+      parse_limit(limit),
+      parse_limit(was),
+    )
     ["CREATE" | "AMEND" | "GET" | "RULES" | "LIMIT", ..] => fail BadRequest.invalid(:arguments)
     else => fail BadRequest.unknown_command
   }

@@ -81,9 +81,16 @@ test "every valid GET is read back" (name: Name, version: Version) {
 
 test "every valid RULES is read back" (name: Name) { expect parse("RULES {name}") == :rules(name) }
 
-test "every valid LIMIT is read back" (name: Name, stack: Stack, kilos: WeightLimit, zeros: Zeros) {
-  expect parse("LIMIT {name} {stack.bay}-{stack.row} {padded(kilos, zeros)}")
-    == :limit(name, stack, kilos)
+test "every valid LIMIT is read back" (
+  name: Name,
+  stack: Stack,
+  kilos: WeightLimit,
+  was: WeightLimit,
+  zeros: Zeros,
+) {
+  line = "LIMIT {name} {stack.bay}-{stack.row} {padded(kilos, zeros)}"
+  expect parse(line) == :limit(name, stack, kilos, none)
+  expect parse("{line} {padded(was, zeros)}") == :limit(name, stack, kilos, was)
 }
 
 test "a name may have each kind of character that README.md allows" {
@@ -109,7 +116,7 @@ test "a bad CREATE is told which part is wrong" {
 }
 
 test "a bad LIMIT is told the first part that's wrong" {
-  for rest in ["", "aurora", "a/b 1-1", "aurora 1-1=5", "aurora 1-1 5 5"] {
+  for rest in ["", "aurora", "a/b 1-1", "aurora 1-1=5", "aurora 1-1 5 5 5"] {
     expect parse("LIMIT {rest}") fails :invalid(:arguments)
   }
 
@@ -119,7 +126,9 @@ test "a bad LIMIT is told the first part that's wrong" {
   }
 
   for limit in ["-1", "+1", "2.5", "1000000001", "99999999999999999999"] {
-    expect parse("LIMIT aurora 1-1 {limit}") fails :invalid(:limit)
+    for limits in ["{limit}", "{limit} 5", "5 {limit}"] {
+      expect parse("LIMIT aurora 1-1 {limits}") fails :invalid(:limit)
+    }
   }
 }
 

@@ -24,7 +24,10 @@ pub type Violation =
 pub data Misfit { id: ContainerId, violation: Violation }
 
 // Why a stack can't be given a limit.
-pub type LimitFault = no_such_stack | overweight(stack: Stack, weight: Int, limit: WeightLimit)
+pub type LimitFault =
+  | no_such_stack
+  | limit_changed(stack: Stack, current: WeightLimit)
+  | overweight(stack: Stack, weight: Int, limit: WeightLimit)
 
 pub spec fn stack_weight(containers: Load, stack: Stack) -> Int {
   containers.entry_list()
@@ -315,39 +318,60 @@ fn Stowage.put(edit self, id: ContainerId, container: Container) {
 
 // ## Changing a limit
 
-// Whether the vessel has this stack, and what's in it would be within this limit.
-pub spec fn Stowage.allows_limit(self, stack: Stack, kilos: Int) -> Bool {
-  @vessel.has_stack(stack) and stack_weight(SpecMap.of(@containers), stack) <= kilos
+// Whether the vessel has this stack, its limit is `was` if that's given, and what's in it would be
+// within the new limit.
+pub spec fn Stowage.allows_limit(self, stack: Stack, kilos: Int, was: WeightLimit?) -> Bool {
+  @vessel.has_stack(stack)
+    and (was is none or was == @vessel.limit(stack))
+    and stack_weight(SpecMap.of(@containers), stack) <= kilos
 }
 
-// Whether a fault is true of this stack and this limit.
-pub spec fn Stowage.explains(self, stack: Stack, kilos: Int, fault: LimitFault) -> Bool {
-  :overweight(named, weight, limit) = fault else return not @vessel.has_stack(stack)
-  @vessel.has_stack(stack)
+// Whether a fault is true of this stack and these limits, and is the first that is.
+pub spec fn Stowage.explains(
+  self,
+  stack: Stack,
+  kilos: Int,
+  was: WeightLimit?,
+  fault: LimitFault,
+) -> Bool {
+  if not @vessel.has_stack(stack) { return fault is :no_such_stack }
+  if was is some(named) and named != @vessel.limit(stack) {
+    return fault == :limit_changed(stack, @vessel.limit(stack))
+  }
+
+  fault is :overweight(named, weight, limit)
     and named == stack
     and limit == kilos
     and weight == stack_weight(SpecMap.of(@containers), stack)
 }
 
 // Fails as `set_limit` would.
-pub fn Stowage.check_limit(self, stack: Stack, kilos: WeightLimit) fails LimitFault {
-  claim succeeds == @allows_limit(stack, kilos)
-  claim if fails fault { @explains(stack, kilos, fault) }
+pub fn Stowage.check_limit(self, stack: Stack, kilos: WeightLimit, was: WeightLimit?)
+    fails LimitFault {
+  claim succeeds == @allows_limit(stack, kilos, was)
+  claim if fails fault { @explains(stack, kilos, was, fault) }
   claim never panics
 
   if not @vessel.has_stack(stack) { fail LimitFault.no_such_stack }
+  current = @vessel.limit(stack)
+  if was is some(named) and named != current { fail LimitFault.limit_changed(stack, current) }
   weight = @stack_weights.get(stack) else 0
   if weight > kilos { fail LimitFault.overweight(stack, weight, kilos) }
 }
 
-pub fn Stowage.set_limit(edit self, stack: Stack, kilos: WeightLimit) fails LimitFault {
-  claim succeeds == (old self).allows_limit(stack, kilos)
-  claim if fails fault { identical(self, old self) and @explains(stack, kilos, fault) }
+// `was` is the limit that the caller means to replace. With none, any limit is replaced.
+pub fn Stowage.set_limit(edit self, stack: Stack, kilos: WeightLimit, was: WeightLimit? = none)
+    fails LimitFault {
+  claim succeeds == (old self).allows_limit(stack, kilos, was)
+  claim if fails fault {
+    identical(self, old self) and @explains(stack, kilos, was, fault)
+  }
+
   claim if succeeds { @vessel.has_new_limit(old @vessel, stack, kilos) }
   claim identical(@containers, old @containers) and identical(@table, old @table)
   claim never panics
 
-  @check_limit(stack, kilos)
+  @check_limit(stack, kilos, was)
   @vessel.own_limits[stack] = kilos
 }
 

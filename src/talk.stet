@@ -72,8 +72,8 @@ fn respond(
       version = state_machine.execute(Engine, :amend(name, amendment))
       "ACCEPTED {amendment.number} {version}"
     }
-    :limit(name, stack, kilos) => {
-      _ = state_machine.execute(Engine, :limit(name, stack, kilos))
+    :limit(name, stack, kilos, was) => {
+      _ = state_machine.execute(Engine, Command.for_limit(name, stack, kilos, was))
       replies.limited(stack, kilos)
     }
     :get(name, version) => fetch(edit connection, name, :edition(version))
