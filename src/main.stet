@@ -25,14 +25,18 @@ fn read_table(file: cli.File) -> segregation.Table {
   }
 }
 
+const cut_short: Literal = "the segregation table may be cut short, and must end with END"
+
+fn odd_line_break(number: Int) -> LogLine {
+  "line {number} of the segregation table has a line break that isn't LF or CR LF"
+}
+
 fn complaint(problem: segregation.BadTable) -> LogLine {
   match problem {
-    :no_end(none) => "the segregation table may be cut short, and must end with END"
-    :no_end(some(number)) =>
-      "{complaint(:no_end(none))}. Also, {complaint(:odd_line_break(number))}"
+    :no_end(none) => "{cut_short}"
+    :no_end(some(number)) => "{cut_short}. Also, {odd_line_break(number)}"
     :bad_line(number) => "line {number} of the segregation table isn't CLASS: CLASS ..."
-    :odd_line_break(number) =>
-      "line {number} of the segregation table has a line break that isn't LF or CR LF"
+    :odd_line_break(number) => odd_line_break(number)
     :after_end(number) => "line {number} of the segregation table comes after END"
     :empty => "the segregation table has no pairs"
   }

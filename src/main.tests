@@ -367,20 +367,20 @@ fn expect_table_refused(file: [u8], complaint: Str) {
   })
 }
 
-const cut_short = "the segregation table may be cut short, and must end with END"
+const no_end = "the segregation table may be cut short, and must end with END"
 
 test "the server won't start on the sample table if it's cut off in the middle of a rule" {
   (kept, _) = sample.cut_bytes(" 4.3 5.1 5.2 6.2 7\n")
   expect kept.ends_with("\n3: 4.2")
-  expect_table_refused(kept, cut_short)
+  expect_table_refused(kept, no_end)
 }
 
 test "the server won't start unless END comes last in its table, after a pair" {
   (file, complaint) = each(
-    ("3: 5.1", cut_short),
-    ("3: 5.1\r", cut_short),
-    ("3: 5.1\nEN", cut_short),
-    ("3: 5.1\n# END", cut_short),
+    ("3: 5.1", no_end),
+    ("3: 5.1\r", no_end),
+    ("3: 5.1\nEN", no_end),
+    ("3: 5.1\n# END", no_end),
     ("END", "the segregation table has no pairs"),
     ("3: 5.1\nEND\n4.1: 8", "line 3 of the segregation table comes after END"),
     ("3: 5.1\nEND\nEND", "line 3 of the segregation table comes after END"),
