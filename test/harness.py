@@ -6,6 +6,7 @@ import os
 import socket
 import subprocess
 import time
+from concurrent.futures import ThreadPoolExecutor
 from contextlib import contextmanager
 from pathlib import Path
 
@@ -16,6 +17,7 @@ HEAVIEST = 1_000_000_000
 MOST_CHANGES = 1000
 STACKS = [(bay, row) for bay in range(1, BAYS + 1) for row in range(1, ROWS + 1)]
 LARGEST_VESSEL = f"{BAYS} {ROWS} {TIERS} 0 " + " ".join(f"{b}-{r}={HEAVIEST}" for b, r in STACKS)
+SHIP_SLOTS = [f"{b}-{r}-{t}" for b in range(1, 51) for r in range(1, 25) for t in range(1, 21)]
 
 
 @contextmanager
@@ -92,3 +94,44 @@ def fill_memory():
     assert reply == "ERR unavailable" and count > 0, (count, reply)
     planner.expect(f"GET spare{count}", "ERR no_such_manifest")
     return count
+
+
+def load_ship():
+    """Loads 24,000 containers with the longest ids, as 24 versions. Returns a GET's lines."""
+    Client().expect("CREATE ship 50 24 20 1000000", "CREATED 0")
+    adds = [f"ADD {n:064} {slot} 20000 none" for n, slot in enumerate(SHIP_SLOTS)]
+    assert amend_in_batches("ship", 0, adds) == 24
+    return [f"{slot} {n:064} 20000 none" for n, slot in enumerate(SHIP_SLOTS)]
+
+
+def send_until_full(requests):
+    """Sends changes until one gets ERR unavailable. Returns how many were carried out."""
+    clerk, count = Client(), 0
+    for request in requests:
+        reply = clerk.ask(request)
+        if reply == "ERR unavailable":
+            break
+        assert reply.startswith(("CREATED", "ACCEPTED", "LIMITED")), f"{request[:200]}: {reply}"
+        count += 1
+
+    return count
+
+
+def add_spares(numbers, planners=16):
+    """Creates small manifests, several at once. Returns how many there was room for."""
+    def work(first):
+        return send_until_full(f"CREATE spare{n} 20 8 6 120000" for n in numbers[first::planners])
+
+    with ThreadPoolExecutor(planners) as pool:
+        return sum(pool.map(work, range(planners)))
+
+
+def stop(server):
+    server.terminate()
+    assert server.wait(30) == 0, "the server didn't stop cleanly"
+
+
+def expect_listing_soon(arguments, version, lines):
+    start = time.monotonic()
+    assert Client().get(arguments) == (version, lines), f"GET {arguments} reads differently"
+    assert time.monotonic() - start < 10, f"GET {arguments} had to wait"

@@ -1,0 +1,33 @@
+#!/usr/bin/env python3
+"""Reads a ship of 24,000 containers from the built server, as small manifests fill its 256 MB."""
+from harness import (
+    MOST_CHANGES, add_spares, expect_listing_soon, load_ship, running_server, send_until_full, stop,
+    timed,
+)
+
+
+def fill_and_reweigh():
+    """Returns the ship's version. Each reweighing leaves the listing as it was."""
+    assert 5000 <= add_spares(range(20_000, 100_000)) < 80_000
+    changes = " + ".join(f"WEIGHT {n:064} 20000" for n in range(MOST_CHANGES))
+    return 24 + send_until_full(f"AMEND ship ann 1 {base} {changes}" for base in range(24, 124))
+
+
+def read_alone(version, lines):
+    expect_listing_soon("ship", version, lines)
+    expect_listing_soon("ship 24", 24, lines)
+
+
+def main():
+    with timed("filling memory"), running_server(STET_MEMORY="256M") as server:
+        lines = load_ship()
+        assert add_spares(range(20_000)) == 20_000
+        version = fill_and_reweigh()
+        read_alone(version, lines)
+        stop(server)
+
+    with timed("starting with memory full"), running_server(STET_MEMORY="256M"):
+        read_alone(version, lines)
+
+
+main()
