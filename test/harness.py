@@ -135,3 +135,32 @@ def expect_listing_soon(arguments, version, lines):
     start = time.monotonic()
     assert Client().get(arguments) == (version, lines), f"GET {arguments} reads differently"
     assert time.monotonic() - start < 10, f"GET {arguments} had to wait"
+
+
+def ask_without_reading(request, count):
+    readers = [Client(small_buffers=True) for _ in range(count)]
+    time.sleep(0.3)  # Once they've all been accepted, their requests compete for memory.
+    for reader in readers:
+        reader.socket.sendall(request.encode())
+
+    return readers
+
+
+def count_whole_replies(readers, repeats=1):
+    """Takes pairs of a reader and their whole reply. Each must get that, or just ERR busy."""
+    def read(reader, whole):
+        for _ in range(repeats):
+            reply = reader.replies.read(len(whole))
+            if reply == "ERR busy\n":
+                return False
+            assert reply == whole, f"cut short at {len(reply)} bytes"
+
+        return True
+
+    with ThreadPoolExecutor(min(len(readers), 200)) as pool:
+        return sum(pool.map(read, *zip(*readers)))
+
+
+def listing(version, lines):
+    """The reply to a GET of a version that amend_in_batches made."""
+    return "".join(f"{line}\n" for line in [f"MANIFEST {version} {len(lines)} ann {version}", *lines])

@@ -1,9 +1,18 @@
 #!/usr/bin/env python3
 """Reads a ship of 24,000 containers from the built server, as small manifests fill its 256 MB."""
+import time
+
 from harness import (
-    MOST_CHANGES, add_spares, expect_listing_soon, load_ship, running_server, send_until_full, stop,
-    timed,
+    MOST_CHANGES, add_spares, ask_without_reading, count_whole_replies, expect_listing_soon, listing,
+    load_ship, running_server, send_until_full, stop, timed,
 )
+
+
+def read_after_a_pause(lines):
+    readers = ask_without_reading("GET ship\n", 20)
+    time.sleep(8)
+    whole = listing(24, lines)
+    assert count_whole_replies([(reader, whole) for reader in readers]) > 0
 
 
 def fill_and_reweigh():
@@ -22,6 +31,7 @@ def main():
     with timed("filling memory"), running_server(STET_MEMORY="256M") as server:
         lines = load_ship()
         assert add_spares(range(20_000)) == 20_000
+        read_after_a_pause(lines)
         version = fill_and_reweigh()
         read_alone(version, lines)
         stop(server)
