@@ -16,6 +16,7 @@
 13. A `LIMIT` changes no container, no other stack's limit and no other manifest. It makes no version and makes nobody's base stale, and one that's refused changes nothing.
 14. No manifest is created under a table that has lost its end.
 15. A `LIMIT` that names the limit it replaces never replaces a different one, however officers race.
+16. Short memory never leaves a reader with part of a listing. A `GET` is answered whole or with just `ERR busy`, unless its reader stalls for over 30 seconds or the server stops.
 
 ## Decided by the owner
 - The operator supplies the segregation table as a file, and each manifest keeps the copy that it was created under.
@@ -37,6 +38,7 @@
 - Versions and manifests are never removed. All are kept in memory, and once that's full, changes get `ERR unavailable`. So does a `REMOVE`, since it adds a version too, and a `LIMIT`, since each is kept with the history, even if it gives the limit that the stack had.
 - A GET of a large version waits its turn when memory is short, and gets `ERR busy` if there's still no room. Small versions and refusals don't wait for memory, however large the manifest was before or became later.
 - `RULES` changes nothing. When memory is full it's answered whole or with `ERR busy`, and is never cut short. It waits for memory as a large GET does, but only if it lists over 100 stacks.
+- A reader is cut off once the network has taken none of their reply for 60 seconds. One who reads so little that their own buffer never empties can't be told from one who has stalled.
 - A line that's cut off before its line break is ignored.
 - A connection is closed after 30 minutes of silence, or if a request takes over 30 seconds to arrive.
 - The table's lines end with LF or CR LF. Any other line break, such as a lone CR, counts as a mistake, even in a comment.

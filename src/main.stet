@@ -9,9 +9,10 @@ import tasks
 import server/config
 import server/listener
 import server/state_machine
-import ./registry { Engine }
+import ./registry
+import ./replies
 import ./segregation
-import ./talk
+import ./talk { Engine }
 
 data Options is cli.Cli {
   listen: net.Address,    // where clients connect
@@ -64,7 +65,7 @@ fn main() {
       options.data.path(),
       registry.new,
       execute: (state, command) => state.execute(command),
-      look_up: (state, query) => state.look_up(query),
+      look_up: (state, query) => replies.fetched(state.look_up(query)),
       precheck: (state, command) => state.precheck(command),
       serve: () => serve_clients(options.listen, table),
     )

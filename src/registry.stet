@@ -60,8 +60,6 @@ pub type Lookup =
   | no_such_version(current: Version)
   | needs_room(count: Size)
 
-pub shared port Engine = state_machine.Machine<Registry, Command, Query, Version, Refusal, Lookup>
-
 pub fn new() -> Registry { Registry {} }
 
 // A new manifest needs a free name, and an amendment or a limit needs its manifest to accept it.

@@ -1,14 +1,33 @@
 // Words the server's replies, each without its last line break. README.md describes the protocol.
 import ./manifest
-import ./registry { Edition }
+import ./registry { Edition, Lookup }
 import ./rules { Rules }
 import ./slot_set { SlotSet }
 import ./stowage { LimitFault }
 import ./vessel { Slot, Stack, WeightLimit }
 
-const piece_size = 8 << 10
+// When memory is short, the listener cuts off a reader who pauses during one large write.
+pub const piece_size = 8 << 10
 
-pub fn listing(edition: Edition) -> Text {
+// The reply to a GET or a RULES, unless it would list more than the query had room for.
+pub type Fetched = reply(Frozen<Text>) | needs_room(count: Size)
+
+// The engine calls this. When memory is short, a connection is ended if it holds much of its own,
+// but a Frozen isn't counted as the connection's.
+pub fn fetched(lookup: Lookup) -> Fetched {
+  var reply: Text = match lookup {
+    :found(edition) => listing(edition)
+    :rules(shown) => rules(shown)
+    :no_such_manifest => "ERR no_such_manifest"
+    :no_such_version(current) => "ERR no_such_version {current}"
+    :needs_room(count) => return :needs_room(count)
+  }
+
+  reply.shrink_to_fit()  // It's kept for as long as its reader takes.
+  :reply(Frozen.of(reply))
+}
+
+fn listing(edition: Edition) -> Text {
   var reply = "MANIFEST {edition.version} {edition.containers.size}"
   if edition.made_by is some(amendment) { reply.add(" {amendment.clerk} {amendment.number}") }
 
@@ -55,7 +74,11 @@ fn stale<E>(
 ) -> Text {
   var piece = "STALE {number} {current}"
   changed.each(slot => {
-    send_if_full(edit piece, send_ahead)
+    if piece.size >= piece_size {
+      send_ahead(piece)
+      piece.clear()
+    }
+
     piece.add(" {slot_text(slot)}")
   })
 
@@ -72,25 +95,13 @@ pub fn limit_refused(fault: LimitFault) -> Text {
   }
 }
 
-// As with STALE, the start of a long reply is given to `send_ahead`, and only its end is returned.
-pub fn rules<E>(shown: Rules, send_ahead: fn(Str) fails E) -> Text {
+fn rules(shown: Rules) -> Text {
   size = "{shown.bays} {shown.rows} {shown.tiers}"
-  var piece = "RULES {size} {shown.usual_limit} {shown.own_limits.size} {shown.pairs.size}"
-  for own in shown.own_limits {
-    send_if_full(edit piece, send_ahead)
-    piece.add("\n{own.bay}-{own.row}={own.kilos}")
-  }
+  var reply = "RULES {size} {shown.usual_limit} {shown.own_limits.size} {shown.pairs.size}"
+  for own in shown.own_limits { reply.add("\n{own.bay}-{own.row}={own.kilos}") }
+  for (a, b) in shown.pairs { reply.add("\n{a.code} {b.code}") }
 
-  for (a, b) in shown.pairs { piece.add("\n{a.code} {b.code}") }
-
-  piece
-}
-
-fn send_if_full<E>(edit piece: Text, send_ahead: fn(Str) fails E) {
-  if piece.size >= piece_size {
-    send_ahead(piece)
-    piece.clear()
-  }
+  reply
 }
 
 fn slot_order(slot: Slot) -> (Int, Int, Int) { (slot.stack.bay, slot.stack.row, slot.tier) }

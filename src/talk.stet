@@ -6,10 +6,12 @@ import server/listener
 import server/state_machine
 import ./manifest { Version }
 import ./names { Name }
-import ./registry { Command, Engine, Lookup, Query, Refusal, Registry, Subject }
-import ./replies
+import ./registry { Command, Query, Refusal, Registry, Subject }
+import ./replies { Fetched, piece_size }
 import ./requests { BadRequest, Request }
 import ./segregation
+
+pub shared port Engine = state_machine.Machine<Registry, Command, Query, Version, Refusal, Fetched>
 
 // There's room for a CREATE that gives every stack of the largest vessel a limit of its own, and
 // for an AMEND of 1,000 changes with the longest ids.
@@ -26,6 +28,8 @@ pub const options: listener.Options = listener.Options {
   request_read_timeout: 30s,
   shutdown_timeout: 4s,
   files_per_connection: 0,
+  // This admits only as many as fit beside full data, so that a flood gets ERR busy and no resets.
+  memory_per_connection: 64 << 10,
 }
 
 // A manifest that this client creates gets `table`.
@@ -85,7 +89,9 @@ fn respond(
 // off. Reserving for the largest vessel every time would shut out small reads when memory is short.
 fn fetch(edit connection: listener.Connection, name: Name, subject: Subject) -> Text {
   // A listing has at most `room` containers or limits, and over 100 get 400 bytes each beforehand.
-  claim before state_machine.look_up<Registry, Command, Query, Version, Refusal, Lookup>(_, query) {
+  claim before state_machine.look_up<Registry, Command, Query, Version, Refusal, Fetched>(
+    _, query,
+  ) {
     query.room <= 100
       or (last listener.Connection.reserve_memory(_, bytes) returned _
         and bytes >= query.room * 400)
@@ -97,17 +103,25 @@ fn fetch(edit connection: listener.Connection, name: Name, subject: Subject) -> 
       or (last listener.Connection.reserve_memory(_, bytes) returned _ and bytes >= room * 400)
 
     match state_machine.look_up(Engine, Query { name, subject, room }) {
-      :found(edition) => return replies.listing(edition)
-      // When memory is short, the listener cuts off a reader who pauses during one large write.
-      :rules(shown) => return replies.rules(shown, piece => connection.send(piece))
-      :no_such_manifest => return "ERR no_such_manifest"
-      :no_such_version(current) => return "ERR no_such_version {current}"
+      :reply(reply) => return send_all_but_end(edit connection, reply.value)
       :needs_room(count) => {
         room = count + count / 8 + spare_room  // More may be added during the wait.
         connection.reserve_memory(room * memory_per_line)
       }
     }
   }
+}
+
+// Returns the last piece. The others are flushed, or `send` could gather them into a large write.
+fn send_all_but_end(edit connection: listener.Connection, reply: Str) -> Text {
+  var sent = 0
+  while reply.size - sent > piece_size {
+    connection.send(reply[sent..sent + piece_size])
+    connection.flush()
+    sent += piece_size
+  }
+
+  reply[sent..]
 }
 
 // The listener calls this whenever a connection ends, unless handle_connection returned normally.
