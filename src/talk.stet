@@ -5,6 +5,7 @@ import net
 import server/listener
 import server/state_machine
 import ./manifest { Version }
+import ./memory
 import ./names { Name }
 import ./registry { Command, Query, Refusal, Registry, Subject }
 import ./replies { Fetched, piece_size }
@@ -95,20 +96,30 @@ fn fetch(edit connection: listener.Connection, name: Name, subject: Subject) -> 
     query.room <= 100
       or (last listener.Connection.reserve_memory(_, bytes) returned _
         and bytes >= query.room * 400)
+      or (last memory.set_aside(bytes) returned _ and bytes >= query.room * 400)
   }
 
-  var room: Size = spare_room
+  var progress = try_to_send(edit connection, Query { name, subject, room: spare_room })
   loop {
-    invariant room <= 100
-      or (last listener.Connection.reserve_memory(_, bytes) returned _ and bytes >= room * 400)
-
-    match state_machine.look_up(Engine, Query { name, subject, room }) {
-      :reply(reply) => return send_all_but_end(edit connection, reply.value)
+    match progress {
+      :sent(end) => return end
       :needs_room(count) => {
         room = count + count / 8 + spare_room  // More may be added during the wait.
-        connection.reserve_memory(room * memory_per_line)
+        progress = memory.with_room(edit connection, room * memory_per_line, reader => {
+          try_to_send(edit reader, Query { name, subject, room })
+        })
       }
     }
+  }
+}
+
+// A reply that has been sent still lacks its end, which is left for the caller.
+type Progress = sent(end: Text) | needs_room(count: Size)
+
+fn try_to_send(edit connection: listener.Connection, query: Query) -> Progress {
+  match state_machine.look_up(Engine, query) {
+    :reply(reply) => :sent(send_all_but_end(edit connection, reply.value))
+    :needs_room(count) => :needs_room(count)
   }
 }
 
