@@ -21,16 +21,33 @@ SHIP_SLOTS = [f"{b}-{r}-{t}" for b in range(1, 51) for r in range(1, 25) for t i
 
 
 @contextmanager
-def running_server(**settings):
+def launched_server(settings, log=None):
     flags = ["--listen", f"127.0.0.1:{PORT}", "--data", "data", "--segregation", TABLE]
     command = [os.environ["PROGRAM"], *flags]
-    server = subprocess.Popen(command, stdout=subprocess.PIPE, env={**os.environ, **settings})
+    server = subprocess.Popen(command, stdout=subprocess.PIPE, stderr=log, env={**os.environ, **settings})
     try:
-        assert server.stdout.readline().startswith(b"listening"), "the server didn't start"
         yield server
     finally:
         server.kill()
         server.wait()
+
+
+@contextmanager
+def running_server(**settings):
+    with launched_server(settings) as server:
+        assert server.stdout.readline().startswith(b"listening"), "the server didn't start"
+        yield server
+
+
+def starts_and_answers(memory):
+    """Returns False if the server says that it needs more memory. Else it has to answer."""
+    with open("start.log", "w") as log, launched_server({"STET_MEMORY": memory}, log) as server:
+        if server.stdout.readline().startswith(b"listening"):
+            Client().expect("GET ship 0", "MANIFEST 0 0")
+            return True
+
+        assert server.wait(30) == 2 and "needs more memory" in Path("start.log").read_text()
+        return False
 
 
 @contextmanager

@@ -4,7 +4,7 @@ import time
 
 from harness import (
     MOST_CHANGES, add_spares, ask_without_reading, count_whole_replies, expect_listing_soon, listing,
-    load_ship, running_server, send_until_full, stop, timed,
+    load_ship, running_server, send_until_full, starts_and_answers, stop, timed,
 )
 
 
@@ -28,10 +28,18 @@ def read_alone(version, lines):
 
 
 def main():
-    with timed("filling memory"), running_server(STET_MEMORY="256M") as server:
+    with timed("loading and pausing"), running_server(STET_MEMORY="256M") as server:
         lines = load_ship()
         assert add_spares(range(20_000)) == 20_000
         read_after_a_pause(lines)
+        stop(server)
+
+    with timed("starting with too little memory"):
+        assert not starts_and_answers("64M")
+        starts_and_answers("128M")
+
+    with timed("filling memory"), running_server(STET_MEMORY="256M") as server:
+        read_alone(24, lines)
         version = fill_and_reweigh()
         read_alone(version, lines)
         stop(server)
