@@ -17,7 +17,8 @@
 14. No manifest is created under a table that has lost its end.
 15. A `LIMIT` that names the limit it replaces never replaces a different one, however officers race.
 16. Short memory never leaves a reader with part of a listing. A `GET` is answered whole or with just `ERR busy`, unless its reader stalls for over 30 seconds or the server stops.
-17. With 256 MB or more, a lone reader can fetch any version of up to 24,000 containers, however much the server has been asked to store.
+17. With 256 MB or more, a lone reader can fetch any version of up to 24,000 containers, however much the server has been asked to store. That needn't hold for data that an earlier build filled.
+18. The server never prints `listening` without the memory to answer. It starts under the limit that its data was written under, however full, also after a crash.
 
 ## Decided by the owner
 - The operator supplies the segregation table as a file, and each manifest keeps the copy that it was created under.
@@ -37,7 +38,7 @@
 - Empty changes count toward the limit of 1,000, so a line with 1,000 `+` words after its base gets `ERR invalid arguments`.
 - A container fills one slot and has one class. It needn't have another beneath it, so a stack can be planned in any order.
 - Versions and manifests are never removed. All are kept in memory, and once that's full, changes get `ERR unavailable`. So does a `REMOVE`, since it adds a version too, and a `LIMIT`, since each is kept with the history, even if it gives the limit that the stack had. Replies that are still being read count too, so a crowd of slow readers can bring that on early, until they finish.
-- A GET of a large version waits its turn when memory is short, and gets `ERR busy` if there's still no room after about 30 seconds, or if open connections have taken the room that's kept for readers. Small versions and refusals don't wait for memory, however large the manifest was before or became later.
+- A GET of a large version waits its turn when memory is short, and gets `ERR busy` if there's still no room after about 30 seconds, or at once if open connections have taken the room that's kept for readers. Small versions and refusals don't wait for memory, however large the manifest was before or became later.
 - `RULES` changes nothing. When memory is full it's answered whole or with `ERR busy`, and is never cut short. It waits for memory as a large GET does, but only if it lists over 100 stacks.
 - A reader is cut off once the network has taken none of their reply for 60 seconds. One who reads so little that their own buffer never empties can't be told from one who has stalled.
 - A line that's cut off before its line break is ignored.

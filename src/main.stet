@@ -9,6 +9,7 @@ import tasks
 import server/config
 import server/listener
 import server/state_machine
+import ./memory
 import ./registry
 import ./replies
 import ./segregation
@@ -43,7 +44,20 @@ fn complaint(problem: segregation.BadTable) -> LogLine {
   }
 }
 
+// With too little memory left, the listener would take connections and answer none of them.
+fn check_memory() {
+  // The first snapshot trims the manifests, whether or not it can then be saved.
+  if memory.is_overfull() { _ = state_machine.snapshot_now(Engine) }
+  if memory.is_overfull() {
+    fail config.exit_error(
+      2,
+      "the server needs more memory for its data. Raise STET_MEMORY, or the container's limit",
+    )
+  }
+}
+
 fn serve_clients(address: net.Address, table: segregation.Table) {
+  check_memory()
   has_listened = listener.serve(
     address.host,
     address.port,

@@ -215,6 +215,24 @@ pub fn Manifest.new(take vessel: Vessel, take table: segregation.Table) -> Manif
 
 pub fn Manifest.version(self) -> Version { @history.size }
 
+// Whether both have the same versions, table and limits, however they're laid out in memory.
+pub spec fn Manifest.is_same_as(self, other: Manifest) -> Bool {
+  identical(@history, other.history)
+    and identical(@limit_changes, other.limit_changes)
+    and identical(@first_vessel(), other.first_vessel())
+    and identical(@stowage.vessel, other.stowage.vessel)
+    and identical(@stowage.table, other.stowage.table)
+}
+
+// Frees the room that was set aside for growth.
+pub fn Manifest.trim(edit self) {
+  claim @is_same_as(old self)
+
+  @stowage.trim()
+  @history.shrink_to_fit()
+  @limit_changes.shrink_to_fit()
+}
+
 // The vessel with the limits that it was created with.
 pub fn Manifest.first_vessel(self) -> read Vessel {
   if @original is some(kept) { kept.value } else { @stowage.vessel }

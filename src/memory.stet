@@ -1,11 +1,16 @@
 // Shares out the process's memory. The state machine refuses changes once the manifests take 78%
 // of it, and undoes one that takes them past 80%. The listener's reservations stop at 75%.
 import runtime
+import serving
 import server/listener
 import server/slots
 
 // A reader waits this long for memory, as in the listener's own line.
 const longest_wait = 30s
+
+// Whether the manifests leave too little for connections and their replies. Those that were written
+// under this limit never do, once they've been trimmed.
+pub fn is_overfull() -> Bool { serving.lasts_past(82, 0) }
 
 // Runs `work`, which builds and sends a reply, once there's room for `bytes` more. If there's no
 // room in time, it fails with `:full`.

@@ -9,7 +9,7 @@ import ./segregation
 import ./stowage { Containers, LimitFault }
 import ./vessel { Stack, Vessel, WeightLimit }
 
-pub type Registry { pub readonly manifests: Map<Name, Manifest> = Map() }
+pub type Registry { pub readonly manifests: Map<Name, Manifest> = Map(), is_trimmed: Bool = false }
 
 // A manifest's table is saved with it, so a later change to the operator's file can't make an
 // accepted version unsafe, or change what a logged command does.
@@ -244,6 +244,20 @@ fn find_edition(wanted: Manifest, version: Version, room: Size) -> Lookup {
 // They keep their order, since each amendment has to meet the limits that it met the first time.
 pub Registry is state_machine.InRows {
   Row = Command
+
+  // A list doubles while memory is plentiful, and grows by less once it's short. So manifests that
+  // have just been loaded may take more than they did when they were written. This gives that back.
+  fn begin_rows(edit self) {
+    claim every name: Name {
+      @manifests.has(name) == (old @manifests).has(name)
+        and (not @manifests.has(name) or @manifests[name].is_same_as((old @manifests)[name]))
+    }
+
+    if @is_trimmed { return }
+    for _, edit loaded in @manifests { loaded.trim() }
+    @manifests.shrink_to_fit()
+    @is_trimmed = true
+  }
 
   fn each_row(self, save: fn(take Command)) {
     for name, saved in @manifests {

@@ -73,6 +73,16 @@ pub fn Stowage.new(take vessel: Vessel, take table: segregation.Table) -> Stowag
   Stowage { vessel, table }
 }
 
+// Frees the room that was set aside for growth.
+pub fn Stowage.trim(edit self) {
+  claim identical(SpecMap.of(@containers), SpecMap.of(old @containers))
+  claim identical(@vessel, old @vessel) and identical(@table, old @table)
+
+  @containers.shrink_to_fit()
+  @occupants.shrink_to_fit()
+  @stack_weights.shrink_to_fit()
+}
+
 // The load with this container in place of any that has the same id, or with none of that id.
 pub spec fn with_container(load: Load, id: ContainerId, container: Container?) -> Load {
   if container is some(aboard) { load.with_entry(id, aboard) } else { load.without(id) }
