@@ -247,6 +247,7 @@ pub Registry is state_machine.InRows {
 
   // A list doubles while memory is plentiful, and grows by less once it's short. So manifests that
   // have just been loaded may take more than they did when they were written. This gives that back.
+  // It copies every list, so only the first snapshot after a load does it.
   fn begin_rows(edit self) {
     claim every name: Name {
       @manifests.has(name) == (old @manifests).has(name)
