@@ -16,13 +16,17 @@ with scenarios
 
 const flags: [Str] = ["--listen", "127.0.0.1:8090", "--data", "data", "--segregation", "table.txt"]
 
-fn with_server(scenario: fn()) {
-  scenarios.run(
-    main,
-    settings: flags,
-    files: [("table.txt", model.table_file(aurora.forbidden))],
-    scenario,
-  )
+const auroras_table: Text = model.table_file(aurora.forbidden)
+const one_pair = "3: 5.1\nEND"
+
+// Runs a scenario once the server has started on fresh data, with this in table.txt.
+fn with_server(table: Str = auroras_table, scenario: fn()) {
+  scenarios.run(main, settings: flags, files: [("table.txt", table)], scenario)
+}
+
+// Runs a scenario on a disk that has these files, and leaves it to start the server.
+fn with_stopped_server(files: [(Str, [u8])], scenario: fn()) {
+  scenarios.run(main, autostart: false, settings: flags, files: files, scenario)
 }
 
 // Sends a request on the named connection, which stays open. Returns the reply, which is empty if
@@ -269,10 +273,8 @@ test "a manifest keeps its table when the operator's file changes" {
   })
 }
 
-test "RULES shows the limits and the table that each manifest was created with" {
-  with_server(() => {
-    write_file("table.txt", "5.1: 8 3\n3: 5.1 2.1\n1.1: 1.1\nEND\n")
-    restart_after(:shutdown)
+test "RULES shows each manifest's own limits and table, though the operator's file has changed" {
+  with_server("5.1: 8 3\n3: 5.1 2.1\n1.1: 1.1\nEND\n", () => {
     expect send("before", "CREATE aurora 20 8 6 120000 10-1=0 2-1=90000 1-3=120000 1-1=60000")
       == "CREATED 0"
     expect send("before", "CREATE borealis 4 4 4 50000 01-2=40000") == "ERR invalid stack"
@@ -301,9 +303,7 @@ test "a bad RULES is told what's wrong, and leaves the connection open" {
 }
 
 test "the largest vessel's rules arrive whole, and before the next reply" {
-  with_server(() => {
-    write_file("table.txt", "8: 4.3 none\nEND\n")
-    restart_after(:shutdown)
+  with_server("8: 4.3 none\nEND\n", () => {
     limits = List.filled_by(3960, n => "{n / 40 + 1}-{n % 40 + 1}=1000000000")
     expect send("ann", "CREATE big 99 40 30 1 {limits.reversed().join(" ")}") == "CREATED 0"
     replies = write_bytes_until(
@@ -332,33 +332,18 @@ test "the server won't start with a mistake or no pairs in its segregation table
     ("3: 5.1\n8: 4.4\nEND\n", "line 2 of the segregation table"),
     ("# 3: 5.1\nEND\n", "the segregation table has no pairs"),
   )
-  with_server(() => {
-    send_sigterm()
-    write_file("table.txt", file)
-    since = checkpoint()
-    start([])
-    wait(1s)
-    expect since.exit_codes() == [2]
-    expect since.was_logged(complaint)
-  })
+  expect_table_refused(file, complaint)
 }
 
 test "the server won't start without the rules that follow a comment and a lone CR" {
-  with_server(() => {
-    send_sigterm()
-    write_file("table.txt", "3: 5.1 # fuel\r8: 4.3\r{each("END\r", "\nEND\n")}")
-    since = checkpoint()
-    start([])
-    wait(1s)
-    expect since.exit_codes() == [2]
-    expect since.was_logged("line 1 of the segregation table has a line break that isn't LF")
-  })
+  file = "3: 5.1 # fuel\r8: 4.3\r{each("END\r", "\nEND\n")}"
+  expect_table_refused(file, "line 1 of the segregation table has a line break that isn't LF")
 }
 
 const sample: [u8] = embed "../segregation.sample.txt"
 
 fn expect_table_refused(file: [u8], complaint: Str) {
-  scenarios.run(main, autostart: false, settings: flags, files: [("table.txt", file)], () => {
+  with_stopped_server([("table.txt", file)], () => {
     since = checkpoint()
     start([])
     wait(1s)
@@ -391,7 +376,7 @@ test "the server won't start unless END comes last in its table, after a pair" {
 test "END may have spaces and a comment, and blank lines and comments may follow" {
   file =
     each("3: 5.1\nEND", "3: 5.1\r\nEND", "3: 5.1\r\nEND\r\n", "3: 5.1\n  END # checked\n\n# a note")
-  scenarios.run(main, settings: flags, files: [("table.txt", file)], () => {
+  with_server(file, () => {
     expect send("ann", "CREATE v 4 2 3 60000") == "CREATED 0"
     expect send("ann", "RULES v") == "RULES 4 2 3 60000 0 1\n3 5.1"
   })
@@ -445,22 +430,22 @@ test "a shutdown doesn't wait for an idle client" {
 const third_version = "MANIFEST 3 3 bob 2\n1-1-1 C 20000 5.1\n3-2-1 B 41000 none\n4-1-1 A 30000 3"
 const sixth_version = "MANIFEST 6 3 ann 5\n1-1-1 D 9000 none\n2-2-2 C 500 none\n4-1-1 A 30000 3"
 
-fn expect_amend(rest: Str, reply: Str) { expect send("clerks", "AMEND aurora {rest}") == reply }
-
 fn swap_and_reweigh() {
   expect send("clerks", "CREATE aurora 4 2 2 60000") == "CREATED 0"
-  expect_amend(
-    "ann 1 0 ADD A 1-1-1 30000 3 + ADD B 1-1-2 28000 none + ADD C 4-1-1 20000 5.1",
-    "ACCEPTED 1 1",
-  )
-  expect_amend("ann 2 1 MOVE A 4-1-1", "REFUSED 2 occupied 4-1-1 C")
-  expect_amend("ann 3 1 MOVE A 4-1-1 + MOVE C 1-1-1", "ACCEPTED 3 2")
+  expect send(
+    "clerks",
+    "AMEND aurora ann 1 0 ADD A 1-1-1 30000 3 + ADD B 1-1-2 28000 none + ADD C 4-1-1 20000 5.1",
+  ) == "ACCEPTED 1 1"
+  expect send("clerks", "AMEND aurora ann 2 1 MOVE A 4-1-1") == "REFUSED 2 occupied 4-1-1 C"
+  expect send("clerks", "AMEND aurora ann 3 1 MOVE A 4-1-1 + MOVE C 1-1-1") == "ACCEPTED 3 2"
   expect send("clerks", "GET aurora")
     == "MANIFEST 2 3 ann 3\n1-1-1 C 20000 5.1\n1-1-2 B 28000 none\n4-1-1 A 30000 3"
 
-  expect_amend("bob 1 2 WEIGHT B 41000", "REFUSED 1 overweight 1-1 61000 60000")
-  expect_amend("bob 2 2 WEIGHT B 41000 + MOVE B 2-2-1 + MOVE B 3-2-1", "ACCEPTED 2 3")
-  expect_amend("cat 1 2 REMOVE C", "STALE 1 3 1-1-2 3-2-1")
+  expect send("clerks", "AMEND aurora bob 1 2 WEIGHT B 41000")
+    == "REFUSED 1 overweight 1-1 61000 60000"
+  expect send("clerks", "AMEND aurora bob 2 2 WEIGHT B 41000 + MOVE B 2-2-1 + MOVE B 3-2-1")
+    == "ACCEPTED 2 3"
+  expect send("clerks", "AMEND aurora cat 1 2 REMOVE C") == "STALE 1 3 1-1-2 3-2-1"
 }
 
 fn try_bad_restows() {
@@ -471,33 +456,38 @@ fn try_bad_restows() {
     ("cat 5 3 MOVE A 5-1-1 + REMOVE C + WEIGHT C 100", "5 no_such_container for C"),
     ("cat 6 3 MOVE A 2-2-2 + ADD A 1-2-1 100 none", "6 already_aboard 2-2-2 for A"),
   ] {
-    expect_amend(rest, "REFUSED {reply}")
+    expect send("clerks", "AMEND aurora {rest}") == "REFUSED {reply}"
     expect send("clerks", "GET aurora") == third_version
   }
 }
 
 fn remove_and_add_again() {
-  expect_amend("cat 7 3 ADD D 1-1-1 9000 none + REMOVE C", "ACCEPTED 7 4")
-  expect_amend("cat 8 4 REMOVE B", "ACCEPTED 8 5")
-  expect_amend("cat 9 5 REMOVE B", "REFUSED 9 no_such_container")
-  expect_amend("ann 4 4 REMOVE A", "STALE 4 5 3-2-1")
+  expect send("clerks", "AMEND aurora cat 7 3 ADD D 1-1-1 9000 none + REMOVE C") == "ACCEPTED 7 4"
+  expect send("clerks", "AMEND aurora cat 8 4 REMOVE B") == "ACCEPTED 8 5"
+  expect send("clerks", "AMEND aurora cat 9 5 REMOVE B") == "REFUSED 9 no_such_container"
+  expect send("clerks", "AMEND aurora ann 4 4 REMOVE A") == "STALE 4 5 3-2-1"
 
-  expect_amend("ann 5 5 ADD C 2-2-2 500 none + ADD E 1-2-1 500 none + REMOVE E", "ACCEPTED 5 6")
-  expect_amend("bob 3 5 REMOVE A", "STALE 3 6 2-2-2")
+  expect send(
+    "clerks",
+    "AMEND aurora ann 5 5 ADD C 2-2-2 500 none + ADD E 1-2-1 500 none + REMOVE E",
+  ) == "ACCEPTED 5 6"
+  expect send("clerks", "AMEND aurora bob 3 5 REMOVE A") == "STALE 3 6 2-2-2"
 }
 
 fn try_malformed_restows() {
   for changes in ["REMOVE A +", "REMOVE A + + REMOVE C", "REMOVE A 4-1-1"] {
-    expect_amend("ann 6 0 {changes}", "ERR invalid change")
+    expect send("clerks", "AMEND aurora ann 6 0 {changes}") == "ERR invalid change"
   }
 
-  expect_amend("ann 6 0 REMOVE A + MOVE C 1-1-02 + WEIGHT D 0", "ERR invalid slot")
-  expect_amend("ann 6 0 {List.filled(1001, "WEIGHT A 1").join(" + ")}", "ERR invalid arguments")
+  expect send("clerks", "AMEND aurora ann 6 0 REMOVE A + MOVE C 1-1-02 + WEIGHT D 0")
+    == "ERR invalid slot"
+  expect send("clerks", "AMEND aurora ann 6 0 {List.filled(1001, "WEIGHT A 1").join(" + ")}")
+    == "ERR invalid arguments"
   expect send("clerks", "GET aurora") == sixth_version
 }
 
 test "clerks swap, reweigh and remove containers, and every version survives a restart" {
-  scenarios.run(main, settings: flags, files: [("table.txt", "3: 5.1\nEND")], () => {
+  with_server(one_pair, () => {
     swap_and_reweigh()
     try_bad_restows()
     remove_and_add_again()
@@ -513,10 +503,11 @@ test "clerks swap, reweigh and remove containers, and every version survives a r
 test "a removal leaves those above it where they are, and earlier versions still show it" {
   with_server(() => {
     expect send("clerks", "CREATE aurora 1 1 2 10") == "CREATED 0"
-    expect_amend("ann 1 0 ADD A 1-1-1 6 none + ADD B 1-1-2 4 none", "ACCEPTED 1 1")
-    expect_amend("ann 2 1 REMOVE A", "ACCEPTED 2 2")
-    expect_amend("ann 3 2 ADD A 9-9-9 99 3 + REMOVE A", "ACCEPTED 3 3")
-    expect_amend("bob 1 2 REMOVE B", "STALE 1 3")
+    expect send("clerks", "AMEND aurora ann 1 0 ADD A 1-1-1 6 none + ADD B 1-1-2 4 none")
+      == "ACCEPTED 1 1"
+    expect send("clerks", "AMEND aurora ann 2 1 REMOVE A") == "ACCEPTED 2 2"
+    expect send("clerks", "AMEND aurora ann 3 2 ADD A 9-9-9 99 3 + REMOVE A") == "ACCEPTED 3 3"
+    expect send("clerks", "AMEND aurora bob 1 2 REMOVE B") == "STALE 1 3"
     expect send("bob", "GET aurora 1") == "MANIFEST 1 2 ann 1\n1-1-1 A 6 none\n1-1-2 B 4 none"
     for version in [2, 3] {
       expect send("bob", "GET aurora {version}")
@@ -529,40 +520,41 @@ test "a removal leaves those above it where they are, and earlier versions still
 
 const changed_rules = "RULES 4 2 3 60000 3 1\n1-1=70000\n2-1=45000\n3-2=0\n3 5.1"
 
-fn expect_limit(rest: Str, reply: Str) { expect send("clerks", "LIMIT {rest}") == reply }
-
 fn raise_and_lower_limits() {
   expect send("clerks", "CREATE aurora 4 2 3 60000 4-2=0") == "CREATED 0"
   expect send("clerks", "CREATE borealis 4 2 3 60000") == "CREATED 0"
-  expect_amend("ann 1 0 ADD A 1-1-1 30000 none + ADD B 2-1-1 20000 none", "ACCEPTED 1 1")
-  expect_amend("ann 2 1 ADD C 1-1-2 35000 none", "REFUSED 2 overweight 1-1 65000 60000")
+  expect send("clerks", "AMEND aurora ann 1 0 ADD A 1-1-1 30000 none + ADD B 2-1-1 20000 none")
+    == "ACCEPTED 1 1"
+  expect send("clerks", "AMEND aurora ann 2 1 ADD C 1-1-2 35000 none")
+    == "REFUSED 2 overweight 1-1 65000 60000"
 
-  expect_limit("aurora 1-1 70000", "LIMITED 1-1 70000")
-  expect_amend("ann 2 1 ADD C 1-1-2 35000 none", "ACCEPTED 2 2")
-  expect_limit("aurora 1-1 070000", "LIMITED 1-1 70000")
+  expect send("clerks", "LIMIT aurora 1-1 70000") == "LIMITED 1-1 70000"
+  expect send("clerks", "AMEND aurora ann 2 1 ADD C 1-1-2 35000 none") == "ACCEPTED 2 2"
+  expect send("clerks", "LIMIT aurora 1-1 070000") == "LIMITED 1-1 70000"
 
-  expect_limit("aurora 2-1 45000", "LIMITED 2-1 45000")
-  expect_amend("bob 1 2 ADD D 2-1-2 25001 none", "REFUSED 1 overweight 2-1 45001 45000")
-  expect_amend("bob 2 2 ADD D 2-1-2 25000 none", "ACCEPTED 2 3")
+  expect send("clerks", "LIMIT aurora 2-1 45000") == "LIMITED 2-1 45000"
+  expect send("clerks", "AMEND aurora bob 1 2 ADD D 2-1-2 25001 none")
+    == "REFUSED 1 overweight 2-1 45001 45000"
+  expect send("clerks", "AMEND aurora bob 2 2 ADD D 2-1-2 25000 none") == "ACCEPTED 2 3"
 
-  expect_limit("aurora 4-2 60000", "LIMITED 4-2 60000")
-  expect_limit("aurora 3-2 0", "LIMITED 3-2 0")
-  expect_amend("bob 3 3 MOVE D 3-2-1", "REFUSED 3 overweight 3-2 25000 0")
+  expect send("clerks", "LIMIT aurora 4-2 60000") == "LIMITED 4-2 60000"
+  expect send("clerks", "LIMIT aurora 3-2 0") == "LIMITED 3-2 0"
+  expect send("clerks", "AMEND aurora bob 3 3 MOVE D 3-2-1") == "REFUSED 3 overweight 3-2 25000 0"
   expect send("clerks", "RULES aurora") == changed_rules
   expect send("clerks", "RULES borealis") == "RULES 4 2 3 60000 0 1\n3 5.1"
 }
 
 fn try_bad_limits() {
-  expect_limit("aurora 1-1=5", "ERR invalid arguments")
-  expect_limit("aurora 01-1 x", "ERR invalid stack")
-  expect_limit("aurora 100-1 5", "ERR invalid stack")
-  expect_limit("nowhere 5-1 1000000001", "ERR invalid limit")
-  expect_limit("nowhere 5-1 5", "ERR no_such_manifest")
-  expect_limit("aurora 5-1 5", "ERR no_such_stack")
+  expect send("clerks", "LIMIT aurora 1-1=5") == "ERR invalid arguments"
+  expect send("clerks", "LIMIT aurora 01-1 x") == "ERR invalid stack"
+  expect send("clerks", "LIMIT aurora 100-1 5") == "ERR invalid stack"
+  expect send("clerks", "LIMIT nowhere 5-1 1000000001") == "ERR invalid limit"
+  expect send("clerks", "LIMIT nowhere 5-1 5") == "ERR no_such_manifest"
+  expect send("clerks", "LIMIT aurora 5-1 5") == "ERR no_such_stack"
 }
 
 test "an officer raises and lowers limits, and they survive a restart" {
-  scenarios.run(main, settings: flags, files: [("table.txt", "3: 5.1\nEND")], () => {
+  with_server(one_pair, () => {
     raise_and_lower_limits()
     try_bad_limits()
     for stop in [Stop.crash, Stop.shutdown] {
@@ -580,14 +572,15 @@ test "an officer raises and lowers limits, and they survive a restart" {
 }
 
 test "a limit can't go below what the stack holds now, but can go below what it once held" {
-  scenarios.run(main, settings: flags, files: [("table.txt", "3: 5.1\nEND")], () => {
+  with_server(one_pair, () => {
     expect send("clerks", "CREATE aurora 1 1 2 100") == "CREATED 0"
-    expect_amend("ann 1 0 ADD A 1-1-1 60 none + ADD B 1-1-2 30 none", "ACCEPTED 1 1")
-    expect_limit("aurora 1-1 89", "ERR overweight 1-1 90 89")
+    expect send("clerks", "AMEND aurora ann 1 0 ADD A 1-1-1 60 none + ADD B 1-1-2 30 none")
+      == "ACCEPTED 1 1"
+    expect send("clerks", "LIMIT aurora 1-1 89") == "ERR overweight 1-1 90 89"
     expect send("clerks", "RULES aurora") == "RULES 1 1 2 100 0 1\n3 5.1"
 
-    expect_amend("ann 2 1 REMOVE A", "ACCEPTED 2 2")
-    expect_limit("aurora 1-1 30", "LIMITED 1-1 30")
+    expect send("clerks", "AMEND aurora ann 2 1 REMOVE A") == "ACCEPTED 2 2"
+    expect send("clerks", "LIMIT aurora 1-1 30") == "LIMITED 1-1 30"
     restart_after(each(Stop.all))
     expect send("after", "GET aurora 1") == "MANIFEST 1 2 ann 1\n1-1-1 A 60 none\n1-1-2 B 30 none"
     expect send("after", "AMEND aurora ann 3 2 WEIGHT B 31") == "REFUSED 3 overweight 1-1 31 30"
@@ -596,24 +589,24 @@ test "a limit can't go below what the stack holds now, but can go below what it 
 
 fn repeat_a_limit() {
   expect send("clerks", "CREATE v 4 2 3 60000") == "CREATED 0"
-  expect_limit("v 2-1 70000 60000", "LIMITED 2-1 70000")
-  expect_limit("v 2-1 70000 60000", "ERR limit_changed 2-1 70000")
-  expect_limit("v 2-1 10000 070000", "LIMITED 2-1 10000")
-  expect_limit("v 2-1 70000 60000", "ERR limit_changed 2-1 10000")
+  expect send("clerks", "LIMIT v 2-1 70000 60000") == "LIMITED 2-1 70000"
+  expect send("clerks", "LIMIT v 2-1 70000 60000") == "ERR limit_changed 2-1 70000"
+  expect send("clerks", "LIMIT v 2-1 10000 070000") == "LIMITED 2-1 10000"
+  expect send("clerks", "LIMIT v 2-1 70000 60000") == "ERR limit_changed 2-1 10000"
   expect send("clerks", "AMEND v ann 1 0 ADD A 2-1-1 60000 none")
     == "REFUSED 1 overweight 2-1 60000 10000"
 }
 
 test "a repeated LIMIT that names the limit it replaces doesn't undo a later one" {
-  scenarios.run(main, settings: flags, files: [("table.txt", "3: 5.1\nEND")], () => {
+  with_server(one_pair, () => {
     repeat_a_limit()
     expect send("clerks", "AMEND v ann 2 0 ADD A 1-1-1 30000 none") == "ACCEPTED 2 1"
-    expect_limit("v 1-1 20000 50000", "ERR limit_changed 1-1 60000")
-    expect_limit("v 1-1 20000 60000", "ERR overweight 1-1 30000 20000")
-    expect_limit("v 1-1 30000", "LIMITED 1-1 30000")
-    expect_limit("v 5-1 5 5", "ERR no_such_stack")
-    expect_limit("nowhere 1-1 5 1000000001", "ERR invalid limit")
-    expect_limit("v 1-1 5 5 5", "ERR invalid arguments")
+    expect send("clerks", "LIMIT v 1-1 20000 50000") == "ERR limit_changed 1-1 60000"
+    expect send("clerks", "LIMIT v 1-1 20000 60000") == "ERR overweight 1-1 30000 20000"
+    expect send("clerks", "LIMIT v 1-1 30000") == "LIMITED 1-1 30000"
+    expect send("clerks", "LIMIT v 5-1 5 5") == "ERR no_such_stack"
+    expect send("clerks", "LIMIT nowhere 1-1 5 1000000001") == "ERR invalid limit"
+    expect send("clerks", "LIMIT v 1-1 5 5 5") == "ERR invalid arguments"
 
     restart_after(each(Stop.all))
     expect send("after", "RULES v") == "RULES 4 2 3 60000 2 1\n1-1=30000\n2-1=10000\n3 5.1"
@@ -634,8 +627,7 @@ type Step =
 
 test "the server gives the same replies as a plain model" (steps: List<Step>) {
   with_server(() => {
-    expect send("0", aurora.create_request()) == "CREATED 0"
-    var plain = model.new(aurora), restarts = 0
+    var plain = create_with_model("0", aurora), restarts = 0
     for number, step in steps {
       ask: Ask = match step {
         :amend(changes) => :amend(number % 2, number, plain.version(), changes)
@@ -651,7 +643,7 @@ test "the server gives the same replies as a plain model" (steps: List<Step>) {
         }
       }
 
-      expect send("{restarts}", ask.line()) == plain.reply(ask)
+      expect_models_reply("{restarts}", edit plain, ask)
     }
   })
 }
@@ -659,13 +651,10 @@ test "the server gives the same replies as a plain model" (steps: List<Step>) {
 // Short runs leave the vessel nearly empty, so this one goes on until every refusal is common.
 test "the server still matches the model after many amendments" {
   with_server(() => {
-    expect send("clerk", aurora.create_request()) == "CREATED 0"
-    var plain = model.new(aurora), rng = random.new(each(0..5)), replies = ""
+    var plain = create_with_model("clerk", aurora), rng = random.new(each(0..5)), replies = ""
     for number in 0..300 {
       ask = model.random_amendment(edit rng, 0, number, plain.version())
-      reply = send("clerk", ask.line())
-      expect reply == plain.reply(ask)
-      replies.add(reply)
+      replies.add(agreed_reply("clerk", edit plain, ask))
     }
 
     for word in ["ACCEPTED", "occupied", "overweight", "segregation"] {
@@ -675,7 +664,7 @@ test "the server still matches the model after many amendments" {
     restart_after(:shutdown)
     for version in 0..=plain.version() {
       for ask in [Ask.get(version), Ask.amend(1, 0, version, [(0, :move(18))])] {
-        expect send("reader", ask.line()) == plain.reply(ask)
+        expect_models_reply("reader", edit plain, ask)
       }
     }
   })
@@ -683,13 +672,10 @@ test "the server still matches the model after many amendments" {
 
 test "the server matches the model on restows, and on every version and base after them" {
   with_server(() => {
-    expect send("clerk", aurora.create_request()) == "CREATED 0"
-    var plain = model.new(aurora), rng = random.new(each(0..5)), replies = ""
+    var plain = create_with_model("clerk", aurora), rng = random.new(each(0..5)), replies = ""
     for number in 0..400 {
       ask = plain.random_restow(edit rng, number)
-      reply = send("clerk", ask.line())
-      expect reply == plain.reply(ask)
-      replies.add(reply)
+      replies.add(agreed_reply("clerk", edit plain, ask))
     }
 
     for word in ["ACCEPTED", "no_such_slot", "occupied", "overweight", "segregation"] {
@@ -707,10 +693,9 @@ test "the server matches the model on restows, and on every version and base aft
 test "two manifests match the model as their limits change between restows and restarts" {
   with_server(() => {
     var rng = random.new(each(0..5)), replies = ""
-    var fleet = [model.new(aurora), model.new(model.Plan { ..aurora, name: "borealis" })]
-    for plain in fleet {
-      expect send("planner", plain.plan.create_request()) == "CREATED 0"
-    }
+    var fleet = ["aurora", "borealis"].map(name => {
+      create_with_model("planner", model.Plan { ..aurora, name })
+    })
 
     for run, stop in [Stop.shutdown, Stop.crash, Stop.shutdown, Stop.power_failure] {
       for number in 0..100 {
@@ -721,18 +706,11 @@ test "two manifests match the model as their limits change between restows and r
           plain.random_restow(edit rng, number)
         }
 
-        reply = send("clerk{run}", ask.line(plain.plan.name))
-        expect reply == plain.reply(ask)
-        replies.add(reply)
+        replies.add(agreed_reply("clerk{run}", edit plain, ask))
       }
 
       restart_after(stop)
-      for edit plain in fleet {
-        expect_models_reply("reader{run}", edit plain, :rules)
-        for version in 0..=plain.version() + 1 {
-          expect_models_reply("reader{run}", edit plain, :get(version))
-        }
-      }
+      for edit plain in fleet { expect_models_manifest("reader{run}", edit plain) }
     }
 
     for word in ["ACCEPTED", "LIMITED", "ERR limit_changed", "ERR overweight"] {
@@ -741,8 +719,29 @@ test "two manifests match the model as their limits change between restows and r
   })
 }
 
+// Creates a manifest on the server, and returns its model.
+fn create_with_model(connection: Str, take plan: model.Plan) -> model.Model {
+  expect send(connection, plan.create_request()) == "CREATED 0"
+  model.new(plan)
+}
+
+// Asks both the server and the model, and returns the reply that they agree on.
+fn agreed_reply(connection: Str, edit plain: model.Model, ask: Ask) -> Text {
+  reply = send(connection, ask.line(plain.plan.name))
+  expect reply == plain.reply(ask)
+  reply
+}
+
 fn expect_models_reply(connection: Str, edit plain: model.Model, ask: Ask) {
-  expect send(connection, ask.line(plain.plan.name)) == plain.reply(ask)
+  _ = agreed_reply(connection, edit plain, ask)
+}
+
+// Reads the rules and every version, and asks for the one that doesn't exist yet.
+fn expect_models_manifest(connection: Str, edit plain: model.Model) {
+  expect_models_reply(connection, edit plain, :rules)
+  for version in 0..=plain.version() + 1 {
+    expect_models_reply(connection, edit plain, :get(version))
+  }
 }
 
 // Each run of the server has a new table, creates two more manifests, and amends all of them.
@@ -755,8 +754,7 @@ test "several manifests each keep their own versions, limits and table over rest
     for run, stop in stops {
       for name in ["north{run}", "south{run}"] {
         plan = model.random_plan(edit rng, name, forbidden)
-        expect send("clerk{run}", plan.create_request()) == "CREATED 0"
-        fleet.push(model.new(plan))
+        fleet.push(create_with_model("clerk{run}", plan))
       }
 
       for number in 0..20 * fleet.size {
@@ -768,33 +766,24 @@ test "several manifests each keep their own versions, limits and table over rest
       forbidden = model.random_pairs(edit rng)
       write_file("table.txt", model.table_file(forbidden))
       restart_after(stop)
-      for edit plain in fleet {
-        expect_models_reply("reader{run}", edit plain, :rules)
-        for version in 0..=plain.version() + 1 {
-          expect_models_reply("reader{run}", edit plain, :get(version))
-        }
-      }
+      for edit plain in fleet { expect_models_manifest("reader{run}", edit plain) }
     }
   })
 }
 
 test "after a restart, every pair of classes gets the answer that its manifest's table gave" {
-  with_server(() => {
-    var rng = random.new(1), fleet = List<model.Model>()
+  var rng = random.new(1)
+  long_lines = model.random_pairs(edit rng).sorted()
+  var many_lines = model.random_pairs(edit rng)
+  rng.shuffle(edit many_lines)
+  with_server(model.table_file(long_lines), () => {
+    first = create_with_model("first", model.Plan { ..aurora, forbidden: long_lines })
+    write_file("table.txt", model.table_file(many_lines))
+    restart_after(:shutdown)
+    plan = model.Plan { ..aurora, name: "borealis", forbidden: many_lines }
+    var fleet = [first, create_with_model("second", plan)]
 
-    // The first table has long lines, and the second has many.
-    long_lines = model.random_pairs(edit rng).sorted()
-    var many_lines = model.random_pairs(edit rng)
-    rng.shuffle(edit many_lines)
-    for forbidden in [long_lines, many_lines] {
-      write_file("table.txt", model.table_file(forbidden))
-      restart_after(:shutdown)
-      plan = model.Plan { ..aurora, name: "vessel{fleet.size}", forbidden }
-      expect send(plan.name, plan.create_request()) == "CREATED 0"
-      fleet.push(model.new(plan))
-    }
-
-    write_file("table.txt", "3: 5.1\nEND")
+    write_file("table.txt", one_pair)
     restart_after(each(Stop.all))
     for edit plain in fleet {
       expect_models_reply("clerk", edit plain, :rules)
@@ -814,12 +803,9 @@ test "after a restart, every pair of classes gets the answer that its manifest's
 }
 
 test "RULES ranks every class as README.md lists them" {
-  with_server(() => {
-    every_pair: model.Pairs = List.filled_by(21 * 21, n => (20 - n / 21, n % 21))
-    write_file("table.txt", model.table_file(every_pair))
-    restart_after(:shutdown)
-    var plain = model.new(model.Plan { ..aurora, forbidden: every_pair })
-    expect send("ann", plain.plan.create_request()) == "CREATED 0"
+  every_pair: model.Pairs = List.filled_by(21 * 21, n => (20 - n / 21, n % 21))
+  with_server(model.table_file(every_pair), () => {
+    var plain = create_with_model("ann", model.Plan { ..aurora, forbidden: every_pair })
     expect_models_reply("ann", edit plain, :rules)
   })
 }
@@ -876,9 +862,8 @@ fn race_clerks(rounds: Int) -> List<List<Call<Ask, Text>>> {
 
 // Creates the manifest with some cargo for the clerks to fight over, and returns its model.
 fn load_some_cargo() -> model.Model {
-  expect send("planner", aurora.create_request()) == "CREATED 0"
-  var plain = model.new(aurora)
-  for ask in model.first_cargo { expect send("planner", ask.line()) == plain.reply(ask) }
+  var plain = create_with_model("planner", aurora)
+  for ask in model.first_cargo { expect_models_reply("planner", edit plain, ask) }
 
   plain
 }
@@ -1000,10 +985,10 @@ test "whatever fails as the server shuts down and starts again, an amendment is 
 test "whatever fails during a restow, a reader sees all of it or none" {
   with_server(() => {
     expect send("clerks", "CREATE aurora 2 1 2 9") == "CREATED 0"
-    expect_amend(
-      "ann 1 0 ADD A 1-1-1 5 none + ADD B 2-1-1 6 none + ADD C 1-1-2 1 3",
-      "ACCEPTED 1 1",
-    )
+    expect send(
+      "clerks",
+      "AMEND aurora ann 1 0 ADD A 1-1-1 5 none + ADD B 2-1-1 6 none + ADD C 1-1-2 1 3",
+    ) == "ACCEPTED 1 1"
     before = "MANIFEST 1 3 ann 1\n1-1-1 A 5 none\n1-1-2 C 1 3\n2-1-1 B 6 none"
     after = "MANIFEST 2 2 ann 2\n1-1-1 B 6 none\n2-1-1 A 5 none"
     requests = ["AMEND aurora ann 2 1 MOVE A 2-1-1 + REMOVE C + MOVE B 1-1-1", "GET aurora"]
@@ -1034,12 +1019,13 @@ test "a limit that can't be saved doesn't apply, and the connection stays open" 
   with_server(() => {
     expect send("clerks", "CREATE aurora 1 1 1 9") == "CREATED 0"
     set_disk_fault(:full)
-    expect_limit("aurora 1-1 10", "ERR unavailable")
+    expect send("clerks", "LIMIT aurora 1-1 10") == "ERR unavailable"
 
     set_disk_fault(:ok)
     wait(5s)
-    expect_amend("ann 1 0 ADD A 1-1-1 10 none", "REFUSED 1 overweight 1-1 10 9")
-    expect_limit("aurora 1-1 10", "LIMITED 1-1 10")
+    expect send("clerks", "AMEND aurora ann 1 0 ADD A 1-1-1 10 none")
+      == "REFUSED 1 overweight 1-1 10 9"
+    expect send("clerks", "LIMIT aurora 1-1 10") == "LIMITED 1-1 10"
   })
 }
 
@@ -1089,7 +1075,7 @@ type SavedIn = snapshot | log
 
 // Leaves a data folder in which every one of these requests was accepted.
 fn save_unchecked(lines: [Text], saved_in: SavedIn) {
-  table = segregation.parse("3: 5.1\nEND")
+  table = segregation.parse(one_pair)
   commands: List<Command> = lines.map(line => match requests.parse(line) {
     :create(name, vessel) => :create(name, vessel, table)
     :amend(name, amendment) => :amend(name, amendment)
@@ -1180,7 +1166,7 @@ fn start_on_old_data(saved: [List<u8>], settings: List<Text>, scenario: fn()) {
     ("data/state_machine.0", saved[0]),
     ("data/state_machine.1", saved[1]),
   ]
-  scenarios.run(main, autostart: false, settings: flags, files: files, () => {
+  with_stopped_server(files, () => {
     start(settings)
     scenario()
   })
