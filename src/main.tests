@@ -1,4 +1,5 @@
-// These tests run the real main on a simulated network, disk and clock.
+// The helpers of the tests in scenes/, which run the real main on a simulated network, disk and
+// clock.
 import concurrency_check { Call, Timing }
 import random
 import sim
@@ -7,7 +8,7 @@ import server/scenarios {
   checkpoint, close, kill, main_host, power_loss, send_sigterm, set_disk_fault, start, start_build,
   wait, write_bytes, write_bytes_until, write_file,
 }
-import ./model { Ask, Edit, Edits, Id, Limit, Position, aurora }
+import ./model { Ask, Edits, Limit, Position, aurora }
 import ./old_data
 import ./registry { Command, Refusal }
 import ./requests
@@ -17,27 +18,38 @@ with scenarios
 const flags: [Str] = ["--listen", "127.0.0.1:8090", "--data", "data", "--segregation", "table.txt"]
 
 const auroras_table: Text = model.table_file(aurora.forbidden)
-const one_pair = "3: 5.1\nEND"
+
+pub const one_pair = "3: 5.1\nEND"
 
 // Runs a scenario once the server has started on fresh data, with this in table.txt.
-fn with_server(table: Str = auroras_table, scenario: fn()) {
+pub fn with_server(table: Str = auroras_table, scenario: fn()) {
   scenarios.run(main, settings: flags, files: [("table.txt", table)], scenario)
 }
 
 // Runs a scenario on a disk that has these files, and leaves it to start the server.
-fn with_stopped_server(files: [(Str, [u8])], scenario: fn()) {
+pub fn with_stopped_server(files: [(Str, [u8])], scenario: fn()) {
   scenarios.run(main, autostart: false, settings: flags, files: files, scenario)
+}
+
+// The same, for a server that may panic as it starts. That would fail the test, so it exits with
+// the code that a real process would have.
+pub fn with_server_that_may_panic(files: [(Str, [u8])], scenario: fn()) {
+  scenarios.run(main_that_may_panic, autostart: false, settings: flags, files: files, scenario)
+}
+
+fn main_that_may_panic() -> u8 {
+  tasks.isolated(() => main()) catch _ { 101 }
 }
 
 // Sends a request on the named connection, which stays open. Returns the reply, which is empty if
 // there wasn't one.
-fn send(connection: Str, request: Str) -> Text {
+pub fn send(connection: Str, request: Str) -> Text {
   write_bytes(connection, "{request}\n", 10s).bytes().utf8_lossy().trim_end()
 }
 
-type Stop = shutdown | crash | power_failure
+pub type Stop = shutdown | crash | power_failure
 
-fn restart_after(stop: Stop) {
+pub fn restart_after(stop: Stop) {
   match stop {
     :shutdown => send_sigterm()
     :crash => kill()
@@ -45,6 +57,33 @@ fn restart_after(stop: Stop) {
   }
 
   start([])
+}
+
+// ## Comparing with the model
+
+// Creates a manifest on the server, and returns its model.
+pub fn create_with_model(connection: Str, take plan: model.Plan) -> model.Model {
+  expect send(connection, plan.create_request()) == "CREATED 0"
+  model.new(plan)
+}
+
+// Asks both the server and the model, and returns the reply that they agree on.
+pub fn agreed_reply(connection: Str, edit plain: model.Model, ask: Ask) -> Text {
+  reply = send(connection, ask.line(plain.plan.name))
+  expect reply == plain.reply(ask)
+  reply
+}
+
+pub fn expect_models_reply(connection: Str, edit plain: model.Model, ask: Ask) {
+  _ = agreed_reply(connection, edit plain, ask)
+}
+
+// Reads the rules and every version, and asks for the one that doesn't exist yet.
+pub fn expect_models_manifest(connection: Str, edit plain: model.Model) {
+  expect_models_reply(connection, edit plain, :rules)
+  for version in 0..=plain.version() + 1 {
+    expect_models_reply(connection, edit plain, :get(version))
+  }
 }
 
 test "a manifest's name stays taken after a restart" {
@@ -165,17 +204,6 @@ fn expect_three_versions(reader: Str) {
   expect send(reader, "GET borealis") == "ERR no_such_manifest"
 }
 
-test "an amendment that's cut off partway isn't applied with the weight that got through" {
-  with_server(() => {
-    expect send("ann", "CREATE aurora 1 1 1 90000") == "CREATED 0"
-    expect send("ann", "AMEND aurora ann 1 0 ADD A 1-1-1 20000 none") == "ACCEPTED 1 1"
-    expect write_bytes("ann", "AMEND aurora ann 2 1 WEIGHT A 30", 1s).bytes() == ""
-    close("ann")
-    wait(1s)
-    expect send("bob", "GET aurora") == "MANIFEST 1 1 ann 1\n1-1-1 A 20000 none"
-  })
-}
-
 test "a refusal says which rule the amendment would break" {
   with_server(() => {
     expect send("ann", "CREATE aurora 3 3 3 90000 1-1=40000") == "CREATED 0"
@@ -257,22 +285,6 @@ test "a bay-plan position with no leading zero is read as counted" {
   })
 }
 
-test "a manifest keeps its table when the operator's file changes" {
-  with_server(() => {
-    expect send("before", "CREATE earlier 2 2 2 9") == "CREATED 0"
-    write_file("table.txt", "3: 8\nEND\n")
-    restart_after(each(:shutdown, :crash))
-    expect send("after", "CREATE later 2 2 2 9") == "CREATED 0"
-    for name in ["earlier", "later"] {
-      expect send("after", "AMEND {name} ann 1 0 ADD A 1-1-1 1 3") == "ACCEPTED 1 1"
-    }
-
-    expect send("after", "AMEND earlier ann 2 1 ADD B 1-1-2 1 5.1")
-      == "REFUSED 2 segregation 1-1-1 3"
-    expect send("after", "AMEND later ann 2 1 ADD B 1-1-2 1 5.1") == "ACCEPTED 2 2"
-  })
-}
-
 test "RULES shows each manifest's own limits and table, though the operator's file has changed" {
   with_server("5.1: 8 3\n3: 5.1 2.1\n1.1: 1.1\nEND\n", () => {
     expect send("before", "CREATE aurora 20 8 6 120000 10-1=0 2-1=90000 1-3=120000 1-1=60000")
@@ -317,117 +329,8 @@ test "the largest vessel's rules arrive whole, and before the next reply" {
   })
 }
 
-test "a bad argument leaves the connection open, but a line that isn't a command closes it" {
-  with_server(() => {
-    expect send("stranger", "CREATE aurora 0 3 4 90000") == "ERR invalid size"
-    reply = write_bytes("stranger", "HELLO\nCREATE aurora 2 3 4 90000\n", 1s)
-    expect reply.bytes() == "ERR unknown_command\n"
-    expect reply.is_closed()
-    expect send("planner", "CREATE aurora 2 3 4 90000") == "CREATED 0"
-  })
-}
-
-test "the server won't start with a mistake or no pairs in its segregation table" {
-  (file, complaint) = each(
-    ("3: 5.1\n8: 4.4\nEND\n", "line 2 of the segregation table"),
-    ("# 3: 5.1\nEND\n", "the segregation table has no pairs"),
-  )
-  expect_table_refused(file, complaint)
-}
-
-test "the server won't start without the rules that follow a comment and a lone CR" {
-  file = "3: 5.1 # fuel\r8: 4.3\r{each("END\r", "\nEND\n")}"
-  expect_table_refused(file, "line 1 of the segregation table has a line break that isn't LF")
-}
-
-const sample: [u8] = embed "../segregation.sample.txt"
-
-fn expect_table_refused(file: [u8], complaint: Str) {
-  with_stopped_server([("table.txt", file)], () => {
-    since = checkpoint()
-    start([])
-    wait(1s)
-    expect since.exit_codes() == [2]
-    expect since.was_logged(complaint)
-  })
-}
-
-const no_end = "the segregation table may be cut short, and must end with END"
-
-test "the server won't start on the sample table if it's cut off in the middle of a rule" {
-  (kept, _) = sample.cut_bytes(" 4.3 5.1 5.2 6.2 7\n")
-  expect kept.ends_with("\n3: 4.2")
-  expect_table_refused(kept, no_end)
-}
-
-test "the server won't start unless END comes last in its table, after a pair" {
-  (file, complaint) = each(
-    ("3: 5.1", no_end),
-    ("3: 5.1\r", no_end),
-    ("3: 5.1\nEN", no_end),
-    ("3: 5.1\n# END", no_end),
-    ("END", "the segregation table has no pairs"),
-    ("3: 5.1\nEND\n4.1: 8", "line 3 of the segregation table comes after END"),
-    ("3: 5.1\nEND\nEND", "line 3 of the segregation table comes after END"),
-  )
-  expect_table_refused(file, complaint)
-}
-
-test "END may have spaces and a comment, and blank lines and comments may follow" {
-  file =
-    each("3: 5.1\nEND", "3: 5.1\r\nEND", "3: 5.1\r\nEND\r\n", "3: 5.1\n  END # checked\n\n# a note")
-  with_server(file, () => {
-    expect send("ann", "CREATE v 4 2 3 60000") == "CREATED 0"
-    expect send("ann", "RULES v") == "RULES 4 2 3 60000 0 1\n3 5.1"
-  })
-}
-
-test "a connection is closed after 30 minutes of silence, and not before" {
-  with_server(() => {
-    expect send("ann", "CREATE aurora 1 1 1 9") == "CREATED 0"
-    wait(29m)
-    expect send("ann", "GET aurora") == "MANIFEST 0 0"
-    wait(31m)
-    expect write_bytes("ann", "", 1s).is_closed()
-  })
-}
-
-test "a request has 30 seconds to arrive" {
-  with_server(() => {
-    expect send("ann", "CREATE aurora 1 1 1 9") == "CREATED 0"
-    expect not write_bytes("ann", "GET aur", 28s).is_closed()
-    expect send("ann", "ora") == "MANIFEST 0 0"
-
-    expect not write_bytes("ann", "AMEND aurora ann 1 0 ", 20s).is_closed()
-    expect write_bytes("ann", "ADD A 1-1-1 5 none", 12s).is_closed()
-    expect send("bob", "GET aurora") == "MANIFEST 0 0"
-  })
-}
-
-test "a line may have 128 KiB, and no part of a longer one is carried out" {
-  with_server(() => {
-    expect send("ann", "CREATE aurora 1 1 1 9".pad_end(128 << 10)) == "CREATED 0"
-    too_long = "CREATE borealis 1 1 1 9".pad_end((128 << 10) + 1)
-    reply = write_bytes("ann", "{too_long}\n", 10s)
-    expect reply.bytes() == "ERR too_long\n" and reply.is_closed()
-    expect send("bob", "GET borealis") == "ERR no_such_manifest"
-  })
-}
-
-test "a shutdown doesn't wait for an idle client" {
-  with_server(() => {
-    expect send("planner", "CREATE aurora 2 3 4 90000") == "CREATED 0"
-    since = checkpoint()
-    send_sigterm()
-    expect since.exit_codes() == [0]
-    elapsed_ms = checkpoint().at - since.at
-    expect elapsed_ms < 1000
-  })
-}
-
-// ## Restows
-
 const third_version = "MANIFEST 3 3 bob 2\n1-1-1 C 20000 5.1\n3-2-1 B 41000 none\n4-1-1 A 30000 3"
+
 const sixth_version = "MANIFEST 6 3 ann 5\n1-1-1 D 9000 none\n2-2-2 C 500 none\n4-1-1 A 30000 3"
 
 fn swap_and_reweigh() {
@@ -515,8 +418,6 @@ test "a removal leaves those above it where they are, and earlier versions still
     }
   })
 }
-
-// ## Changing a limit
 
 const changed_rules = "RULES 4 2 3 60000 3 1\n1-1=70000\n2-1=45000\n3-2=0\n3 5.1"
 
@@ -612,8 +513,6 @@ test "a repeated LIMIT that names the limit it replaces doesn't undo a later one
     expect send("after", "RULES v") == "RULES 4 2 3 60000 2 1\n1-1=30000\n2-1=10000\n3 5.1"
   })
 }
-
-// ## Against the model
 
 type Offset = Int where -3 <= it <= 1  // from the current version
 
@@ -719,31 +618,6 @@ test "two manifests match the model as their limits change between restows and r
   })
 }
 
-// Creates a manifest on the server, and returns its model.
-fn create_with_model(connection: Str, take plan: model.Plan) -> model.Model {
-  expect send(connection, plan.create_request()) == "CREATED 0"
-  model.new(plan)
-}
-
-// Asks both the server and the model, and returns the reply that they agree on.
-fn agreed_reply(connection: Str, edit plain: model.Model, ask: Ask) -> Text {
-  reply = send(connection, ask.line(plain.plan.name))
-  expect reply == plain.reply(ask)
-  reply
-}
-
-fn expect_models_reply(connection: Str, edit plain: model.Model, ask: Ask) {
-  _ = agreed_reply(connection, edit plain, ask)
-}
-
-// Reads the rules and every version, and asks for the one that doesn't exist yet.
-fn expect_models_manifest(connection: Str, edit plain: model.Model) {
-  expect_models_reply(connection, edit plain, :rules)
-  for version in 0..=plain.version() + 1 {
-    expect_models_reply(connection, edit plain, :get(version))
-  }
-}
-
 // Each run of the server has a new table, creates two more manifests, and amends all of them.
 test "several manifests each keep their own versions, limits and table over restarts" (
   seed: Int,
@@ -767,37 +641,6 @@ test "several manifests each keep their own versions, limits and table over rest
       write_file("table.txt", model.table_file(forbidden))
       restart_after(stop)
       for edit plain in fleet { expect_models_manifest("reader{run}", edit plain) }
-    }
-  })
-}
-
-test "after a restart, every pair of classes gets the answer that its manifest's table gave" {
-  var rng = random.new(1)
-  long_lines = model.random_pairs(edit rng).sorted()
-  var many_lines = model.random_pairs(edit rng)
-  rng.shuffle(edit many_lines)
-  with_server(model.table_file(long_lines), () => {
-    first = create_with_model("first", model.Plan { ..aurora, forbidden: long_lines })
-    write_file("table.txt", model.table_file(many_lines))
-    restart_after(:shutdown)
-    plan = model.Plan { ..aurora, name: "borealis", forbidden: many_lines }
-    var fleet = [first, create_with_model("second", plan)]
-
-    write_file("table.txt", one_pair)
-    restart_after(each(Stop.all))
-    for edit plain in fleet {
-      expect_models_reply("clerk", edit plain, :rules)
-
-      // Container 1 is on top of container 0. It's made harmless before the lower one changes.
-      var changes: List<(Id, Edit)> = [(0, :add(0, 1, 0)), (1, :add(1, 1, 0))]
-      for below in 0..21 {
-        changes.extend([(1, :classify(0)), (0, :classify(below))])
-        for above in 0..21 { changes.push((1, :classify(above))) }
-      }
-
-      for number, change in changes {
-        expect_models_reply("clerk", edit plain, :amend(0, number, plain.version(), [change]))
-      }
     }
   })
 }
@@ -827,8 +670,6 @@ test "after a restart, every stack has the limit that it was given" {
     }
   })
 }
-
-// ## Races and failures
 
 // Records a request and its reply, which is none if the client can't tell what became of it.
 fn record(connection: Str, ask: Ask) -> Call<Ask, Text> {
@@ -1029,21 +870,6 @@ test "a limit that can't be saved doesn't apply, and the connection stays open" 
   })
 }
 
-test "a reply isn't held back while the next request waits" {
-  (request, reply) = each(
-    ("AMEND aurora ann 1 0 ADD A 1-1-1 5 none", "ACCEPTED 1 1"),
-    ("AMEND aurora ann 1 7 ADD A 1-1-1 5 none", "STALE 1 0"),
-    ("GET aurora", "MANIFEST 0 0"),
-    ("GET", "ERR invalid arguments"),
-  )
-  with_server(() => {
-    expect send("ann", "CREATE aurora 1 1 1 90000") == "CREATED 0"
-    set_disk_fault(:slow(2s))
-    expect send("ann", "{request}\nCREATE borealis 1 1 1 9") == reply
-    expect write_bytes("ann", "", 10s).bytes() == "CREATED 0\n"
-  })
-}
-
 test "an amendment whose sync fails isn't reported as done, or as not done" {
   with_server(() => {
     expect send("ann", "CREATE aurora 1 1 1 90000") == "CREATED 0"
@@ -1051,8 +877,6 @@ test "an amendment whose sync fails isn't reported as done, or as not done" {
     expect send("ann", "AMEND aurora ann 1 0 ADD A 1-1-1 5 none") == "ERR unconfirmed"
   })
 }
-
-// ## Data from a build with other rules
 
 // The state of a build that accepts every command.
 type Unchecked { commands: List<Command> = [] }
@@ -1104,11 +928,6 @@ fn save_unchecked(lines: [Text], saved_in: SavedIn) {
   })
 }
 
-// A panic in main would fail the test, so this gives the exit code that a real process would have.
-fn main_that_may_panic() -> u8 {
-  tasks.isolated(() => main()) catch _ { 101 }
-}
-
 // Saves a manifest whose second amendment makes this change, and starts the real server on it.
 fn start_after_saving(change: Str, saved_in: SavedIn, scenario: fn(List<Int>)) {
   start_after_requests(["AMEND aurora ann 2 1 {change}"], saved_in, scenario)
@@ -1116,8 +935,7 @@ fn start_after_saving(change: Str, saved_in: SavedIn, scenario: fn(List<Int>)) {
 
 // The same, with these requests after the first amendment.
 fn start_after_requests(later: List<Text>, saved_in: SavedIn, scenario: fn(List<Int>)) {
-  files: [(Str, [u8])] = [("table.txt", "7: 8\nEND")]
-  scenarios.run(main_that_may_panic, autostart: false, settings: flags, files: files, () => {
+  with_server_that_may_panic([("table.txt", "7: 8\nEND")], () => {
     first: List<Text> = ["CREATE aurora 1 1 2 10", "AMEND aurora ann 1 0 ADD A 1-1-1 5 3"]
     save_unchecked(first + later, saved_in)
     since = checkpoint()
@@ -1157,8 +975,6 @@ test "the server won't start if a saved stack was ever heavier than its limit at
     expect send("bob", "GET aurora") == ""
   })
 }
-
-// ## Data from an earlier build
 
 fn start_on_old_data(saved: [List<u8>], settings: List<Text>, scenario: fn()) {
   files: [(Str, [u8])] = [
