@@ -7,8 +7,8 @@ import ./model { Ask, aurora }
 const flags: [Str] = ["--listen", "127.0.0.1:8090", "--data", "data", "--segregation", "table.txt"]
 
 const auroras_table: Text = model.table_file(aurora.forbidden)
-
 pub const one_pair = "3: 5.1\nEND"
+pub const two_pairs = "3: 5.1\nnone: 7\nEND"
 
 // Runs a scenario once the server has started on fresh data, with this in table.txt.
 pub fn with_server(table: Str = auroras_table, scenario: fn()) {

@@ -1,6 +1,6 @@
 // AMEND: what's accepted, and what a clerk who is refused is told.
 import server/scenarios { write_bytes_until }
-import ../main { Stop, one_pair, restart_after, send, with_server }
+import ../main { Stop, one_pair, restart_after, send, two_pairs, with_server }
 
 with scenarios
 
@@ -41,6 +41,16 @@ test "a STALE reply that's sent in pieces arrives whole, and before the next rep
     )
     expect send("bob", "AMEND aurora bob 7 0 WEIGHT C0 6\nGET aurora 0")
       == "STALE 7 1200 {slots.join(" ")}\nMANIFEST 0 0"
+  })
+}
+
+test "names that differ only in their capitals are different manifests" {
+  with_server(two_pairs, () => {
+    expect send("ann", "CREATE v 4 2 3 60000") == "CREATED 0"
+    expect send("ann", "CREATE V 1 1 1 5") == "CREATED 0"
+    expect send("ann", "AMEND v ann 1 0 ADD A 1-1-1 9 9") == "ACCEPTED 1 1"
+    expect send("ann", "AMEND V ann 1 0 ADD A 1-1-1 9 9") == "REFUSED 1 overweight 1-1 9 5"
+    expect send("ann", "GET V") == "MANIFEST 0 0"
   })
 }
 

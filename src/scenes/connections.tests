@@ -1,8 +1,21 @@
 // Lines and connections: how requests arrive, when replies leave, and what closes a connection.
 import server/scenarios { checkpoint, close, send_sigterm, set_disk_fault, wait, write_bytes }
-import ../main { send, with_server }
+import ../main { send, two_pairs, with_server }
 
 with scenarios
+
+test "a request may have tabs, extra spaces or CR LF, but a reply ends with LF alone" {
+  (start, gap, end) =
+    each(("", "\t", "\n"), ("", "   ", "\n"), ("  ", " ", "  \n"), ("", " ", "\r\n"))
+  with_server(two_pairs, () => {
+    for (request, reply) in [("CREATE v 4 2 3 60000", "CREATED 0\n"), ("GET v", "MANIFEST 0 0\n")] {
+      expect write_bytes("ann", "{start}{request.replace(" ", gap)}{end}", 1s).bytes() == reply
+    }
+
+    to_blank_line = write_bytes("ann", end, 1s)
+    expect to_blank_line.bytes() == "ERR unknown_command\n" and to_blank_line.is_closed()
+  })
+}
 
 test "a bad argument leaves the connection open, but a line that isn't a command closes it" {
   with_server(() => {

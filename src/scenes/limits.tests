@@ -1,6 +1,6 @@
 // Stacks' limits, as CREATE gives them and LIMIT changes them.
 import server/scenarios
-import ../main { Stop, one_pair, restart_after, send, with_server }
+import ../main { Stop, one_pair, restart_after, send, two_pairs, with_server }
 
 with scenarios
 
@@ -114,5 +114,17 @@ test "a repeated LIMIT that names the limit it replaces doesn't undo a later one
 
     restart_after(each(Stop.all))
     expect send("after", "RULES v") == "RULES 4 2 3 60000 2 1\n1-1=30000\n2-1=10000\n3 5.1"
+  })
+}
+
+// README.md warns of the second part.
+test "a was of 0 is compared like any other, and a limit that was changed back isn't noticed" {
+  with_server(two_pairs, () => {
+    expect send("ann", "CREATE v 4 2 3 60000 4-2=0") == "CREATED 0"
+    expect send("ann", "LIMIT v 4-2 5000 0") == "LIMITED 4-2 5000"
+    expect send("ann", "LIMIT v 4-2 9000 0") == "ERR limit_changed 4-2 5000"
+    expect send("ann", "LIMIT v 4-2 0 5000") == "LIMITED 4-2 0"
+    expect send("ann", "LIMIT v 4-2 9000 0") == "LIMITED 4-2 9000"
+    expect send("ann", "RULES v") == "RULES 4 2 3 60000 1 2\n4-2=9000\nnone 7\n3 5.1"
   })
 }

@@ -1,9 +1,12 @@
 // Starting on data that was saved before, by this build or another.
 import sim
-import server/scenarios { checkpoint, main_host, start, start_build, wait }
+import server/scenarios {
+  checkpoint, main_host, read_file_bytes, send_sigterm, start, start_build, wait, write_file,
+}
 import server/state_machine
 import ../main {
-  Stop, one_pair, restart_after, send, with_server, with_server_that_may_panic, with_stopped_server,
+  Stop, one_pair, restart_after, send, two_pairs, with_server, with_server_that_may_panic,
+  with_stopped_server,
 }
 import ../old_data
 import ../registry { Command, Refusal }
@@ -12,11 +15,32 @@ import ../segregation
 
 with scenarios
 
+const data_files: [Str] = ["data/state_machine.0", "data/state_machine.1"]
+
 test "a manifest's name stays taken after a restart" {
   with_server(() => {
     expect send("before", "CREATE aurora 2 3 4 90000") == "CREATED 0"
     restart_after(each(Stop.all))
     expect send("after", "CREATE aurora 1 1 1 1") == "ERR name_taken"
+  })
+}
+
+// README.md warns of this.
+test "a restored backup uses version numbers again" {
+  with_server(two_pairs, () => {
+    expect send("before", "CREATE v 4 2 3 60000") == "CREATED 0"
+    expect send("before", "AMEND v ann 1 0 ADD A 1-1-1 9 9") == "ACCEPTED 1 1"
+    send_sigterm()
+    backup = data_files.map(path => read_file_bytes(path) else panic("it wasn't saved"))
+    start([])
+    expect send("between", "AMEND v ann 2 1 WEIGHT A 5") == "ACCEPTED 2 2"
+
+    send_sigterm()
+    for at, path in data_files { write_file(path, backup[at]) }
+    start([])
+    expect send("after", "AMEND v ann 3 2 REMOVE A") == "STALE 3 1"
+    expect send("after", "AMEND v bob 1 1 CLASS A 3") == "ACCEPTED 1 2"
+    expect send("after", "GET v 2") == "MANIFEST 2 1 bob 1\n1-1-1 A 9 3"
   })
 }
 
@@ -125,8 +149,8 @@ test "the server won't start if a saved stack was ever heavier than its limit at
 fn start_on_old_data(saved: [List<u8>], settings: List<Text>, scenario: fn()) {
   files: [(Str, [u8])] = [
     ("table.txt", "7: 8\nEND"),
-    ("data/state_machine.0", saved[0]),
-    ("data/state_machine.1", saved[1]),
+    (data_files[0], saved[0]),
+    (data_files[1], saved[1]),
   ]
   with_stopped_server(files, () => {
     start(settings)

@@ -3,8 +3,8 @@
 import random
 import server/scenarios { checkpoint, start, wait, write_file }
 import ../main {
-  Stop, create_with_model, expect_models_reply, one_pair, restart_after, send, with_server,
-  with_stopped_server,
+  Stop, create_with_model, expect_models_reply, one_pair, restart_after, send, two_pairs,
+  with_server, with_stopped_server,
 }
 import ../model { Edit, Id, aurora }
 
@@ -62,6 +62,17 @@ test "END may have spaces and a comment, and blank lines and comments may follow
   with_server(file, () => {
     expect send("ann", "CREATE v 4 2 3 60000") == "CREATED 0"
     expect send("ann", "RULES v") == "RULES 4 2 3 60000 0 1\n3 5.1"
+  })
+}
+
+test "a table may forbid none, which an empty slot isn't, and a refusal names the first neighbor" {
+  with_server(two_pairs, () => {
+    expect send("ann", "CREATE v 4 2 3 60000") == "CREATED 0"
+    expect send("ann", "AMEND v ann 1 0 ADD A 3-1-1 9 7 + ADD B 1-2-3 9 7") == "ACCEPTED 1 1"
+    expect send("ann", "AMEND v ann 2 1 ADD C 2-1-2 9 none") == "REFUSED 2 segregation 1-2-3 7"
+    expect send("ann", "AMEND v ann 3 1 REMOVE B + ADD C 2-1-2 9 none")
+      == "REFUSED 3 segregation 3-1-1 7 for C"
+    expect send("ann", "AMEND v ann 4 1 ADD C 2-1-2 9 9") == "ACCEPTED 4 2"
   })
 }
 
