@@ -6,11 +6,9 @@ import shutil
 import socket
 
 from harness import (
-    LARGEST_VESSEL, MOST_CHANGES, STACKS, TIERS, Client, add_spares, expect_listing_soon, load_ship,
-    running_server, send_until_full, timed,
+    LARGEST_VESSEL, MOST_CHANGES, SLOTS, Client, add_spares, expect_listing_soon, load_ship,
+    reweigh_ship, running_server, send_until_full, timed,
 )
-
-SLOTS = [f"{bay}-{row}-{tier}" for bay, row in STACKS for tier in range(1, TIERS + 1)]
 
 
 def large_vessels():
@@ -26,12 +24,6 @@ def full_vessels():
         for base, first in enumerate(range(0, len(SLOTS), MOST_CHANGES)):
             slots = enumerate(SLOTS[first:first + MOST_CHANGES], first)
             yield f"AMEND full{n} ann 1 {base} " + " + ".join(f"ADD C{i} {slot} 1 3" for i, slot in slots)
-
-
-def long_history():
-    """The ship's own versions, which all list the same lines."""
-    changes = " + ".join(f"WEIGHT {n:064} 20000" for n in range(MOST_CHANGES))
-    return (f"AMEND ship ann 1 {base} {changes}" for base in itertools.count(24))
 
 
 def read_alone(lines, rng):
@@ -50,18 +42,17 @@ def fill_and_read(kind, rng):
     lines, requests = load_ship(), kind()
     while True:
         count = rng.randrange(50, 150)
-        if send_until_full(itertools.islice(requests, count)) < count:
+        if send_until_full(Client(), itertools.islice(requests, count)) < count:
             break
         expect_listing_soon("ship 24", 24, lines)
 
     add_spares(range(100_000))
     read_alone(lines, rng)
-    return lines
 
 
 def main():
     rng = random.Random(1)
-    for kind in [large_vessels, full_vessels, long_history]:
+    for kind in [large_vessels, full_vessels, reweigh_ship]:
         shutil.rmtree("data", ignore_errors=True)
         with timed(f"filling memory with {kind.__name__}"), running_server(STET_MEMORY="256M"):
             fill_and_read(kind, rng)

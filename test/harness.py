@@ -2,6 +2,7 @@
 
 They're run in an empty folder, with the program's path in PROGRAM and a free port in PORT.
 """
+import itertools
 import os
 import socket
 import subprocess
@@ -15,10 +16,13 @@ TABLE = Path(__file__).resolve().parent.parent / "segregation.sample.txt"
 BAYS, ROWS, TIERS = 99, 40, 30
 HEAVIEST = 1_000_000_000
 MOST_CHANGES = 1000
-STACKS = [(bay, row) for bay in range(1, BAYS + 1) for row in range(1, ROWS + 1)]
-LARGEST_VESSEL = f"{BAYS} {ROWS} {TIERS} 0 " + " ".join(f"{b}-{r}={HEAVIEST}" for b, r in STACKS)
+STACKS = [f"{bay}-{row}" for bay in range(1, BAYS + 1) for row in range(1, ROWS + 1)]
+SLOTS = [f"{stack}-{tier}" for stack in STACKS for tier in range(1, TIERS + 1)]
+LARGEST_VESSEL = f"{BAYS} {ROWS} {TIERS} 0 " + " ".join(f"{stack}={HEAVIEST}" for stack in STACKS)
 SHIP_SLOTS = [f"{b}-{r}-{t}" for b in range(1, 51) for r in range(1, 25) for t in range(1, 21)]
 
+
+# Starting and stopping
 
 @contextmanager
 def launched_server(settings, log=None):
@@ -39,6 +43,19 @@ def running_server(**settings):
         yield server
 
 
+def stop(server):
+    server.terminate()
+    assert server.wait(30) == 0, "the server didn't stop cleanly"
+
+
+def check_after_kill_and_shutdown(check):
+    """Call this after leaving running_server, which kills the server. It's started twice more."""
+    for last_stop in ["a kill", "a shutdown"]:
+        with timed(f"starting, reading and stopping after {last_stop}"), running_server() as server:
+            check()
+            stop(server)
+
+
 def starts_and_answers(memory):
     """Returns False if the server says that it needs more memory. Else it has to answer."""
     with open("start.log", "w") as log, launched_server({"STET_MEMORY": memory}, log) as server:
@@ -56,6 +73,8 @@ def timed(label):
     yield
     print(f"{label}: {time.monotonic() - start:.2f} s", flush=True)
 
+
+# Talking to it
 
 class Client:
     def __init__(self, small_buffers=False):
@@ -100,19 +119,6 @@ def amend_in_batches(name, base, changes):
     return base
 
 
-def fill_memory():
-    """Creates manifests until there's no room. Returns how many were confirmed."""
-    planner = Client()
-    for count in range(5000):
-        reply = planner.ask(f"CREATE spare{count} {LARGEST_VESSEL}")
-        if reply != "CREATED 0":
-            break
-
-    assert reply == "ERR unavailable" and count > 0, (count, reply)
-    planner.expect(f"GET spare{count}", "ERR no_such_manifest")
-    return count
-
-
 def load_ship():
     """Loads 24,000 containers with the longest ids, as 24 versions. Returns a GET's lines."""
     Client().expect("CREATE ship 50 24 20 1000000", "CREATED 0")
@@ -121,32 +127,62 @@ def load_ship():
     return [f"{slot} {n:064} 20000 none" for n, slot in enumerate(SHIP_SLOTS)]
 
 
-def send_until_full(requests):
+# Filling its memory
+
+def confirmation(request):
+    """The reply to a change that's carried out."""
+    command, _name, *words = request.split(maxsplit=5)
+    if command == "AMEND":
+        _clerk, number, base, _changes = words
+        return f"ACCEPTED {number} {int(base) + 1}"
+
+    return "CREATED 0" if command == "CREATE" else f"LIMITED {words[0]} {words[1]}"
+
+
+def send_until_full(client, requests):
     """Sends changes until one gets ERR unavailable. Returns how many were carried out."""
-    clerk, count = Client(), 0
+    count = 0
     for request in requests:
-        reply = clerk.ask(request)
+        reply = client.ask(request)
         if reply == "ERR unavailable":
             break
-        assert reply.startswith(("CREATED", "ACCEPTED", "LIMITED")), f"{request[:200]}: {reply}"
+        assert reply == confirmation(request), f"{request[:200]}: {reply}"
         count += 1
 
+    return count
+
+
+def add_large_spares(planner, numbers):
+    """Creates manifests for the largest vessel. Returns how many there was room for."""
+    return send_until_full(planner, (f"CREATE spare{n} {LARGEST_VESSEL}" for n in numbers))
+
+
+def fill_memory():
+    """Creates large manifests until there's no room. Returns how many were confirmed."""
+    planner = Client()
+    count = add_large_spares(planner, range(5000))
+    assert 0 < count < 5000, count
+    planner.expect(f"GET spare{count}", "ERR no_such_manifest")
     return count
 
 
 def add_spares(numbers, planners=16):
     """Creates small manifests, several at once. Returns how many there was room for."""
     def work(first):
-        return send_until_full(f"CREATE spare{n} 20 8 6 120000" for n in numbers[first::planners])
+        requests = (f"CREATE spare{n} 20 8 6 120000" for n in numbers[first::planners])
+        return send_until_full(Client(), requests)
 
     with ThreadPoolExecutor(planners) as pool:
         return sum(pool.map(work, range(planners)))
 
 
-def stop(server):
-    server.terminate()
-    assert server.wait(30) == 0, "the server didn't stop cleanly"
+def reweigh_ship():
+    """Yields amendments of what load_ship loaded, without end. Each leaves its listing as it was."""
+    changes = " + ".join(f"WEIGHT {n:064} 20000" for n in range(MOST_CHANGES))
+    return (f"AMEND ship ann 1 {base} {changes}" for base in itertools.count(24))
 
+
+# Reading, alone and in crowds
 
 def expect_listing_soon(arguments, version, lines):
     start = time.monotonic()
@@ -163,18 +199,24 @@ def ask_without_reading(request, count):
     return readers
 
 
-def count_whole_replies(readers, repeats=1):
-    """Takes pairs of a reader and their whole reply. Each must get that, or just ERR busy."""
+def count_whole_replies(readers, repeats=1, hang_up=False):
+    """Takes pairs of a reader and their whole reply. Each must get that, or just ERR busy.
+
+    With hang_up, each first stops sending, which ends any wait for memory, and must get nothing more.
+    """
     def read(reader, whole):
+        if hang_up:
+            reader.socket.shutdown(socket.SHUT_WR)
         for _ in range(repeats):
             reply = reader.replies.read(len(whole))
             if reply == "ERR busy\n":
                 return False
             assert reply == whole, f"cut short at {len(reply)} bytes"
 
+        assert not hang_up or reader.replies.read() == "", "something followed the last reply"
         return True
 
-    with ThreadPoolExecutor(min(len(readers), 200)) as pool:
+    with ThreadPoolExecutor(min(len(readers), 250)) as pool:
         return sum(pool.map(read, *zip(*readers)))
 
 

@@ -2,20 +2,21 @@
 """Changes every limit of the largest vessel through the built server, with the vessel full."""
 from concurrent.futures import ThreadPoolExecutor
 
-from harness import HEAVIEST, STACKS, TIERS, Client, amend_in_batches, fill_memory, running_server, timed
+from harness import (
+    HEAVIEST, SLOTS, STACKS, TIERS, Client, amend_in_batches, check_after_kill_and_shutdown,
+    fill_memory, running_server, timed,
+)
 
 NAME, OFFICERS = "m" * 64, 20
 HEAVY = HEAVIEST // TIERS
-NAMES = [f"{bay}-{row}" for bay, row in STACKS]
-SLOTS = [f"{stack}-{tier}" for stack in NAMES for tier in range(1, TIERS + 1)]
-LAST_LIMITS = {stack: TIERS + n for n, stack in enumerate(NAMES)}
+LAST_LIMITS = {stack: TIERS + n for n, stack in enumerate(STACKS)}
 
 
 def set_limits(limits):
     """Several officers at once each take a share of the stacks."""
     def work(first):
         officer = Client()
-        for stack in NAMES[first::OFFICERS]:
+        for stack in STACKS[first::OFFICERS]:
             officer.expect(f"LIMIT {NAME} {stack} {limits[stack]}", f"LIMITED {stack} {limits[stack]}")
 
     with ThreadPoolExecutor(OFFICERS) as pool:
@@ -26,7 +27,7 @@ def load_and_lighten():
     """Version 119 is too heavy for both the limits that the vessel starts with and its last."""
     clerk = Client()
     clerk.expect(f"CREATE {NAME} 99 40 30 0", "CREATED 0")
-    set_limits(dict.fromkeys(NAMES, HEAVIEST))
+    set_limits(dict.fromkeys(STACKS, HEAVIEST))
     base = amend_in_batches(NAME, 0, [f"ADD C{n} {slot} {HEAVY} none" for n, slot in enumerate(SLOTS)])
     clerk.expect(f"LIMIT {NAME} 99-40 {TIERS}", f"ERR overweight 99-40 {HEAVY * TIERS} {TIERS}")
     assert amend_in_batches(NAME, base, [f"WEIGHT C{n} 1" for n in range(len(SLOTS))]) == 238
@@ -69,12 +70,7 @@ def main():
         load_and_lighten()
         read_back()
 
-    for stop in ["a kill", "a shutdown"]:
-        with timed(f"starting, reading and stopping after {stop}"), running_server() as server:
-            read_back()
-            server.terminate()
-            assert server.wait(30) == 0, "the server didn't stop cleanly"
-
+    check_after_kill_and_shutdown(read_back)
     with timed("running short of memory"), running_server(STET_MEMORY="128M"):
         try_with_full_memory()
 

@@ -4,11 +4,10 @@ import time
 from concurrent.futures import ThreadPoolExecutor
 
 from harness import (
-    HEAVIEST, LARGEST_VESSEL, MOST_CHANGES, STACKS, TIERS, Client, amend_in_batches, fill_memory,
-    running_server, timed,
+    HEAVIEST, LARGEST_VESSEL, MOST_CHANGES, SLOTS, TIERS, Client, amend_in_batches,
+    check_after_kill_and_shutdown, fill_memory, running_server, timed,
 )
 
-SLOTS = [f"{bay}-{row}-{tier}" for bay, row in STACKS for tier in range(1, TIERS + 1)]
 LINES = [f"{slot} C{n} 1 none" for n, slot in enumerate(SLOTS)]
 
 
@@ -78,12 +77,7 @@ def main():
         read_full_and_empty()
         restow_a_full_vessel()
 
-    for stop in ["a kill", "a shutdown"]:
-        with timed(f"starting, reading and stopping after {stop}"), running_server() as server:
-            read_full_and_empty()
-            server.terminate()
-            assert server.wait(30) == 0, "the server didn't stop cleanly"
-
+    check_after_kill_and_shutdown(read_full_and_empty)
     with timed("running short of memory"), running_server(STET_MEMORY="128M"):
         read_small_versions_with_full_memory()
 

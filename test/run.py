@@ -4,7 +4,10 @@ import random
 import socket
 from concurrent.futures import ThreadPoolExecutor
 
-from harness import HEAVIEST, LARGEST_VESSEL, STACKS, TIERS, Client, fill_memory, running_server, timed
+from harness import (
+    HEAVIEST, LARGEST_VESSEL, SLOTS, TIERS, Client, check_after_kill_and_shutdown, fill_memory,
+    running_server, timed,
+)
 
 
 def race_for_one_stack():
@@ -40,13 +43,11 @@ def fill_largest_vessel(name):
     planner.expect(f"CREATE {name} {LARGEST_VESSEL}", "CREATED 0")
 
     lines = []
-    for bay, row in STACKS:
-        for tier in range(1, TIERS + 1):
-            base = len(lines)
-            slot, container, cargo = f"{bay}-{row}-{tier}", f"{base:064}", f"{HEAVIEST // TIERS} 5.1"
-            amendment = f"AMEND {name} {'c' * 64} {base} {base} ADD {container} {slot} {cargo}"
-            planner.expect(amendment, f"ACCEPTED {base} {base + 1}")
-            lines.append(f"{slot} {container} {cargo}")
+    for base, slot in enumerate(SLOTS):
+        container, cargo = f"{base:064}", f"{HEAVIEST // TIERS} 5.1"
+        amendment = f"AMEND {name} {'c' * 64} {base} {base} ADD {container} {slot} {cargo}"
+        planner.expect(amendment, f"ACCEPTED {base} {base + 1}")
+        lines.append(f"{slot} {container} {cargo}")
 
     return lines
 
@@ -58,8 +59,7 @@ def read_back(name, lines):
     with ThreadPoolExecutor(20) as pool:
         list(pool.map(read, range(len(lines) - 19, len(lines) + 1)))
 
-    slots = " ".join(line.split()[0] for line in lines)
-    Client().expect(f"AMEND {name} ann 1 0 WEIGHT A 1", f"STALE 1 {len(lines)} {slots}")
+    Client().expect(f"AMEND {name} ann 1 0 WEIGHT A 1", f"STALE 1 {len(lines)} {' '.join(SLOTS)}")
 
 
 def read_in_a_crowd(name, lines):
@@ -88,8 +88,7 @@ def read_with_full_memory(name, lines):
     reader.expect(f"GET {name} {len(lines) + 1}", f"ERR no_such_version {len(lines)}")
 
     # A clerk who is this far behind is told every slot.
-    slots = " ".join(line.split()[0] for line in lines)
-    reader.expect(f"AMEND {name} ann 1 0 WEIGHT A 1", f"STALE 1 {len(lines)} {slots}")
+    reader.expect(f"AMEND {name} ann 1 0 WEIGHT A 1", f"STALE 1 {len(lines)} {' '.join(SLOTS)}")
 
     # A reader who has stopped sending is told at once, and not after the 30 seconds' wait.
     reader.socket.sendall(f"GET {name}\n".encode())
@@ -99,7 +98,7 @@ def read_with_full_memory(name, lines):
 
 def refuse_a_crowd_with_full_memory(name, lines):
     """Every clerk gets their whole refusal, however far behind they are and whoever else asks."""
-    current, slots = len(lines), [" " + line.split()[0] for line in lines]
+    current, slots = len(lines), [f" {slot}" for slot in SLOTS]
     bases = [0, current - 1, current + 1] + random.Random(1).sample(range(current), 100)
     clerks = [Client() for _ in bases]
 
@@ -120,12 +119,7 @@ def main():
         with timed("filling the largest vessel"):
             lines = fill_largest_vessel(name)
 
-    for stop in ["a kill", "a shutdown"]:
-        with timed(f"starting, reading and stopping after {stop}"), running_server() as server:
-            read_back(name, lines)
-            server.terminate()
-            assert server.wait(30) == 0, "the server didn't stop cleanly"
-
+    check_after_kill_and_shutdown(lambda: read_back(name, lines))
     with timed("running short of memory"), running_server(STET_MEMORY="256M"):
         read_in_a_crowd(name, lines)
         spares = fill_memory()

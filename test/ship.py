@@ -1,10 +1,11 @@
 #!/usr/bin/env python3
 """Reads a ship of 24,000 containers from the built server, as small manifests fill its 256 MB."""
+import itertools
 import time
 
 from harness import (
-    MOST_CHANGES, add_spares, ask_without_reading, count_whole_replies, expect_listing_soon, listing,
-    load_ship, running_server, send_until_full, starts_and_answers, stop, timed,
+    Client, add_spares, ask_without_reading, count_whole_replies, expect_listing_soon, listing,
+    load_ship, reweigh_ship, running_server, send_until_full, starts_and_answers, stop, timed,
 )
 
 
@@ -16,10 +17,9 @@ def read_after_a_pause(lines):
 
 
 def fill_and_reweigh():
-    """Returns the ship's version. Each reweighing leaves the listing as it was."""
+    """Returns the ship's version."""
     assert 5000 <= add_spares(range(20_000, 100_000)) < 80_000
-    changes = " + ".join(f"WEIGHT {n:064} 20000" for n in range(MOST_CHANGES))
-    return 24 + send_until_full(f"AMEND ship ann 1 {base} {changes}" for base in range(24, 124))
+    return 24 + send_until_full(Client(), itertools.islice(reweigh_ship(), 100))
 
 
 def read_alone(version, lines):

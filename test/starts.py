@@ -4,13 +4,12 @@ import itertools
 import shutil
 
 from harness import (
-    MOST_CHANGES, STACKS, TIERS, Client, add_spares, amend_in_batches, running_server,
-    send_until_full, starts_and_answers, stop, timed,
+    MOST_CHANGES, SLOTS, Client, add_spares, amend_in_batches, running_server, send_until_full,
+    starts_and_answers, stop, timed,
 )
 
 MEGABYTES = 64
-ADDS = [f"ADD C{n} {bay}-{row}-{tier} 1 none"
-        for n, ((bay, row), tier) in enumerate(itertools.product(STACKS, range(1, TIERS + 1)))]
+ADDS = [f"ADD C{n} {slot} 1 none" for n, slot in enumerate(SLOTS)]
 
 
 def small_manifests():
@@ -20,7 +19,7 @@ def small_manifests():
 def long_history():
     assert amend_in_batches("ship", 0, ADDS[:1]) == 1
     changes = " + ".join(["WEIGHT C0 2"] * MOST_CHANGES)
-    send_until_full(f"AMEND ship ann 1 {base} {changes}" for base in itertools.count(1))
+    send_until_full(Client(), (f"AMEND ship ann 1 {base} {changes}" for base in itertools.count(1)))
 
 
 def late_growth():
