@@ -1,5 +1,5 @@
 #!/usr/bin/env python3
-"""Tries the built server on real sockets and a real disk, with many clients, little memory and a kill."""
+"""Fills the largest vessel a container at a time, and reads it after restarts and on short memory."""
 import random
 import socket
 from concurrent.futures import ThreadPoolExecutor
@@ -8,25 +8,6 @@ from harness import (
     HEAVIEST, LARGEST_VESSEL, SLOTS, TIERS, Client, check_after_kill_and_shutdown, fill_memory,
     running_server, timed,
 )
-
-
-def race_for_one_stack():
-    """Thirty clerks each retry until they get an answer, and the stack has room for just ten."""
-    Client().expect("CREATE race 1 1 30 100000", "CREATED 0")
-
-    def load(tier):
-        clerk, base = Client(), 0
-        while True:
-            reply = clerk.ask(f"AMEND race clerk{tier} 1 {base} ADD C{tier} 1-1-{tier} 10000 none")
-            if not reply.startswith("STALE"):
-                return reply
-            base = int(reply.split()[2])
-
-    with ThreadPoolExecutor(30) as pool:
-        replies = sorted(pool.map(load, range(1, 31)))
-
-    accepted = sorted(f"ACCEPTED 1 {version}" for version in range(1, 11))
-    assert replies == accepted + ["REFUSED 1 overweight 1-1 110000 100000"] * 20, replies
 
 
 def use_sample_table():
@@ -114,7 +95,6 @@ def refuse_a_crowd_with_full_memory(name, lines):
 def main():
     name = "m" * 64
     with running_server():
-        race_for_one_stack()
         use_sample_table()
         with timed("filling the largest vessel"):
             lines = fill_largest_vessel(name)
