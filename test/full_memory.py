@@ -3,7 +3,6 @@
 import itertools
 import random
 import shutil
-import socket
 
 from harness import (
     LARGEST_VESSEL, MOST_CHANGES, SLOTS, Client, add_spares, expect_listing_soon, load_ship,
@@ -33,7 +32,7 @@ def read_alone(lines, rng):
     # This reader has stopped sending, as one in a shell's pipeline has, so it can't be kept waiting.
     reader = Client()
     reader.socket.sendall(b"GET ship\n")
-    reader.socket.shutdown(socket.SHUT_WR)
+    reader.hang_up()
     assert reader.replies.read().splitlines()[1:] == lines
 
 

@@ -94,6 +94,10 @@ class Client:
         reply = self.ask(request)
         assert reply == expected, f"{request[:200]}: {reply[:200]}"
 
+    def hang_up(self):
+        """Stops sending. Replies can still be read."""
+        self.socket.shutdown(socket.SHUT_WR)
+
     def rules(self, name):
         """Returns the whole reply."""
         header = self.ask(f"RULES {name}")
@@ -206,7 +210,7 @@ def count_whole_replies(readers, repeats=1, hang_up=False):
     """
     def read(reader, whole):
         if hang_up:
-            reader.socket.shutdown(socket.SHUT_WR)
+            reader.hang_up()
         for _ in range(repeats):
             reply = reader.replies.read(len(whole))
             if reply == "ERR busy\n":

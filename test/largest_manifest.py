@@ -1,7 +1,6 @@
 #!/usr/bin/env python3
 """Fills the largest vessel a container at a time, and reads it after restarts and on short memory."""
 import random
-import socket
 from concurrent.futures import ThreadPoolExecutor
 
 from harness import (
@@ -73,7 +72,7 @@ def read_with_full_memory(name, lines):
 
     # A reader who has stopped sending is told at once, and not after the 30 seconds' wait.
     reader.socket.sendall(f"GET {name}\n".encode())
-    reader.socket.shutdown(socket.SHUT_WR)
+    reader.hang_up()
     assert reader.replies.read(100) == "ERR busy\n"
 
 
