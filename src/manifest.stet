@@ -1,43 +1,17 @@
 // One manifest: its current stowage, and the amendments that led there. Version 0 is empty, and
 // version n is what the first n accepted amendments made. A stack's limit may change between them.
-import bytes { Bytes }
-import ./names { ContainerId, Name }
-import ./segregation { Hazard }
+import ./amendments {
+  Amendment, Fault, Version, after, apply, is_named, make_sense, only_remove_takes_off,
+}
+import ./names { ContainerId }
+import ./segregation
 import ./slot_set { SlotSet }
 import ./stowage {
-  Container, Containers, LimitFault, Load, Restow, Stowage, Violation, Weight, is_safe,
-  is_well_placed, part_is_lighter, part_is_safe, restowed, stack_weight, with_container,
+  Container, Containers, LimitFault, Load, Restow, Stowage, is_safe, is_well_placed,
+  part_is_lighter, part_is_safe, restowed, stack_weight,
 }
 import ./vessel { Slot, Stack, Vessel, WeightLimit }
 
-pub type Version = Int where it >= 0
-
-pub type Change = add(Container) | move(Slot) | set_weight(Weight) | set_hazard(Hazard) | remove
-
-// One of an amendment's changes, with the container that it names.
-pub data Step { id: ContainerId, change: Change }
-
-pub const max_steps = 1000
-pub type Steps = List<Step> where 1 <= it.size <= max_steps
-
-// `number` is the clerk's own label, and `base` is the version that they last read.
-pub data Amendment { clerk: Name, number: Int, base: Version, steps: Steps }
-
-pub Amendment is Bytes {
-  is_saved = true
-  version = 2
-
-  fn upgrade(take old: AmendmentV1) -> Amendment {
-    step = Step { id: old.id, change: old.change }
-    Amendment { clerk: old.clerk, number: old.number, base: old.base, steps: [step] }
-  }
-}
-
-// As it was saved when an amendment had just one change.
-data AmendmentV1 { clerk: Name, number: Int, base: Version, id: ContainerId, change: Change }
-pub AmendmentV1 is Bytes
-
-pub type Fault = already_aboard(Slot) | no_such_container | unsafe(Violation)
 pub type Refusal = stale(current: Version, changed: SlotSet) | faulty(id: ContainerId, fault: Fault)
 
 // The slot that a container had before a whole amendment, and what the container was after it.
@@ -48,46 +22,6 @@ pub data Entry { amendment: Amendment, outcomes: List<Outcome>, count: Size }
 
 // A limit that a stack was given while this version was current.
 pub data LimitChange { version: Version, stack: Stack, kilos: WeightLimit }
-
-// What a change makes of its container, given how that is now. It's none if it isn't aboard.
-spec fn asked_for(change: Change, now: Container?) -> Container? {
-  was = now else return if change is :add(container) { container } else { none }
-  match change {
-    :add(_) => none
-    :move(slot) => Container { slot, weight: was.weight, hazard: was.hazard }
-    :set_weight(weight) => Container { slot: was.slot, weight, hazard: was.hazard }
-    :set_hazard(hazard) => Container { slot: was.slot, weight: was.weight, hazard }
-    :remove => none
-  }
-}
-
-spec fn is_named(id: ContainerId, steps: [Step]) -> Bool {
-  any step in steps { step.id == id }
-}
-
-// The load after these changes have been made in order, whether or not it's safe.
-spec fn after(load: Load, steps: [Step]) -> Load {
-  claim every id: ContainerId { is_named(id, steps) or result.get(id) == load.get(id) }
-
-  last = steps.last() else return load
-  so_far = after(load, steps[..steps.size - 1])
-  with_container(so_far, last.id, asked_for(last.change, so_far.get(last.id)))
-}
-
-// Whether each change adds a container that isn't aboard by then, or alters one that is.
-spec fn make_sense(load: Load, steps: [Step]) -> Bool {
-  every at, step in steps {
-    (step.change is :add(_)) != after(load, steps[..at]).has(step.id)
-  }
-}
-
-// Changes that make sense take a container off only if one of them removes it.
-proof fn only_remove_takes_off(load: Load, steps: [Step], id: ContainerId) {
-  require make_sense(load, steps) and load.has(id)
-  claim after(load, steps).has(id) or any step in steps { step.id == id and step.change is :remove }
-
-  if steps.size > 0 { only_remove_takes_off(load, steps[..steps.size - 1], id) }
-}
 
 proof fn same_size(a: Load, b: Load) {
   require a == b
@@ -607,18 +541,6 @@ fn Manifest.plan(self, amendment: Amendment) -> Restow fails Refusal {
   proof part_is_safe(@stowage.vessel, @stowage.table, planned, after(before, steps))
   proof part_is_safe(@stowage.vessel, @stowage.table, after(before, steps), planned)
   restow
-}
-
-fn apply(change: Change, now: Container?) -> Container? fails Fault {
-  match (change, now) {
-    (:add(container), none) => container
-    (:add(_), some(aboard)) => fail Fault.already_aboard(aboard.slot)
-    (_, none) => fail Fault.no_such_container
-    (:move(slot), some(aboard)) => Container { ..aboard, slot }
-    (:set_weight(weight), some(aboard)) => Container { ..aboard, weight }
-    (:set_hazard(hazard), some(aboard)) => Container { ..aboard, hazard }
-    (:remove, some(_)) => none
-  }
 }
 
 // The slots that later amendments touched. A base in the future has none.

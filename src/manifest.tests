@@ -1,3 +1,5 @@
+import ./amendments { Change, Step }
+
 fn slot(bay: Int, row: Int, tier: Int) -> Slot { Slot.at(bay, row, tier) else panic("not a slot") }
 
 fn amendment(base: Version, id: ContainerId, change: Change) -> Amendment {

@@ -2,7 +2,8 @@
 // runs these one at a time, and logs each command before its caller gets an answer.
 import bytes { Bytes }
 import server/state_machine
-import ./manifest { Amendment, Manifest, Version }
+import ./amendments { Amendment, Version }
+import ./manifest { Manifest }
 import ./names { Name }
 import ./rules { Rules }
 import ./segregation

@@ -1,4 +1,5 @@
 // Words the server's replies, each without its last line break. README.md describes the protocol.
+import ./amendments { Fault, Version }
 import ./manifest
 import ./registry { Edition, Lookup }
 import ./rules { Rules }
@@ -55,7 +56,7 @@ pub fn refused<E>(
   }
 }
 
-fn reason(fault: manifest.Fault) -> Text {
+fn reason(fault: Fault) -> Text {
   match fault {
     :already_aboard(slot) => "already_aboard {slot_text(slot)}"
     :no_such_container => "no_such_container"
@@ -66,12 +67,7 @@ fn reason(fault: manifest.Fault) -> Text {
   }
 }
 
-fn stale<E>(
-  number: Int,
-  current: manifest.Version,
-  changed: SlotSet,
-  send_ahead: fn(Str) fails E,
-) -> Text {
+fn stale<E>(number: Int, current: Version, changed: SlotSet, send_ahead: fn(Str) fails E) -> Text {
   var piece = "STALE {number} {current}"
   changed.each(slot => {
     if piece.size >= piece_size {

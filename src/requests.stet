@@ -1,5 +1,5 @@
 // Parses a client's line into a request. README.md describes the protocol.
-import ./manifest { Amendment, Change, Step, Steps, Version, max_steps }
+import ./amendments { Amendment, Change, Step, Steps, Version, max_steps }
 import ./names { ContainerId, Name }
 import ./segregation { Hazard }
 import ./stowage { Container, Weight }

@@ -4,7 +4,7 @@ import error
 import net
 import server/listener
 import server/state_machine
-import ./manifest { Version }
+import ./amendments { Version }
 import ./memory
 import ./names { Name }
 import ./registry { Command, Query, Refusal, Registry, Subject }
