@@ -3,6 +3,8 @@
 import ./amendments {
   Amendment, Fault, Version, after, apply, is_named, make_sense, only_remove_takes_off,
 }
+import ./history { Entry, Outcome, replay, replay_one_more, unsettled, was_touched }
+import ./limit_history { LimitChange, later_limits_dont_apply, limit_for, limit_lasts }
 import ./names { ContainerId }
 import ./segregation
 import ./slot_set { SlotSet }
@@ -14,82 +16,12 @@ import ./vessel { Slot, Stack, Vessel, WeightLimit }
 
 pub type Refusal = stale(current: Version, changed: SlotSet) | faulty(id: ContainerId, fault: Fault)
 
-// The slot that a container had before a whole amendment, and what the container was after it.
-pub data Outcome { from: Slot?, container: Container? }
-
-// An accepted amendment, with an outcome for each step's container, and the number left aboard.
-pub data Entry { amendment: Amendment, outcomes: List<Outcome>, count: Size }
-
-// A limit that a stack was given while this version was current.
-pub data LimitChange { version: Version, stack: Stack, kilos: WeightLimit }
-
 proof fn same_size(a: Load, b: Load) {
   require a == b
   claim a.size() == b.size()
   decreases a.size() + b.size()
 
   if a.entry_list().first() is some(entry) { same_size(a.without(entry.key), b.without(entry.key)) }
-}
-
-// The containers in the version that these entries lead to.
-spec fn replay(history: [Entry]) -> Load {
-  last = history.last() else return Load()
-  after(replay(history[..history.size - 1]), last.amendment.steps)
-}
-
-proof fn replay_one_more(history: [Entry], index: Int) {
-  require 0 <= index < history.size
-  claim identical(
-    replay(history[..index + 1]),
-    after(replay(history[..index]), history[index].amendment.steps),
-  )
-}
-
-// Whether this is a true record of what its amendment did to that load.
-spec fn Entry.is_true_of(self, before: Load) -> Bool {
-  steps = @amendment.steps
-  make_sense(before, steps)
-    and @count == after(before, steps).size()
-    and @outcomes.size == steps.size
-    and every at, step in steps {
-      @outcomes[at].from == before.get(step.id)?.slot
-        and @outcomes[at].container == after(before, steps).get(step.id)
-    }
-}
-
-// The limit that a stack had when this version was made.
-spec fn limit_for(first: Vessel, changes: [LimitChange], version: Int, stack: Stack) -> Int {
-  last = changes.last() else return first.limit(stack)
-  if last.stack == stack and last.version < version { return last.kilos }
-  limit_for(first, changes[..changes.size - 1], version, stack)
-}
-
-// Changes that came after a version was made have no bearing on it.
-proof fn later_limits_dont_apply(
-  first: Vessel,
-  changes: [LimitChange],
-  count: Int,
-  version: Int,
-  stack: Stack,
-) {
-  require 0 <= count <= changes.size
-  require every at in count..changes.size { changes[at].version >= version }
-  claim limit_for(first, changes, version, stack)
-    == limit_for(first, changes[..count], version, stack)
-
-  if count < changes.size {
-    later_limits_dont_apply(first, changes[..changes.size - 1], count, version, stack)
-  }
-}
-
-// A limit lasts until it's changed.
-proof fn limit_lasts(first: Vessel, changes: [LimitChange], version: Int, stack: Stack) {
-  require every change in changes { change.version < version }
-  claim limit_for(first, changes, version + 1, stack) == limit_for(first, changes, version, stack)
-
-  if changes.size > 0 {
-    limit_lasts(first, changes[..changes.size - 1], version, stack)
-  }
 }
 
 pub type Manifest {
@@ -220,33 +152,6 @@ pub fn Manifest.containers_at(self, version: Version) -> Containers? {
   }
 
   containers
-}
-
-spec fn unsettled(container: Container?, settled: SlotSet) -> Container? {
-  if container is some(aboard) and not settled.has(aboard.slot) { aboard } else { none }
-}
-
-// Adds the containers that this amendment left aboard, except those in `settled` slots.
-fn Entry.add_unsettled(self, edit containers: Containers, settled: SlotSet, left: ProofOnly<Load>) {
-  spec steps = @amendment.steps
-  proved require @outcomes.size == steps.size
-    and every at, step in steps { @outcomes[at].container == left.get(step.id) }
-  claim every id: ContainerId {
-    containers.get(id)
-      == if is_named(id, steps) {
-        unsettled(left.get(id), settled) else (old containers).get(id)
-      } else {
-        (old containers).get(id)
-      }
-  }
-
-  claim never panics
-
-  for at, outcome in @outcomes {
-    if outcome.container is some(container) and not settled.has(container.slot) {
-      containers[@amendment.steps[at].id] = container
-    }
-  }
 }
 
 // **Acceptance.** The base is current, each change makes sense in its turn, and the result is safe.
@@ -443,11 +348,6 @@ spec fn has_slot_of(slots: SlotSet, container: Container?) -> Bool {
   if container is some(aboard) { slots.has(aboard.slot) } else { true }
 }
 
-// Whether a container that the amendment names had this slot before it, or has it after it.
-spec fn Entry.touches(self, slot: Slot) -> Bool {
-  any outcome in @outcomes { outcome.from == slot or outcome.container?.slot == slot }
-}
-
 // An amendment touches the old and new slots of the containers that it names, and no other's.
 proof fn touches_just_the_named(manifest: Manifest, index: Int) {
   spec entry = manifest.history[index]
@@ -468,10 +368,6 @@ proof fn touches_just_the_named(manifest: Manifest, index: Int) {
   prove entry.is_true_of(before)
   prove manifest.was_safe(before, index)
   prove manifest.was_safe(now, index + 1)
-}
-
-spec fn was_touched(history: [Entry], base: Version, slot: Slot) -> Bool {
-  any version in base..history.size { history[version].touches(slot) }
 }
 
 // **Stale amendments.** A base that isn't current is refused as stale, and no other is. The refusal
@@ -569,13 +465,4 @@ fn Manifest.slots_changed_since(self, base: Version) -> SlotSet {
   }
 
   slots
-}
-
-fn Entry.add_touched(self, edit slots: SlotSet) {
-  claim every slot: Slot { slots.has(slot) == ((old slots).has(slot) or @touches(slot)) }
-
-  for outcome in @outcomes {
-    if outcome.from is some(from) { slots.add(from) }
-    if outcome.container is some(container) { slots.add(container.slot) }
-  }
 }
