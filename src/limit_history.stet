@@ -21,21 +21,3 @@ pub proof fn limit_lasts(first: Vessel, changes: [LimitChange], version: Int, st
     limit_lasts(first, changes[..changes.size - 1], version, stack)
   }
 }
-
-// Changes that came after a version was made have no bearing on it.
-pub proof fn later_limits_dont_apply(
-  first: Vessel,
-  changes: [LimitChange],
-  count: Int,
-  version: Int,
-  stack: Stack,
-) {
-  require 0 <= count <= changes.size
-  require every at in count..changes.size { changes[at].version >= version }
-  claim limit_for(first, changes, version, stack)
-    == limit_for(first, changes[..count], version, stack)
-
-  if count < changes.size {
-    later_limits_dont_apply(first, changes[..changes.size - 1], count, version, stack)
-  }
-}

@@ -4,7 +4,7 @@ import ./amendments {
   Amendment, Fault, Version, after, apply, is_named, make_sense, only_remove_takes_off,
 }
 import ./history { Entry, Outcome, replay, replay_one_more, unsettled, was_touched }
-import ./limit_history { LimitChange, later_limits_dont_apply, limit_for, limit_lasts }
+import ./limit_history { LimitChange, limit_for, limit_lasts }
 import ./names { ContainerId }
 import ./segregation
 import ./slot_set { SlotSet }
@@ -54,7 +54,7 @@ pub type Manifest {
   }
 
 // Whether a load is safe under the limits that applied when this version was made.
-spec fn Manifest.was_safe(self, load: Load, version: Int) -> Bool {
+pub spec fn Manifest.was_safe(self, load: Load, version: Int) -> Bool {
   is_well_placed(@first_vessel(), @stowage.table, load) and every stack: Stack {
     stack_weight(load, stack) <= limit_for(@first_vessel(), @limit_changes, version, stack)
   }
@@ -250,90 +250,6 @@ pub fn Manifest.set_limit(edit self, stack: Stack, kilos: WeightLimit, was: Weig
   if @original is none { @original = Box.of(@stowage.vessel) }
   @stowage.set_limit(stack, kilos, was)
   @limit_changes.push(LimitChange { version: @history.size, stack, kilos })
-}
-
-// Whether this is `later` as it was at that version, after that many changes of limit.
-pub spec fn Manifest.is_as_of(self, later: Manifest, version: Int, count: Int) -> Bool {
-  0 <= version <= later.history.size
-    and 0 <= count <= later.limit_changes.size
-    and (count == later.limit_changes.size or later.limit_changes[count].version >= version)
-    and @history == later.history[..version]
-    and @limit_changes == later.limit_changes[..count]
-    and identical(@first_vessel(), later.first_vessel())
-    and identical(@stowage.table, later.stowage.table)
-}
-
-// Whether a change of limit came next, and not an amendment.
-pub spec fn Manifest.was_limited_at(self, version: Int, count: Int) -> Bool {
-  0 <= count < @limit_changes.size and @limit_changes[count].version == version
-}
-
-// An amendment in the history is accepted again by the version and the limits that it first met.
-pub proof fn next_is_accepted(earlier: Manifest, later: Manifest, version: Int, count: Int) {
-  require earlier.is_as_of(later, version, count) and version < later.history.size
-  require not later.was_limited_at(version, count)
-  claim earlier.accepts(later.history[version].amendment)
-
-  prove later.was_safe(replay(later.history[..version + 1]), version + 1)
-  prove every stack: Stack {
-    limit_for(later.first_vessel(), later.limit_changes, version + 1, stack)
-      == earlier.stowage.vessel.limit(stack)
-  } by {
-    later_limits_dont_apply(later.first_vessel(), later.limit_changes, count, version + 1, stack)
-  }
-}
-
-// It then makes the version that it made the first time.
-pub proof fn next_is_the_same(
-  earlier: Manifest,
-  next: Manifest,
-  later: Manifest,
-  version: Int,
-  count: Int,
-) {
-  require earlier.is_as_of(later, version, count) and version < later.history.size
-  require not later.was_limited_at(version, count)
-  require next.follows(earlier, later.history[version].amendment)
-  claim next.is_as_of(later, version + 1, count)
-}
-
-// A change of limit is allowed again by the version that it first met.
-pub proof fn limit_is_allowed(earlier: Manifest, later: Manifest, version: Int, count: Int) {
-  require earlier.is_as_of(later, version, count) and later.was_limited_at(version, count)
-  claim earlier.stowage.allows_limit(
-    later.limit_changes[count].stack,
-    later.limit_changes[count].kilos,
-    none,
-  )
-
-  spec then = replay(later.history[..version])
-  part_is_lighter(SpecMap.of(earlier.stowage.containers), then, later.limit_changes[count].stack)
-}
-
-// It then leaves the manifest as it did the first time.
-pub proof fn limit_is_the_same(
-  earlier: Manifest,
-  next: Manifest,
-  later: Manifest,
-  version: Int,
-  count: Int,
-) {
-  require earlier.is_as_of(later, version, count) and later.was_limited_at(version, count)
-  require next.is_limited(
-    earlier,
-    later.limit_changes[count].stack,
-    later.limit_changes[count].kilos,
-  )
-  claim next.is_as_of(later, version, count + 1)
-}
-
-// With all of its history, it has the same size and the same limits as well.
-pub proof fn ends_with_same_limits(loaded: Manifest, whole: Manifest) {
-  require loaded.is_as_of(whole, whole.history.size, whole.limit_changes.size)
-  claim loaded.stowage.vessel.is_built_like(whole.stowage.vessel)
-  claim every stack: Stack {
-    loaded.stowage.vessel.limit(stack) == whole.stowage.vessel.limit(stack)
-  }
 }
 
 // Whether `slots` has the old and the new slot of each container that differs between two versions.
