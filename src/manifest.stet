@@ -14,15 +14,7 @@ import ./stowage {
 }
 import ./vessel { Slot, Stack, Vessel, WeightLimit }
 
-pub type Refusal = stale(current: Version, changed: SlotSet) | faulty(id: ContainerId, fault: Fault)
-
-proof fn same_size(a: Load, b: Load) {
-  require a == b
-  claim a.size() == b.size()
-  decreases a.size() + b.size()
-
-  if a.entry_list().first() is some(entry) { same_size(a.without(entry.key), b.without(entry.key)) }
-}
+part manifest/versions, manifest/staleness, manifest/lemmas
 
 pub type Manifest {
   pub readonly stowage: Stowage,
@@ -60,17 +52,6 @@ pub spec fn Manifest.was_safe(self, load: Load, version: Int) -> Bool {
   }
 }
 
-proof fn same_load_was_safe(manifest: Manifest, load: Load, version: Int) {
-  require 0 <= version <= manifest.history.size and load == replay(manifest.history[..version])
-  claim manifest.was_safe(load, version)
-
-  spec recorded = replay(manifest.history[..version])
-  prove manifest.was_safe(recorded, version)
-  prove every stack: Stack { stack_weight(load, stack) <= stack_weight(recorded, stack) } by {
-    part_is_lighter(load, recorded, stack)
-  }
-}
-
 pub fn Manifest.new(take vessel: Vessel, take table: segregation.Table) -> Manifest {
   claim result.version() == 0 and result.stowage.containers.is_empty()
   claim identical(result.stowage.vessel, vessel) and identical(result.stowage.table, table)
@@ -81,78 +62,14 @@ pub fn Manifest.new(take vessel: Vessel, take table: segregation.Table) -> Manif
 
 pub fn Manifest.version(self) -> Version { @history.size }
 
-// Whether both have the same versions, table and limits, however they're laid out in memory.
-pub spec fn Manifest.is_same_as(self, other: Manifest) -> Bool {
-  identical(@history, other.history)
-    and identical(@limit_changes, other.limit_changes)
-    and identical(@first_vessel(), other.first_vessel())
-    and identical(@stowage.vessel, other.stowage.vessel)
-    and identical(@stowage.table, other.stowage.table)
-}
-
-// Frees the room that was set aside for growth.
-pub fn Manifest.trim(edit self) {
-  claim @is_same_as(old self)
-
-  @stowage.trim()
-  @history.shrink_to_fit()
-  @limit_changes.shrink_to_fit()
-}
-
 // The vessel with the limits that it was created with.
 pub fn Manifest.first_vessel(self) -> read Vessel {
   if @original is some(kept) { kept.value } else { @stowage.vessel }
 }
 
-// Counts a version's containers without building it. Returns none if it doesn't exist yet.
-pub fn Manifest.count_at(self, version: Version) -> Size? {
-  claim (result is none) == (version > @version())
-  claim if result is some(count) { count == replay(@history[..version]).size() }
+// ## Amending
 
-  if version > @version() { return none }
-  if version == 0 { 0 } else { @history[version - 1].count }
-}
-
-// Returns none for a version that doesn't exist yet.
-pub fn Manifest.containers_at(self, version: Version) -> Containers? {
-  claim (result is none) == (version > @version())
-  claim if result is some(containers) { SpecMap.of(containers) == replay(@history[..version]) }
-
-  claim if result is some(containers) { @was_safe(SpecMap.of(containers), version) } by {
-    if result is some(containers) { same_load_was_safe(self, SpecMap.of(containers), version) }
-  }
-
-  claim if result is some(containers) { containers.size == @count_at(version) } by {
-    if result is some(containers) {
-      same_size(SpecMap.of(containers), replay(@history[..version]))
-    }
-  }
-
-  if version > @version() { return none }
-  if version == @version() {
-    var current = copy @stowage.containers
-    current.shrink_to_fit()  // A copy has room for as many as were ever aboard.
-    return current
-  }
-
-  // A slot holds what the latest amendment to touch it left there. Going backward, no room is taken
-  // by containers that were removed before this version, which could be a whole vessel's.
-  var containers = Containers(), settled = SlotSet()
-  for index in reverse 0..version {
-    invariant every id: ContainerId {
-      replay(@history[..version]).get(id)
-        == (unsettled(replay(@history[..index]).get(id), settled) else containers.get(id))
-    }
-
-    entry = @history[index]
-    proof replay_one_more(@history, index)
-    proof touches_just_the_named(self, index)
-    entry.add_unsettled(edit containers, settled, proof_only(replay(@history[..index + 1])))
-    entry.add_touched(edit settled)
-  }
-
-  containers
-}
+pub type Refusal = stale(current: Version, changed: SlotSet) | faulty(id: ContainerId, fault: Fault)
 
 // **Acceptance.** The base is current, each change makes sense in its turn, and the result is safe.
 pub spec fn Manifest.accepts(self, amendment: Amendment) -> Bool {
@@ -171,6 +88,26 @@ pub spec fn Manifest.follows(self, before: Manifest, amendment: Amendment) -> Bo
     and identical(@stowage.table, before.stowage.table)
     and identical(@first_vessel(), before.first_vessel())
     and @limit_changes == before.limit_changes
+}
+
+// Fails as `amend` would.
+pub fn Manifest.check(self, amendment: Amendment) fails Refusal {
+  claim succeeds == @accepts(amendment)
+  claim if fails refusal { @reports_staleness(amendment.base, refusal) }
+
+  // **Stale amendments** are told the current version, and no change since their base is hidden.
+  claim if amendment.base < @version() {
+    fails Refusal.stale(current, changed)
+      and current == @version()
+      and covers_changes(
+        changed,
+        replay(@history[..amendment.base]),
+        SpecMap.of(@stowage.containers),
+      )
+  }
+
+  restow = @plan(amendment)
+  @stowage.check(restow) catch misfit { fail Refusal.faulty(misfit.id, :unsafe(misfit.violation)) }
 }
 
 pub fn Manifest.amend(edit self, amendment: Amendment) fails Refusal {
@@ -222,101 +159,6 @@ pub fn Manifest.amend(edit self, amendment: Amendment) fails Refusal {
   @history.push(entry)
 }
 
-// Whether this is `before` with that stack's limit changed, and the same containers and versions.
-pub spec fn Manifest.is_limited(self, before: Manifest, stack: Stack, kilos: WeightLimit) -> Bool {
-  count = before.limit_changes.size
-  @stowage.vessel.has_new_limit(before.stowage.vessel, stack, kilos)
-    and identical(@stowage.containers, before.stowage.containers)
-    and identical(@stowage.table, before.stowage.table)
-    and @history == before.history
-    and identical(@first_vessel(), before.first_vessel())
-    and @limit_changes.size == count + 1
-    and @limit_changes[..count] == before.limit_changes
-    and @limit_changes[count] == LimitChange { version: before.version(), stack, kilos }
-}
-
-pub fn Manifest.set_limit(edit self, stack: Stack, kilos: WeightLimit, was: WeightLimit? = none)
-    fails LimitFault {
-  claim succeeds == (old @stowage).allows_limit(stack, kilos, was)
-  claim if succeeds { @is_limited(old self, stack, kilos) }
-  claim if fails fault {
-    identical(self, old self) and @stowage.explains(stack, kilos, was, fault)
-  }
-
-  claim never panics
-
-  proof part_is_lighter(replay(@history[..@history.size]), SpecMap.of(@stowage.containers), stack)
-  @stowage.check_limit(stack, kilos, was)  // A refusal mustn't leave a copy of the vessel behind.
-  if @original is none { @original = Box.of(@stowage.vessel) }
-  @stowage.set_limit(stack, kilos, was)
-  @limit_changes.push(LimitChange { version: @history.size, stack, kilos })
-}
-
-// Whether `slots` has the old and the new slot of each container that differs between two versions.
-spec fn covers_changes(slots: SlotSet, then: Load, now: Load) -> Bool {
-  every id: ContainerId {
-    then.get(id) == now.get(id)
-      or (has_slot_of(slots, then.get(id)) and has_slot_of(slots, now.get(id)))
-  }
-}
-
-spec fn has_slot_of(slots: SlotSet, container: Container?) -> Bool {
-  if container is some(aboard) { slots.has(aboard.slot) } else { true }
-}
-
-// An amendment touches the old and new slots of the containers that it names, and no other's.
-proof fn touches_just_the_named(manifest: Manifest, index: Int) {
-  spec entry = manifest.history[index]
-  spec before = replay(manifest.history[..index])
-  spec now = after(before, entry.amendment.steps)
-
-  require 0 <= index < manifest.history.size
-
-  claim every id, container in before {
-    entry.touches(container.slot) == is_named(id, entry.amendment.steps)
-  }
-
-  claim every id, container in now {
-    entry.touches(container.slot) == is_named(id, entry.amendment.steps)
-  }
-
-  replay_one_more(manifest.history, index)
-  prove entry.is_true_of(before)
-  prove manifest.was_safe(before, index)
-  prove manifest.was_safe(now, index + 1)
-}
-
-// **Stale amendments.** A base that isn't current is refused as stale, and no other is. The refusal
-// has the current version and just the slots touched since, so no change is hidden.
-pub spec fn Manifest.reports_staleness(self, base: Version, refusal: Refusal) -> Bool {
-  :stale(current, changed) = refusal else return base == @history.size
-  base != @history.size
-    and current == @history.size
-    and every slot: Slot { changed.has(slot) == was_touched(@history, base, slot) }
-    and (base > current
-      or covers_changes(changed, replay(@history[..base]), SpecMap.of(@stowage.containers)))
-}
-
-// Fails as `amend` would.
-pub fn Manifest.check(self, amendment: Amendment) fails Refusal {
-  claim succeeds == @accepts(amendment)
-  claim if fails refusal { @reports_staleness(amendment.base, refusal) }
-
-  // **Stale amendments** are told the current version, and no change since their base is hidden.
-  claim if amendment.base < @version() {
-    fails Refusal.stale(current, changed)
-      and current == @version()
-      and covers_changes(
-        changed,
-        replay(@history[..amendment.base]),
-        SpecMap.of(@stowage.containers),
-      )
-  }
-
-  restow = @plan(amendment)
-  @stowage.check(restow) catch misfit { fail Refusal.faulty(misfit.id, :unsafe(misfit.violation)) }
-}
-
 // Makes the changes on paper, and returns how each container ends up, in order of first mention.
 fn Manifest.plan(self, amendment: Amendment) -> Restow fails Refusal {
   spec before = replay(@history)
@@ -355,30 +197,54 @@ fn Manifest.plan(self, amendment: Amendment) -> Restow fails Refusal {
   restow
 }
 
-// The slots that later amendments touched. A base in the future has none.
-fn Manifest.slots_changed_since(self, base: Version) -> SlotSet {
-  claim every slot: Slot { result.has(slot) == was_touched(@history, base, slot) }
-  claim if base <= @version() {
-    covers_changes(result, replay(@history[..base]), SpecMap.of(@stowage.containers))
+// ## Changing a limit
+
+// Whether this is `before` with that stack's limit changed, and the same containers and versions.
+pub spec fn Manifest.is_limited(self, before: Manifest, stack: Stack, kilos: WeightLimit) -> Bool {
+  count = before.limit_changes.size
+  @stowage.vessel.has_new_limit(before.stowage.vessel, stack, kilos)
+    and identical(@stowage.containers, before.stowage.containers)
+    and identical(@stowage.table, before.stowage.table)
+    and @history == before.history
+    and identical(@first_vessel(), before.first_vessel())
+    and @limit_changes.size == count + 1
+    and @limit_changes[..count] == before.limit_changes
+    and @limit_changes[count] == LimitChange { version: before.version(), stack, kilos }
+}
+
+pub fn Manifest.set_limit(edit self, stack: Stack, kilos: WeightLimit, was: WeightLimit? = none)
+    fails LimitFault {
+  claim succeeds == (old @stowage).allows_limit(stack, kilos, was)
+  claim if succeeds { @is_limited(old self, stack, kilos) }
+  claim if fails fault {
+    identical(self, old self) and @stowage.explains(stack, kilos, was, fault)
   }
 
-  var slots = SlotSet()
-  for index in base..@history.size {
-    // The set has just the slots touched so far, and those cover all that has changed so far.
-    invariant if base <= @version() {
-      every slot: Slot {
-        slots.has(slot) == was_touched(@history[..index], base, slot)
-      }
-    }
+  claim never panics
 
-    invariant if base <= @version() {
-      covers_changes(slots, replay(@history[..base]), replay(@history[..index]))
-    }
+  proof part_is_lighter(replay(@history[..@history.size]), SpecMap.of(@stowage.containers), stack)
+  @stowage.check_limit(stack, kilos, was)  // A refusal mustn't leave a copy of the vessel behind.
+  if @original is none { @original = Box.of(@stowage.vessel) }
+  @stowage.set_limit(stack, kilos, was)
+  @limit_changes.push(LimitChange { version: @history.size, stack, kilos })
+}
 
-    proof replay_one_more(@history, index)
-    proof touches_just_the_named(self, index)
-    @history[index].add_touched(edit slots)
-  }
+// ## Freeing spare memory
 
-  slots
+// Whether both have the same versions, table and limits, however they're laid out in memory.
+pub spec fn Manifest.is_same_as(self, other: Manifest) -> Bool {
+  identical(@history, other.history)
+    and identical(@limit_changes, other.limit_changes)
+    and identical(@first_vessel(), other.first_vessel())
+    and identical(@stowage.vessel, other.stowage.vessel)
+    and identical(@stowage.table, other.stowage.table)
+}
+
+// Frees the room that was set aside for growth.
+pub fn Manifest.trim(edit self) {
+  claim @is_same_as(old self)
+
+  @stowage.trim()
+  @history.shrink_to_fit()
+  @limit_changes.shrink_to_fit()
 }
