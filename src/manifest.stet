@@ -78,7 +78,8 @@ pub spec fn Manifest.accepts(self, amendment: Amendment) -> Bool {
     and is_safe(@stowage.vessel, @stowage.table, after(replay(@history), amendment.steps))
 }
 
-// Whether this is `before` with one more version, which has all of that amendment's changes.
+// **What an amendment does.** Whether this is `before` with one more version, which has all of that
+// amendment's changes, and with the same earlier versions, table and limits.
 pub spec fn Manifest.follows(self, before: Manifest, amendment: Amendment) -> Bool {
   @history.size == before.history.size + 1
     and @history[..before.history.size] == before.history
@@ -95,17 +96,6 @@ pub fn Manifest.check(self, amendment: Amendment) fails Refusal {
   claim succeeds == @accepts(amendment)
   claim if fails refusal { @reports_staleness(amendment.base, refusal) }
 
-  // **Stale amendments** are told the current version, and no change since their base is hidden.
-  claim if amendment.base < @version() {
-    fails Refusal.stale(current, changed)
-      and current == @version()
-      and covers_changes(
-        changed,
-        replay(@history[..amendment.base]),
-        SpecMap.of(@stowage.containers),
-      )
-  }
-
   restow = @plan(amendment)
   @stowage.check(restow) catch misfit { fail Refusal.faulty(misfit.id, :unsafe(misfit.violation)) }
 }
@@ -114,13 +104,10 @@ pub fn Manifest.amend(edit self, amendment: Amendment) fails Refusal {
   claim succeeds == (old self).accepts(amendment)
   claim if succeeds { @follows(old self, amendment) }
   claim if fails refusal { (old self).reports_staleness(amendment.base, refusal) }
-
-  claim never panics
   claim if fails { identical(self, old self) }
-  claim if succeeds { @version() == old @version() + 1 }
+  claim never panics
 
-  // Earlier versions stay as they were.
-  claim @history[..old @version()] == old @history
+  // The next two say what must never happen to cargo, whatever `follows` takes a change to mean.
 
   // **No container is lost.** One leaves only by a REMOVE that names it.
   claim every id, _ in (old @stowage).containers {
@@ -130,14 +117,11 @@ pub fn Manifest.amend(edit self, amendment: Amendment) fails Refusal {
     only_remove_takes_off(replay(old @history), amendment.steps, id)
   }
 
-  // It leaves the containers that it doesn't name alone, and the rules too.
+  // **No container is disturbed** unless the amendment names it.
   claim every id: ContainerId {
     is_named(id, amendment.steps)
       or @stowage.containers.get(id) == (old @stowage).containers.get(id)
   }
-
-  claim identical(@stowage.vessel, old @stowage.vessel)
-  claim identical(@stowage.table, old @stowage.table)
 
   prove every stack: Stack {
     limit_for(@first_vessel(), @limit_changes, @history.size + 2, stack)
