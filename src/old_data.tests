@@ -64,3 +64,29 @@ const restowed_log = """
   zoKuAVjpglgDdVkBAQLAG0cZYG0ACgo4MjYzODk4MDggMjM4IEPCJi5GYXVyb3JhhQAAzzB2awGdBKkCQ2JvYgeiAthdIHNB
   QcBvzkFCwV8Ygq4BWOmCWAN1WQEBAQEK
   """
+
+// These were written by a build whose LIMIT could give `was`. It had the same table, and
+// accepted:
+//
+//     CREATE aurora 4 2 2 60000 1-2=5
+//     LIMIT aurora 1-1 70000
+//     AMEND aurora ann 1 0 ADD A 1-1-1 65000 3
+//     LIMIT aurora 1-2 9 5
+//     LIMIT aurora 1-1 65000 70000
+pub fn limited_after_shutdown() -> List<List<u8>> { [decode(unused), decode(limited_snapshot)] }
+pub fn limited_after_crash() -> List<List<u8>> { [decode(limited_log), decode(unused)] }
+
+const limited_snapshot = """
+  CgoKCgoKCgoKCgoKCgoKCgoKCgoKCgoKCgoKCgoKCgoKCgoKCgoKCgoKCgoKCgo4ODMyNjM0NzMgIzIgMjY2CgoyMDkxNTkx
+  MjE1IDAgUsPmf0ZhdXJvcmGFWUpXTK5hO26vmRlg6gQCYoJYA3VZAQIFAoH8vmFiwAX+wNauw+7rRmF1cm9yYYJYA3VZAQEa
+  cBEBwiYuRmF1cm9yYYUAAM8wdmsBnQSpAkNhbm4BoQLYXSBzQUHBTSmD5Dd+vBnOgq4BWOmCWAN1WQEBAcAF/hno/QDD7utG
+  YXVyb3JhglgDdVkBAgnD7utGYXVyb3JhglgDdVkBARno/QoKMjE4NDIxMzQ5NiAxIAo=
+  """
+
+const limited_log = """
+  CjIxODQyMTM0OTYgMSAKCjM0NjU1MjY1NDkgMTUgUgoKNTIyNzE5MjQ4IDMyIFRidWlsZLVhcZvbG+BRCgoxNTI0NTcyNTUw
+  IDMyIEPD5n9GYXVyb3JhhVlKV0yuYTtur5kZYOoEAmKCWAN1WQECBQKB/L5hYsAF/sDWrgoKMTE2MDYzNzAyNSAxMjUgQ8Pu
+  60ZhdXJvcmGCWAN1WQEBGnARAQoKNTUwMTkyNDA1IDE2NCBDwiYuRmF1cm9yYYUAAM8wdmsBnQSpAkNhbm4BoQLYXSBzQUHB
+  TSmD5Dd+vBnOgq4BWOmCWAN1WQEBAcAF/hno/QAKCjM1MzAwNTIwMDEgMjQ2IEPEyeRGYXVyb3JhglgDdVkBAgkFCgo1NzQz
+  MjA4OTcgMjgzIEPEyeRGYXVyb3JhglgDdVkBARno/RpwEQEK
+  """

@@ -206,3 +206,18 @@ fn expect_restowed_versions(reader: Str) {
   expect send(reader, "GET aurora 1") == "MANIFEST 1 2 ann 1\n1-1-1 A 30000 3\n1-1-2 B 28000 none"
   expect send(reader, "GET aurora") == "MANIFEST 2 1 bob 7\n1-1-1 B 28000 none"
 }
+
+test "limits that were saved with and without a was open, read the same and go on" {
+  (saved, settings): (List<List<u8>>, List<Text>) = each(
+    (old_data.limited_after_shutdown(), []),
+    (old_data.limited_after_crash(), ["DATA_NEW_RULES=1"]),
+  )
+  start_on_old_data(saved, settings, () => {
+    expect send("before", "RULES aurora") == "RULES 4 2 2 60000 2 1\n1-1=65000\n1-2=9\n3 5.1"
+    expect send("before", "LIMIT aurora 1-2 60000 9") == "LIMITED 1-2 60000"
+
+    restart_after(each(Stop.all))
+    expect send("after", "GET aurora") == "MANIFEST 1 1 ann 1\n1-1-1 A 65000 3"
+    expect send("after", "RULES aurora") == "RULES 4 2 2 60000 1 1\n1-1=65000\n3 5.1"
+  })
+}
