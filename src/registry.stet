@@ -1,8 +1,8 @@
 // All of the server's manifests, and the commands and queries that reach them. The state machine
 // runs these one at a time, and logs each command before its caller gets an answer.
-import bytes { Bytes }
 import server/state_machine
 import ./amendments { Amendment, Version }
+import ./commands { Command }
 import ./manifest { Manifest }
 import ./names { Name }
 import ./rules { Rules }
@@ -11,33 +11,6 @@ import ./stowage { Containers, LimitFault }
 import ./vessel { Stack, Vessel, WeightLimit }
 
 pub type Registry { pub readonly manifests: Map<Name, Manifest> = Map(), is_trimmed: Bool = false }
-
-// A manifest's table is saved with it, so a later change to the operator's file can't make an
-// accepted version unsafe, or change what a logged command does.
-pub type Command =
-  | create(name: Name, vessel: Vessel, table: segregation.Table)
-  | amend(name: Name, amendment: Amendment)
-  | limit(name: Name, stack: Stack, kilos: WeightLimit)
-  | replace_limit(name: Name, stack: Stack, kilos: WeightLimit, was: WeightLimit)
-
-pub Command is Bytes { is_saved = true }
-
-pub fn Command.for_limit(
-  name: Name,
-  stack: Stack,
-  kilos: WeightLimit,
-  was: WeightLimit?,
-) -> Command {
-  claim result.replaced_limit() == was
-
-  replaced = was else return :limit(name, stack, kilos)
-  :replace_limit(name, stack, kilos, replaced)
-}
-
-// The limit that a command names as the one that it replaces, if it names one.
-fn Command.replaced_limit(self) -> WeightLimit? {
-  if self is :replace_limit(_, _, _, was) { was } else { none }
-}
 
 pub type Refusal =
   | name_taken
@@ -68,9 +41,8 @@ spec fn Registry.accepts(self, command: Command) -> Bool {
   match command {
     :create(name, _, _) => not @manifests.has(name)
     :amend(name, amendment) => @manifests.get(name) is some(named) and named.accepts(amendment)
-    :limit(name, stack, kilos) | :replace_limit(name, stack, kilos, _) => @manifests.get(name)
-        is some(named)
-      and named.stowage.allows_limit(stack, kilos, command.replaced_limit())
+    :limit(name, stack, kilos, was) =>
+      @manifests.get(name) is some(named) and named.stowage.allows_limit(stack, kilos, was)
   }
 }
 
@@ -85,10 +57,9 @@ spec fn Registry.explains(self, command: Command, refusal: Refusal) -> Bool {
         and step_count == amendment.steps.size
         and named.reports_staleness(amendment.base, reason)
     }
-    :limit(name, stack, kilos) | :replace_limit(name, stack, kilos, _) => {
+    :limit(name, stack, kilos, was) => {
       named = @manifests.get(name) else return refusal is :no_such_manifest
-      refusal is :limit(fault)
-        and named.stowage.explains(stack, kilos, command.replaced_limit(), fault)
+      refusal is :limit(fault) and named.stowage.explains(stack, kilos, was, fault)
     }
   }
 }
@@ -100,8 +71,7 @@ fn refusal_of(amendment: Amendment, take reason: manifest.Refusal) -> Refusal {
 // Returns the version that the manifest then has.
 pub fn Registry.execute(edit self, command: Command) -> Version fails Refusal {
   spec target = match command {
-    :create(name, _, _) | :amend(name, _) | :limit(name, _, _) | :replace_limit(name, _, _, _) =>
-      name
+    :create(name, _, _) | :amend(name, _) | :limit(name, _, _, _) => name
   }
 
   claim succeeds == (old self).accepts(command)
@@ -118,8 +88,7 @@ pub fn Registry.execute(edit self, command: Command) -> Version fails Refusal {
         and identical(made.first_vessel(), vessel)
         and made.limit_changes.is_empty()
       :amend(_, amendment) => made.follows((old @manifests)[target], amendment)
-      :limit(_, stack, kilos) | :replace_limit(_, stack, kilos, _) =>
-        made.is_limited((old @manifests)[target], stack, kilos)
+      :limit(_, stack, kilos, _) => made.is_limited((old @manifests)[target], stack, kilos)
     }
   }
 
@@ -129,7 +98,7 @@ pub fn Registry.execute(edit self, command: Command) -> Version fails Refusal {
   }
 
   // **No limit is undone unseen.** One that names the limit it replaces never replaces another.
-  claim if succeeds and command is :replace_limit(_, stack, _, was) {
+  claim if succeeds and command is :limit(_, stack, _, some(was)) {
     (old @manifests)[target].stowage.vessel.limit(stack) == was
   }
 
@@ -139,7 +108,7 @@ pub fn Registry.execute(edit self, command: Command) -> Version fails Refusal {
       :create(_, _, _) => result == 0 and not (old @manifests).has(target)
       :amend(_, amendment) =>
         result == amendment.base + 1 and amendment.base == (old @manifests)[target].version()
-      :limit(_, _, _) | :replace_limit(_, _, _, _) => result == (old @manifests)[target].version()
+      :limit(_, _, _, _) => result == (old @manifests)[target].version()
     }
   }
 
@@ -154,11 +123,9 @@ pub fn Registry.execute(edit self, command: Command) -> Version fails Refusal {
       amended.amend(amendment) catch reason { fail refusal_of(amendment, reason) }
       amended.version()
     }
-    :limit(name, stack, kilos) | :replace_limit(name, stack, kilos, _) => {
+    :limit(name, stack, kilos, was) => {
       edit limited = @manifests.get(name) else fail Refusal.no_such_manifest
-      limited.set_limit(stack, kilos, command.replaced_limit()) catch fault {
-        fail Refusal.limit(fault)
-      }
+      limited.set_limit(stack, kilos, was) catch fault { fail Refusal.limit(fault) }
 
       limited.version()
     }
@@ -177,11 +144,9 @@ pub fn Registry.precheck(self, command: Command) fails Refusal {
       amended = @manifests.get(name) else fail Refusal.no_such_manifest
       amended.check(amendment) catch reason { fail refusal_of(amendment, reason) }
     }
-    :limit(name, stack, kilos) | :replace_limit(name, stack, kilos, _) => {
+    :limit(name, stack, kilos, was) => {
       limited = @manifests.get(name) else fail Refusal.no_such_manifest
-      limited.stowage.check_limit(stack, kilos, command.replaced_limit()) catch fault {
-        fail Refusal.limit(fault)
-      }
+      limited.stowage.check_limit(stack, kilos, was) catch fault { fail Refusal.limit(fault) }
     }
   }
 }
@@ -267,7 +232,7 @@ pub Registry is state_machine.InRows {
       var version = 0, count = 0
       while version < saved.history.size or count < saved.limit_changes.size {
         if saved.limit_changes.get(count) is some(change) and change.version == version {
-          save(:limit(name, change.stack, change.kilos))
+          save(:limit(name, change.stack, change.kilos, none))
           count += 1
         } else {
           save(:amend(name, saved.history[version].amendment))

@@ -23,7 +23,7 @@ fn SharedRegistry.submit(edit self, line: Str) {
       @accepted += 1
     }
     :limit(name, stack, kilos, was) => {
-      _ = @registry.execute(Command.for_limit(name, stack, kilos, was)) catch _ { return }
+      _ = @registry.execute(:limit(name, stack, kilos, was)) catch _ { return }
     }
     :get(_, _) | :rules(_) => panic("not a command")
   }
@@ -103,10 +103,12 @@ test "a snapshot loads though a version is too heavy for both the first limit an
   var desk = SharedRegistry {}
   stack = Stack { bay: 1, row: 1 }
   desk.submit("CREATE aurora 1 1 1 10")
-  _ = desk.registry.execute(:limit("aurora", stack, 50))
+  _ = desk.registry.execute(:limit("aurora", stack, 50, none))
   desk.submit("AMEND aurora ann 1 0 ADD A 1-1-1 50 none")
   desk.submit("AMEND aurora ann 2 1 WEIGHT A 5")
-  for kilos in [7, 5] { _ = desk.registry.execute(:limit("aurora", stack, kilos)) }
+  for kilos in [7, 5] {
+    _ = desk.registry.execute(:limit("aurora", stack, kilos, none))
+  }
 
   expect desk.accepted == 2
   expect reloading.save_and_load(desk.registry) == desk.registry

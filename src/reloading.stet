@@ -59,7 +59,7 @@ fn rebuild(saved: Registry) -> Registry {
       spec earlier = loaded.manifests[name]
       if original.limit_changes.get(count) is some(change) and change.version == version {
         proof limit_is_allowed(earlier, original, version, count)
-        loaded.restore(:limit(name, change.stack, change.kilos))
+        loaded.restore(:limit(name, change.stack, change.kilos, none))
         proof limit_is_the_same(earlier, loaded.manifests[name], original, version, count)
         count += 1
       } else {

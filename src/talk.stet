@@ -5,9 +5,10 @@ import net
 import server/listener
 import server/state_machine
 import ./amendments { Version }
+import ./commands { Command }
 import ./memory
 import ./names { Name }
-import ./registry { Command, Query, Refusal, Registry, Subject }
+import ./registry { Query, Refusal, Registry, Subject }
 import ./replies { Fetched, piece_size }
 import ./requests { BadRequest, Request }
 import ./segregation
@@ -78,7 +79,7 @@ fn respond(
       "ACCEPTED {amendment.number} {version}"
     }
     :limit(name, stack, kilos, was) => {
-      _ = state_machine.execute(Engine, Command.for_limit(name, stack, kilos, was))
+      _ = state_machine.execute(Engine, :limit(name, stack, kilos, was))
       replies.limited(stack, kilos)
     }
     :get(name, version) => fetch(edit connection, name, :edition(version))

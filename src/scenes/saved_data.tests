@@ -4,12 +4,13 @@ import server/scenarios {
   checkpoint, main_host, read_file_bytes, send_sigterm, start, start_build, wait, write_file,
 }
 import server/state_machine
+import ../commands { Command }
 import ../main {
   Stop, one_pair, restart_after, send, two_pairs, with_server, with_server_that_may_panic,
   with_stopped_server,
 }
 import ../old_data
-import ../registry { Command, Refusal }
+import ../registry { Refusal }
 import ../requests
 import ../segregation
 
@@ -71,7 +72,7 @@ fn save_unchecked(lines: [Text], saved_in: SavedIn) {
   commands: List<Command> = lines.map(line => match requests.parse(line) {
     :create(name, vessel) => :create(name, vessel, table)
     :amend(name, amendment) => :amend(name, amendment)
-    :limit(name, stack, kilos, was) => Command.for_limit(name, stack, kilos, was)
+    :limit(name, stack, kilos, was) => :limit(name, stack, kilos, was)
     :get(_, _) | :rules(_) => panic("not a command")
   })
 
