@@ -42,17 +42,14 @@ pub fn handle_connection(edit connection: listener.Connection, table: segregatio
     reply = respond(edit connection, requests.parse(line), table) catch e {
       match e {
         // The client may be speaking another protocol, so its later lines mustn't run as commands.
-        BadRequest(:unknown_command) => return connection.send("ERR unknown_command\n")
-        BadRequest(:invalid(part)) => "ERR invalid {part.name}"
-        Refusal(:name_taken) => "ERR name_taken"
-        Refusal(:no_such_manifest) => "ERR no_such_manifest"
-        Refusal(:amendment(number, step_count, reason)) =>
-          replies.refused(number, step_count, reason, piece => connection.send(piece))
-        Refusal(:limit(fault)) => replies.limit_refused(fault)
+        BadRequest(:unknown_command) =>
+          return connection.send("{replies.bad_request(:unknown_command)}\n")
+        BadRequest(problem) => replies.bad_request(problem)
+        Refusal(refusal) => replies.refused(refusal, piece => connection.send(piece))
         listener.EndReason(reason) => fail reason
         error.Error(failure) => {
           Log.line("can't serve a request: {failure}")
-          if failure.had_no_effect() { "ERR unavailable" } else { "ERR unconfirmed" }
+          replies.failed(failure)
         }
       }
     }
@@ -72,11 +69,11 @@ fn respond(
   match request {
     :create(name, vessel) => {
       version = state_machine.execute(Engine, :create(name, vessel, table))
-      "CREATED {version}"
+      replies.created(version)
     }
     :amend(name, amendment) => {
       version = state_machine.execute(Engine, :amend(name, amendment))
-      "ACCEPTED {amendment.number} {version}"
+      replies.accepted(amendment.number, version)
     }
     :limit(name, stack, kilos, was) => {
       _ = state_machine.execute(Engine, :limit(name, stack, kilos, was))
@@ -138,9 +135,5 @@ fn send_all_but_end(edit connection: listener.Connection, reply: Str) -> Text {
 
 // The listener calls this whenever a connection ends, unless handle_connection returned normally.
 pub fn send_goodbye(socket: net.Conn, reason: listener.EndReason) {
-  match reason {
-    :full => _ = Net.write(socket, "ERR busy\n")
-    :too_long => _ = Net.write(socket, "ERR too_long\n")
-    :draining | :idle | :stopped(_) | :closed | :aborted => {}
-  }
+  if replies.goodbye(reason) is some(reply) { _ = Net.write(socket, reply) }
 }
