@@ -5,12 +5,8 @@ import ./amendments { Fault, Version }
 import ./registry { Edition, Lookup, Refusal }
 import ./requests { BadRequest }
 import ./rules { Rules }
-import ./slot_set { SlotSet }
 import ./stowage { LimitFault }
 import ./vessel { Slot, Stack, WeightLimit }
-
-// When memory is short, the listener cuts off a reader who pauses during one large write.
-pub const piece_size = 8 << 10
 
 const no_such_manifest = "ERR no_such_manifest"
 
@@ -24,11 +20,11 @@ pub fn limited(stack: Stack, kilos: WeightLimit) -> Text { "LIMITED {stack_text(
 
 // ## Listings
 
-// The reply to a GET or a RULES, unless it would list more than the query had room for.
+// A Lookup as it leaves the engine: in words, unless it needs more room than the query had.
 pub type Fetched = reply(Frozen<Text>) | needs_room(count: Size)
 
-// The engine calls this. When memory is short, a connection is ended if it holds much of its own,
-// but a Frozen isn't counted as the connection's.
+// The engine calls this, so that a connection gets a Frozen and never the Lookup. When memory is
+// short, a connection is ended if it holds much of its own, but a Frozen isn't counted as its own.
 pub fn fetched(lookup: Lookup) -> Fetched {
   var reply: Text = match lookup {
     :found(edition) => listing(edition)
@@ -73,31 +69,20 @@ pub fn bad_request(problem: BadRequest) -> Text {
   }
 }
 
-// A STALE reply can list a megabyte of slots, so the start of a long one is given to `send_ahead`
-// in pieces, and only its end is returned.
-pub fn refused<E>(refusal: Refusal, send_ahead: fn(Str) fails E) -> Text {
+// This gives its words to `add` as it goes, since a STALE can list a megabyte of slots. Unlike a
+// listing, that's never held whole, so any number of clerks can be refused when memory is full.
+pub fn refused<E>(refusal: Refusal, add: fn(Str) fails E) {
   match refusal {
-    :name_taken => "ERR name_taken"
-    :no_such_manifest => no_such_manifest
-    :amendment(number, _, :stale(current, changed)) => stale(number, current, changed, send_ahead)
-    :amendment(number, 1, :faulty(_, fault)) => "REFUSED {number} {reason(fault)}"
-    :amendment(number, _, :faulty(id, fault)) => "REFUSED {number} {reason(fault)} for {id}"
-    :limit(fault) => limit_refused(fault)
-  }
-}
-
-fn stale<E>(number: Int, current: Version, changed: SlotSet, send_ahead: fn(Str) fails E) -> Text {
-  var piece = "STALE {number} {current}"
-  changed.each(slot => {
-    if piece.size >= piece_size {
-      send_ahead(piece)
-      piece.clear()
+    :name_taken => add("ERR name_taken")
+    :no_such_manifest => add(no_such_manifest)
+    :amendment(number, _, :stale(current, changed)) => {
+      add("STALE {number} {current}")
+      changed.each(slot => add(" {slot_text(slot)}"))
     }
-
-    piece.add(" {slot_text(slot)}")
-  })
-
-  piece
+    :amendment(number, 1, :faulty(_, fault)) => add("REFUSED {number} {reason(fault)}")
+    :amendment(number, _, :faulty(id, fault)) => add("REFUSED {number} {reason(fault)} for {id}")
+    :limit(fault) => add(limit_refused(fault))
+  }
 }
 
 fn reason(fault: Fault) -> Text {
@@ -138,6 +123,6 @@ pub fn goodbye(ending: listener.EndReason) -> Str? {
 
 fn slot_order(slot: Slot) -> (Int, Int, Int) { (slot.stack.bay, slot.stack.row, slot.tier) }
 
-fn slot_text(slot: Slot) -> Text { "{stack_text(slot.stack)}-{slot.tier}" }
+fn slot_text(slot: Slot) -> Text { "{slot.stack.bay}-{slot.stack.row}-{slot.tier}" }
 
 fn stack_text(stack: Stack) -> Text { "{stack.bay}-{stack.row}" }

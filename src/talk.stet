@@ -8,8 +8,9 @@ import ./amendments { Version }
 import ./commands { Command }
 import ./memory
 import ./names { Name }
+import ./outgoing { Reply }
 import ./registry { Query, Refusal, Registry, Subject }
-import ./replies { Fetched, piece_size }
+import ./replies { Fetched }
 import ./requests { BadRequest, Request }
 import ./segregation
 
@@ -39,54 +40,56 @@ pub fn handle_connection(edit connection: listener.Connection, table: segregatio
   loop {
     connection.mark_idle()  // A shutdown doesn't wait for a connection that is between requests.
     line = connection.read_line(max_line_size)
-    reply = respond(edit connection, requests.parse(line), table) catch e {
+    var reply = Reply()
+    respond(edit connection, edit reply, requests.parse(line), table) catch e {
       match e {
-        // The client may be speaking another protocol, so its later lines mustn't run as commands.
-        BadRequest(:unknown_command) =>
-          return connection.send("{replies.bad_request(:unknown_command)}\n")
-        BadRequest(problem) => replies.bad_request(problem)
-        Refusal(refusal) => replies.refused(refusal, piece => connection.send(piece))
+        BadRequest(problem) => {
+          reply.add(edit connection, replies.bad_request(problem))
+
+          // The client may be speaking another protocol, so its later lines mustn't be carried out.
+          if problem is :unknown_command { return reply.finish(edit connection) }
+        }
+        Refusal(refusal) => replies.refused(refusal, words => reply.add(edit connection, words))
         listener.EndReason(reason) => fail reason
         error.Error(failure) => {
           Log.line("can't serve a request: {failure}")
-          replies.failed(failure)
+          reply.add(edit connection, replies.failed(failure))
         }
       }
     }
 
-    connection.send("{reply}\n")
-
-    // The next request may be here already, and have to wait for disk or memory.
-    connection.flush()
+    reply.finish(edit connection)
   }
 }
 
+// Carries out a request, and adds its answer to `reply`. If it's refused, nothing has been added.
 fn respond(
   edit connection: listener.Connection,
+  edit reply: Reply,
   request: Request,
   table: segregation.Table,
-) -> Text {
+) {
   match request {
     :create(name, vessel) => {
       version = state_machine.execute(Engine, :create(name, vessel, table))
-      replies.created(version)
+      reply.add(edit connection, replies.created(version))
     }
     :amend(name, amendment) => {
       version = state_machine.execute(Engine, :amend(name, amendment))
-      replies.accepted(amendment.number, version)
+      reply.add(edit connection, replies.accepted(amendment.number, version))
     }
     :limit(name, stack, kilos, was) => {
       _ = state_machine.execute(Engine, :limit(name, stack, kilos, was))
-      replies.limited(stack, kilos)
+      reply.add(edit connection, replies.limited(stack, kilos))
     }
-    :get(name, version) => fetch(edit connection, name, :edition(version))
-    :rules(name) => fetch(edit connection, name, :rules)
+    :get(name, version) => fetch(edit connection, edit reply, name, :edition(version))
+    :rules(name) => fetch(edit connection, edit reply, name, :rules)
   }
 }
 
 // A large listing first waits for its memory, so that a crowd of readers take turns and aren't cut
 // off. Reserving for the largest vessel every time would shut out small reads when memory is short.
-fn fetch(edit connection: listener.Connection, name: Name, subject: Subject) -> Text {
+fn fetch(edit connection: listener.Connection, edit reply: Reply, name: Name, subject: Subject) {
   // A listing has at most `room` containers or limits, and over 100 get 400 bytes each beforehand.
   claim before state_machine.look_up<Registry, Command, Query, Version, Refusal, Fetched>(
     _, query,
@@ -97,40 +100,23 @@ fn fetch(edit connection: listener.Connection, name: Name, subject: Subject) -> 
       or (last memory.set_aside(bytes) returned _ and bytes >= query.room * 400)
   }
 
-  var progress = try_to_send(edit connection, Query { name, subject, room: spare_room })
-  loop {
-    match progress {
-      :sent(end) => return end
-      :needs_room(count) => {
-        room = count + count / 8 + spare_room  // More may be added during the wait.
-        progress = memory.with_room(edit connection, room * memory_per_line, reader => {
-          try_to_send(edit reader, Query { name, subject, room })
-        })
-      }
-    }
+  var needed = add_listing(edit connection, edit reply, Query { name, subject, room: spare_room })
+  while needed is some(count) {
+    room = count + count / 8 + spare_room  // More may be added during the wait.
+    needed = memory.with_room(edit connection, room * memory_per_line, reader => {
+      add_listing(edit reader, edit reply, Query { name, subject, room })
+    })
   }
 }
 
-// A reply that has been sent still lacks its end, which is left for the caller.
-type Progress = sent(end: Text) | needs_room(count: Size)
-
-fn try_to_send(edit connection: listener.Connection, query: Query) -> Progress {
+// If the listing is longer than the query allows, this adds nothing, and returns how long it is.
+fn add_listing(edit connection: listener.Connection, edit reply: Reply, query: Query) -> Size? {
   match state_machine.look_up(Engine, query) {
-    :reply(reply) => :sent(send_all_but_end(edit connection, reply.value))
-    :needs_room(count) => :needs_room(count)
-  }
-}
-
-// Returns the last piece. The others are flushed, or `send` could gather them into a large write.
-fn send_all_but_end(edit connection: listener.Connection, reply: Str) -> Text {
-  var sent = 0
-  while reply.size - sent > piece_size {
-    connection.send(reply[sent..sent + piece_size])
-    connection.flush()
-    sent += piece_size
+    :reply(words) => reply.add(edit connection, words.value)
+    :needs_room(count) => return count
   }
 
-  reply[sent..]
+  none
 }
 
 // The listener calls this whenever a connection ends, unless handle_connection returned normally.
