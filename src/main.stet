@@ -44,11 +44,14 @@ fn complaint(problem: segregation.BadTable) -> LogLine {
   }
 }
 
+// The engine lets its state be edited only by a command, which it refuses when memory is full, or
+// as a snapshot begins. So the manifests are trimmed then, whether or not the snapshot can be
+// saved.
+fn trim_manifests() { _ = state_machine.snapshot_now(Engine) }
+
 // With too little memory left, the listener would take connections and answer none of them.
 fn check_memory() {
-  // The first snapshot trims the manifests, whether or not it can then be saved.
-  if memory.is_overfull() { _ = state_machine.snapshot_now(Engine) }
-  if memory.is_overfull() {
+  if not memory.make_data_fit(trim_manifests) {
     fail config.exit_error(
       2,
       "the server needs more memory for its data. Raise STET_MEMORY, or the container's limit",

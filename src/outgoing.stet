@@ -1,8 +1,6 @@
 // The one way that a reply goes out. However long it is, it's sent in small pieces.
 import server/listener
-
-// When memory is short, the listener cuts off a reader who pauses during one large write.
-const piece_size = 8 << 10
+import ./memory { bytes_per_write }
 
 // A reply that's being put together. All but its last piece is sent as it's added. That one waits
 // for `finish`, so a short reply is a single write, and no memory stays reserved during it.
@@ -11,15 +9,15 @@ pub type Reply { unsent: List<u8> = [] }
 pub fn Reply.new() -> Reply { Reply {} }
 
 pub fn Reply.add(edit self, edit connection: listener.Connection, text: [u8]) {
-  if @unsent.size + text.size > piece_size and not @unsent.is_empty() {
+  if @unsent.size + text.size > bytes_per_write and not @unsent.is_empty() {
     send_now(edit connection, @unsent)
     @unsent.clear()
   }
 
   var rest = text
-  while rest.size > piece_size {
-    send_now(edit connection, rest[..piece_size])
-    rest = rest[piece_size..]
+  while rest.size > bytes_per_write {
+    send_now(edit connection, rest[..bytes_per_write])
+    rest = rest[bytes_per_write..]
   }
 
   @unsent.extend(rest)

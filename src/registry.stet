@@ -21,8 +21,9 @@ pub type Refusal =
 // A version of a manifest (with none, the current one), or the rules that it's held to.
 pub type Subject = edition(Version?) | rules
 
-// `room` is the number of containers, or of stacks' own limits, that the caller has memory for.
-pub data Query { name: Name, subject: Subject, room: Size }
+// `max_lines` is the number of containers, or of stacks' own limits, that the caller has memory
+// for.
+pub data Query { name: Name, subject: Subject, max_lines: Size }
 
 // One version of a manifest. No amendment made version 0.
 pub data Edition { version: Version, made_by: Amendment?, containers: Containers }
@@ -32,7 +33,7 @@ pub type Lookup =
   | rules(Rules)
   | no_such_manifest
   | no_such_version(current: Version)
-  | needs_room(count: Size)
+  | too_many_lines(count: Size)
 
 pub fn new() -> Registry { Registry {} }
 
@@ -167,17 +168,17 @@ pub fn Registry.look_up(self, query: Query) -> Lookup {
     query.subject is :rules and shown.are_those_of(stowage.vessel, stowage.table)
   }
 
-  // All that exists is found, unless the caller has no room for just what they asked for.
+  // All that exists is found, unless the caller allows too few lines for what they asked for.
   claim match result {
-    :found(edition) => edition.containers.size <= query.room
-    :rules(shown) => shown.own_limits.size <= query.room
+    :found(edition) => edition.containers.size <= query.max_lines
+    :rules(shown) => shown.own_limits.size <= query.max_lines
     :no_such_manifest => not @manifests.has(query.name)
     :no_such_version(current) => current == @manifests[query.name].version()
       and query.subject is :edition(some(n))
       and n > current
-    :needs_room(count) => {
+    :too_many_lines(count) => {
       named = @manifests[query.name]
-      count > query.room and match query.subject {
+      count > query.max_lines and match query.subject {
         :edition(version) => count == named.count_at(version else named.version())
         :rules => count == Rules(named.stowage.vessel, named.stowage.table).own_limits.size
       }
@@ -188,18 +189,18 @@ pub fn Registry.look_up(self, query: Query) -> Lookup {
 
   wanted = @manifests.get(query.name) else return :no_such_manifest
   match query.subject {
-    :edition(version) => find_edition(wanted, version else wanted.version(), query.room)
+    :edition(version) => find_edition(wanted, version else wanted.version(), query.max_lines)
     :rules => {
       shown = Rules(wanted.stowage.vessel, wanted.stowage.table)
       count = shown.own_limits.size
-      if count > query.room { :needs_room(count) } else { :rules(shown) }
+      if count > query.max_lines { :too_many_lines(count) } else { :rules(shown) }
     }
   }
 }
 
-fn find_edition(wanted: Manifest, version: Version, room: Size) -> Lookup {
+fn find_edition(wanted: Manifest, version: Version, max_lines: Size) -> Lookup {
   aboard = wanted.count_at(version) else return :no_such_version(wanted.version())
-  if aboard > room { return :needs_room(aboard) }
+  if aboard > max_lines { return :too_many_lines(aboard) }
 
   containers = wanted.containers_at(version) else panic("it has just been counted")
   made_by = if version == 0 { none } else { wanted.history[version - 1].amendment }
@@ -211,9 +212,8 @@ fn find_edition(wanted: Manifest, version: Version, room: Size) -> Lookup {
 pub Registry is state_machine.InRows {
   Row = Command
 
-  // A list doubles while memory is plentiful, and grows by less once it's short. So manifests that
-  // have just been loaded may take more than they did when they were written. This gives that back.
-  // It copies every list, so only the first snapshot after a load does it.
+  // Frees the spare memory that loading left. That copies every list, so only the first snapshot
+  // after a load does it. `trim_manifests` in main.stet relies on this.
   fn begin_rows(edit self) {
     claim every name: Name {
       @manifests.has(name) == (old @manifests).has(name)

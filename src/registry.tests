@@ -31,14 +31,14 @@ fn SharedRegistry.submit(edit self, line: Str) {
 
 // The current version, and the number of amendments that were reported as accepted.
 fn SharedRegistry.current(self) -> (Edition, Int) {
-  query = Query { name: "aurora", subject: :edition(none), room: 5 }
+  query = Query { name: "aurora", subject: :edition(none), max_lines: 5 }
   :found(edition) = @registry.look_up(query) else panic("no manifest")
   (edition, @accepted)
 }
 
 // The limits that differ from the usual one, as RULES would show them.
 fn SharedRegistry.limits(self) -> List<((Int, Int), Int)> {
-  query = Query { name: "aurora", subject: :rules, room: 6 }
+  query = Query { name: "aurora", subject: :rules, max_lines: 6 }
   :rules(shown) = @registry.look_up(query) else panic("no manifest")
   shown.own_limits.map(own => ((Int(own.bay), Int(own.row)), Int(own.kilos)))
 }

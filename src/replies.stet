@@ -2,6 +2,7 @@
 import error
 import server/listener
 import ./amendments { Fault, Version }
+import ./memory
 import ./registry { Edition, Lookup, Refusal }
 import ./requests { BadRequest }
 import ./rules { Rules }
@@ -20,22 +21,20 @@ pub fn limited(stack: Stack, kilos: WeightLimit) -> Text { "LIMITED {stack_text(
 
 // ## Listings
 
-// A Lookup as it leaves the engine: in words, unless it needs more room than the query had.
-pub type Fetched = reply(Frozen<Text>) | needs_room(count: Size)
+// A Lookup as it leaves the engine: in words, unless it has more lines than the query allowed.
+pub type Fetched = reply(Frozen<Text>) | too_many_lines(count: Size)
 
-// The engine calls this, so that a connection gets a Frozen and never the Lookup. When memory is
-// short, a connection is ended if it holds much of its own, but a Frozen isn't counted as its own.
+// The engine calls this, so that a connection never has to hold the Lookup or words of its own.
 pub fn fetched(lookup: Lookup) -> Fetched {
-  var reply: Text = match lookup {
+  reply: Text = match lookup {
     :found(edition) => listing(edition)
     :rules(shown) => rules(shown)
     :no_such_manifest => no_such_manifest
     :no_such_version(current) => "ERR no_such_version {current}"
-    :needs_room(count) => return :needs_room(count)
+    :too_many_lines(count) => return :too_many_lines(count)
   }
 
-  reply.shrink_to_fit()  // It's kept for as long as its reader takes.
-  :reply(Frozen.of(reply))
+  :reply(memory.keep_for_reader(reply))
 }
 
 fn listing(edition: Edition) -> Text {

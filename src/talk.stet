@@ -20,19 +20,12 @@ pub shared port Engine = state_machine.Machine<Registry, Command, Query, Version
 // for an AMEND of 1,000 changes with the longest ids.
 const max_line_size = 128 << 10
 
-// About what it takes to list a container that has the longest id. A stack's limit takes less.
-const memory_per_line = 400
-
-// This many containers or limits can be listed without reserving memory.
-const spare_room = 100
-
 pub const options: listener.Options = listener.Options {
   idle_timeout: 30m,  // A clerk may think for a while between reading and amending.
   request_read_timeout: 30s,
   shutdown_timeout: 4s,
   files_per_connection: 0,
-  // This admits only as many as fit beside full data, so that a flood gets ERR busy and no resets.
-  memory_per_connection: 64 << 10,
+  memory_per_connection: memory.bytes_per_connection,
 }
 
 // A manifest that this client creates gets `table`.
@@ -87,24 +80,25 @@ fn respond(
   }
 }
 
-// A large listing first waits for its memory, so that a crowd of readers take turns and aren't cut
-// off. Reserving for the largest vessel every time would shut out small reads when memory is short.
+// Only the engine knows how long a listing is, so this first asks for one that needs no
+// reservation.
 fn fetch(edit connection: listener.Connection, edit reply: Reply, name: Name, subject: Subject) {
-  // A listing has at most `room` containers or limits, and over 100 get 400 bytes each beforehand.
+  // A listing of over 100 lines gets 400 bytes for each beforehand. These numbers are written out,
+  // so that a slip in memory.stet can't change the claim too.
   claim before state_machine.look_up<Registry, Command, Query, Version, Refusal, Fetched>(
     _, query,
   ) {
-    query.room <= 100
+    query.max_lines <= 100
       or (last listener.Connection.reserve_memory(_, bytes) returned _
-        and bytes >= query.room * 400)
-      or (last memory.set_aside(bytes) returned _ and bytes >= query.room * 400)
+        and bytes >= query.max_lines * 400)
+      or (last memory.set_aside(bytes) returned _ and bytes >= query.max_lines * 400)
   }
 
-  var needed = add_listing(edit connection, edit reply, Query { name, subject, room: spare_room })
-  while needed is some(count) {
-    room = count + count / 8 + spare_room  // More may be added during the wait.
-    needed = memory.with_room(edit connection, room * memory_per_line, reader => {
-      add_listing(edit reader, edit reply, Query { name, subject, room })
+  small = Query { name, subject, max_lines: memory.unreserved_lines }
+  var needed = add_listing(edit connection, edit reply, small)
+  while needed is some(lines) {
+    needed = memory.with_lines_reserved(edit connection, lines, (reader, max_lines) => {
+      add_listing(edit reader, edit reply, Query { name, subject, max_lines })
     })
   }
 }
@@ -113,7 +107,7 @@ fn fetch(edit connection: listener.Connection, edit reply: Reply, name: Name, su
 fn add_listing(edit connection: listener.Connection, edit reply: Reply, query: Query) -> Size? {
   match state_machine.look_up(Engine, query) {
     :reply(words) => reply.add(edit connection, words.value)
-    :needs_room(count) => return count
+    :too_many_lines(count) => return count
   }
 
   none
