@@ -44,9 +44,8 @@ fn complaint(problem: segregation.BadTable) -> LogLine {
   }
 }
 
-// The engine lets its state be edited only by a command, which it refuses when memory is full, or
-// as a snapshot begins. So the manifests are trimmed then, whether or not the snapshot can be
-// saved.
+// The engine's state can only be edited by a command, which it refuses when memory is full, or as a
+// snapshot begins. So this takes one, which trims the manifests even if it can't then be saved.
 fn trim_manifests() { _ = state_machine.snapshot_now(Engine) }
 
 // With too little memory left, the listener would take connections and answer none of them.

@@ -1,5 +1,5 @@
-// The helpers of the tests in scenes/, which run the real main on a simulated network, disk and
-// clock.
+// Helpers for the tests in scenes/, which run the real main on a simulated network, disk and clock.
+// They're here because no other module can name main.
 import tasks
 import server/scenarios { kill, power_loss, send_sigterm, start, write_bytes }
 import ./model { Ask, aurora }

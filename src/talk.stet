@@ -80,8 +80,7 @@ fn respond(
   }
 }
 
-// Only the engine knows how long a listing is, so this first asks for one that needs no
-// reservation.
+// Only the engine knows a listing's length, so this first asks for one that needs no reservation.
 fn fetch(edit connection: listener.Connection, edit reply: Reply, name: Name, subject: Subject) {
   // A listing of over 100 lines gets 400 bytes for each beforehand. These numbers are written out,
   // so that a slip in memory.stet can't change the claim too.
